@@ -1,0 +1,10 @@
+// The people who use the board. server/members keeps their passwords and sessions.
+import json { Json }
+
+pub type Role = duty_officer | commander
+pub Role is Json
+
+pub data Person { name: Text, role: Role }
+
+// The administrator's rank in server/members. It only decides who manages accounts.
+pub const administrator_rank = 1
