@@ -10,11 +10,13 @@ import server/http
 import server/members
 import server/saved_state
 import ./api/accounts
+import ./api/map
 import ./people { Person, administrator_rank }
 import ./state { database }
 
 fn add_routes(edit router: http.Router<Text>) {
   accounts.add_routes(edit router)
+  map.add_routes(edit router)
   router.health("/healthz", () => true)
 }
 
@@ -42,7 +44,7 @@ pub fn main() {
   http_config = http.Config {
     max_body: 65_536,
     staff_role: administrator_rank,
-    logged_params: ["id"],
+    logged_params: ["id", "name"],
   }
 
   // Check the settings first, since opening the data may upgrade it, and that can't be undone.

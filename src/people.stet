@@ -1,7 +1,9 @@
 // The people who use the board. server/members keeps their passwords and sessions.
 import json { Json }
+import ./places { Name }
 
-pub type Role = duty_officer | commander
+// A chief answers for one station.
+pub type Role = duty_officer | commander | chief(Name)
 pub Role is Json
 
 pub data Person { name: Text, role: Role }

@@ -1,10 +1,14 @@
 // The stored data, and the rules that every change to it has to follow.
 import server/saved_state { Tx }
 import server/store
+import ./access
 import ./people { Person, administrator_rank }
+import ./places { Area, Name, Station }
 
 pub type State {
   pub people: store.Table<Text, Person> = store.Table(),  // by member id
+  pub areas: store.Table<Text, Area> = store.Table(),
+  pub stations: store.Table<Text, Station> = store.Table(),
 }
 
 pub State is store.Tables
@@ -16,12 +20,20 @@ pub State is saved_state.Stored {
 
   fn rules(before: State, after: State, edit tx: Tx) {
     // A new table won't compile until it's listed here.
-    State { people } = after
+    State { people, areas, stations } = after
 
     is_administrator = tx.role >= administrator_rank
     tx.guard_rule(
       "only the administrator gives out roles",
       people.all_changes(before.people, (_, _, _) => is_administrator),
     )
+
+    is_officer = access.is_officer(before, tx.user_id)
+    tx.guard_rule(
+      "only a duty officer sets an area's minimum cover",
+      areas.all_changes(before.areas, (_, _, area) => is_officer and area is not none),
+    )
+
+    tx.guard_rule("a station stays in its area", stations.all_old_rows(before.stations, _ => false))
   }
 }

@@ -1,0 +1,56 @@
+// Duty officers keep the map, and everyone can read it.
+import json { Json }
+import server/http { Created, Reply, Request, Response, SignedIn }
+import server/verbs { Verbs }
+import ../access
+import ../places { Area, MinimumCover, Name, Station }
+import ../state { database }
+import ./paging { Page, Paging }
+
+pub fn add_routes(edit router: http.Router<Text>) {
+  router.read("GET /areas", list_areas)
+  router.write("PUT /areas/:name", put_area)
+  router.read("GET /stations", list_stations)
+  router.write("POST /stations", add_station)
+}
+
+data AreaView is Json { name: Text, district: Text, minimum_cover: Int }
+
+fn area_view(name: Str, area: Area) -> AreaView {
+  AreaView { name, district: area.district, minimum_cover: area.minimum_cover }
+}
+
+fn list_areas(_: SignedIn<Text>, request: Request, paging: Paging) -> Page<AreaView> {
+  database.read(request, state => {
+    Page(state.areas.all().page(paging.from, paging.limit, (name, area) => area_view(name, area)))
+  })
+}
+
+data AreaSettings is Json { district: Name, minimum_cover: MinimumCover }
+
+fn put_area(caller: SignedIn<Text>, request: Request, name: Name, new: AreaSettings) -> Response {
+  database.write(request, caller, (state, tx) => {
+    access.require_officer(state, tx.user_id)
+    area = Area { district: new.district, minimum_cover: new.minimum_cover }
+    places.put_area(edit state, name, area)
+    http.json_of(200, area_view(name, area))
+  })
+}
+
+data StationView is Json { name: Name, area: Name }
+
+fn list_stations(_: SignedIn<Text>, request: Request, paging: Paging) -> Page<StationView> {
+  database.read(request, state => {
+    Page(state.stations.all().page(paging.from, paging.limit, (name, station) => {
+      StationView { name, area: station.area }
+    }))
+  })
+}
+
+fn add_station(caller: SignedIn<Text>, request: Request, new: StationView) -> Response {
+  database.write(request, caller, (state, tx) => {
+    access.require_officer(state, tx.user_id)
+    places.add_station(edit state, new.name, Station { area: new.area })
+    Created(new).respond()
+  })
+}
