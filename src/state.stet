@@ -4,11 +4,13 @@ import server/store
 import ./access
 import ./people { Person, administrator_rank }
 import ./places { Area, Name, Station }
+import ./roads { RoadMinutes }
 
 pub type State {
   pub people: store.Table<Text, Person> = store.Table(),  // by member id
   pub areas: store.Table<Text, Area> = store.Table(),
   pub stations: store.Table<Text, Station> = store.Table(),
+  pub roads: store.Table<(Text, Text), RoadMinutes> = store.Table(),  // by their two stations
 }
 
 pub State is store.Tables
@@ -20,7 +22,7 @@ pub State is saved_state.Stored {
 
   fn rules(before: State, after: State, edit tx: Tx) {
     // A new table won't compile until it's listed here.
-    State { people, areas, stations } = after
+    State { people, areas, stations, roads: _ } = after
 
     is_administrator = tx.role >= administrator_rank
     tx.guard_rule(

@@ -1,9 +1,11 @@
 // Duty officers keep the map, and everyone can read it.
+import error
 import json { Json }
 import server/http { Created, Reply, Request, Response, SignedIn }
 import server/verbs { Verbs }
 import ../access
 import ../places { Area, MinimumCover, Name, Station }
+import ../roads { RoadMap, RoadMinutes }
 import ../state { database }
 import ./paging { Page, Paging }
 
@@ -12,6 +14,10 @@ pub fn add_routes(edit router: http.Router<Text>) {
   router.write("PUT /areas/:name", put_area)
   router.read("GET /stations", list_stations)
   router.write("POST /stations", add_station)
+  router.read("GET /stations/:name/travel-times", show_travel_times)
+  router.read("GET /roads", list_roads)
+  router.write("PUT /roads/:from/:to", put_road)
+  router.write("DELETE /roads/:from/:to", close_road)
 }
 
 data AreaView is Json { name: Text, district: Text, minimum_cover: Int }
@@ -52,5 +58,47 @@ fn add_station(caller: SignedIn<Text>, request: Request, new: StationView) -> Re
     access.require_officer(state, tx.user_id)
     places.add_station(edit state, new.name, Station { area: new.area })
     Created(new).respond()
+  })
+}
+
+data TravelTimes is Json { minutes: Map<Text, Int> }
+
+fn show_travel_times(_: SignedIn<Text>, request: Request, name: Name) -> TravelTimes {
+  database.read(request, state => {
+    _ = error.found(state.stations.get(name))
+    TravelTimes { minutes: RoadMap(state).minutes_from(name) }
+  })
+}
+
+data RoadView is Json { from: Text, to: Text, minutes: Int }
+
+fn list_roads(_: SignedIn<Text>, request: Request, paging: Paging) -> Page<RoadView> {
+  database.read(request, state => {
+    Page(state.roads.all()
+      .page(paging.from, paging.limit, ((from, to), minutes) => { RoadView { from, to, minutes } }))
+  })
+}
+
+data NewRoad is Json { minutes: RoadMinutes }
+
+fn put_road(
+  caller: SignedIn<Text>,
+  request: Request,
+  from: Name,
+  to: Name,
+  new: NewRoad,
+) -> Response {
+  database.write(request, caller, (state, tx) => {
+    access.require_officer(state, tx.user_id)
+    roads.put_road(edit state, from, to, new.minutes)
+    http.json_of(200, RoadView { from, to, minutes: new.minutes })
+  })
+}
+
+fn close_road(caller: SignedIn<Text>, request: Request, from: Name, to: Name) -> Response {
+  database.write(request, caller, (state, tx) => {
+    access.require_officer(state, tx.user_id)
+    roads.close_road(edit state, from, to)
+    http.empty(204)
   })
 }

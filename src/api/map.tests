@@ -1,5 +1,5 @@
 import server/scenarios
-import ./scenes { enroll, is_refused, signed_in, with_server }
+import ./scenes { draw_map, enroll, is_refused, signed_in, with_server }
 
 with scenarios
 
@@ -36,5 +36,23 @@ test "names are well formed, unused, and refer to places that exist" {
     _ = admin.put("/areas/valley", `{"district":"north","minimum_cover":2}`)
     _ = admin.post("/stations", `{"name":"pine","area":"valley"}`)
     expect is_refused(admin.post("/stations", `{"name":"pine","area":"valley"}`), 409, "taken")
+  })
+}
+
+test "travel times follow the quickest roads that are open" {
+  with_server(() => {
+    admin = signed_in("admin")
+    draw_map(admin)
+    expect admin.get("/stations/pine/travel-times").int_at("minutes.surf") == 160
+
+    _ = admin.put("/roads/bay/pine", `{"minutes":25}`)
+    expect admin.get("/stations/pine/travel-times").int_at("minutes.surf") == 115
+
+    expect admin.delete("/roads/surf/bay").status() == 204
+    expect not admin.get("/stations/pine/travel-times").body.contains("surf")
+    expect admin.get("/roads").int_at("items.size") == 4
+    expect admin.delete("/roads/surf/bay").status() == 404
+    expect admin.put("/roads/bay/nowhere", `{"minutes":25}`).status() == 404
+    expect is_refused(admin.put("/roads/bay/bay", `{"minutes":25}`), 400, "same_station")
   })
 }

@@ -23,3 +23,33 @@ pub fn enroll(admin: TestClient, name: Str, role: Str) -> TestClient {
 pub fn is_refused(reply: Reply, status: Int, code: Str) -> Bool {
   reply.status() == status and reply.text_at("error") == code
 }
+
+// Three districts in a row. The numbers are minutes by road.
+//
+//   north: valley (pine -10- oak) -20- ridge (crag) -40- east: lake (bay) -90- coast: dunes (surf)
+pub fn draw_map(admin: TestClient) {
+  for (area, district) in [
+    ("valley", "north"),
+    ("ridge", "north"),
+    ("lake", "east"),
+    ("dunes", "coast"),
+  ] {
+    expect admin.put("/areas/{area}", object("'district':'{district}','minimum_cover':0")).status()
+      == 200
+  }
+
+  stations = [
+    ("pine", "valley"),
+    ("oak", "valley"),
+    ("crag", "ridge"),
+    ("bay", "lake"),
+    ("surf", "dunes"),
+  ]
+  for (name, area) in stations {
+    expect admin.post("/stations", object("'name':'{name}','area':'{area}'")).status() == 201
+  }
+
+  for (ends, minutes) in [("pine/oak", 10), ("oak/crag", 20), ("crag/bay", 40), ("bay/surf", 90)] {
+    expect admin.put("/roads/{ends}", object("'minutes':{minutes}")).status() == 200
+  }
+}
