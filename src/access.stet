@@ -14,3 +14,20 @@ pub fn is_officer(state: State, user_id: Str) -> Bool {
 pub fn require_officer(state: State, user_id: Str) {
   if not is_officer(state, user_id) { fail error.forbidden("Only a duty officer may do that.") }
 }
+
+pub fn is_chief_of(state: State, user_id: Str, station: Str) -> Bool {
+  state.people.get(user_id)?.role is some(:chief(own)) and own == station
+}
+
+// A crew reports for its own engine, and its chief can pass on what it says by radio.
+pub fn speaks_for(state: State, user_id: Str, name: Str) -> Bool {
+  (state.people.get(user_id)?.role is some(:crew(own)) and own == name)
+    or (state.engines.get(name) is some(engine) and is_chief_of(state, user_id, engine.home))
+}
+
+pub fn require_speaks_for(state: State, user_id: Str, name: Str) {
+  _ = error.found(state.engines.get(name))
+  if not speaks_for(state, user_id, name) {
+    fail error.forbidden("Only the engine's crew or its own chief may do that.")
+  }
+}

@@ -10,6 +10,7 @@ import server/http
 import server/members
 import server/saved_state
 import ./api/accounts
+import ./api/fleet
 import ./api/map
 import ./people { Person, administrator_rank }
 import ./state { database }
@@ -17,6 +18,7 @@ import ./state { database }
 fn add_routes(edit router: http.Router<Text>) {
   accounts.add_routes(edit router)
   map.add_routes(edit router)
+  fleet.add_routes(edit router)
   router.health("/healthz", () => true)
 }
 

@@ -2,8 +2,8 @@
 import json { Json }
 import ./places { Name }
 
-// A chief answers for one station.
-pub type Role = duty_officer | commander | chief(Name)
+// A chief answers for one station, and a crew for one engine.
+pub type Role = duty_officer | commander | chief(Name) | crew(Name)
 pub Role is Json
 
 pub data Person { name: Text, role: Role }

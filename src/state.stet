@@ -2,6 +2,7 @@
 import server/saved_state { Tx }
 import server/store
 import ./access
+import ./engines { Engine, EngineIndexes }
 import ./people { Person, administrator_rank }
 import ./places { Area, Name, Station }
 import ./roads { RoadMinutes }
@@ -11,6 +12,7 @@ pub type State {
   pub areas: store.Table<Text, Area> = store.Table(),
   pub stations: store.Table<Text, Station> = store.Table(),
   pub roads: store.Table<(Text, Text), RoadMinutes> = store.Table(),  // by their two stations
+  pub engines: store.Table<Text, Engine, store.InMemory, EngineIndexes> = store.Table(),
 }
 
 pub State is store.Tables
@@ -22,7 +24,7 @@ pub State is saved_state.Stored {
 
   fn rules(before: State, after: State, edit tx: Tx) {
     // A new table won't compile until it's listed here.
-    State { people, areas, stations, roads: _ } = after
+    State { people, areas, stations, roads: _, engines } = after
 
     is_administrator = tx.role >= administrator_rank
     tx.guard_rule(
@@ -37,5 +39,15 @@ pub State is saved_state.Stored {
     )
 
     tx.guard_rule("a station stays in its area", stations.all_old_rows(before.stations, _ => false))
+
+    cover_is_reported = engines.all_changes(before.engines, (name, old_engine, new_engine) => {
+      some(:at_station(arrival)) = new_engine?.status else return true
+      old_engine?.status == new_engine?.status
+        or (access.speaks_for(before, tx.user_id, name)
+          and arrival.reported_by == tx.user_id
+          and stations.get(arrival.station)?.area == some(arrival.area))
+    })
+
+    tx.guard_rule("an engine is cover only where it has reported arriving", cover_is_reported)
   }
 }

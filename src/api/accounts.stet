@@ -7,6 +7,7 @@ import server/members
 import server/saved_state { Tx }
 import server/verbs { Verbs }
 import ../access
+import ../engines
 import ../people { Person, Role }
 import ../places
 import ../state { State, database }
@@ -103,5 +104,9 @@ fn find_person(state: State, tx: Tx, name: Str) -> (Text, Person) {
 }
 
 fn check_role(state: State, role: Role) {
-  if role is :chief(station) { _ = places.known_station(state, station) }
+  match role {
+    :chief(station) => { _ = places.known_station(state, station) }
+    :crew(engine) => { _ = engines.known_engine(state, engine) }
+    :duty_officer | :commander => {}
+  }
 }

@@ -4,13 +4,15 @@ import json { Json }
 import server/http { Created, Reply, Request, Response, SignedIn }
 import server/verbs { Verbs }
 import ../access
+import ../cover
 import ../places { Area, MinimumCover, Name, Station }
 import ../roads { RoadMap, RoadMinutes }
-import ../state { database }
+import ../state { State, database }
 import ./paging { Page, Paging }
 
 pub fn add_routes(edit router: http.Router<Text>) {
   router.read("GET /areas", list_areas)
+  router.read("GET /areas/:name", show_area)
   router.write("PUT /areas/:name", put_area)
   router.read("GET /stations", list_stations)
   router.write("POST /stations", add_station)
@@ -20,16 +22,29 @@ pub fn add_routes(edit router: http.Router<Text>) {
   router.write("DELETE /roads/:from/:to", close_road)
 }
 
-data AreaView is Json { name: Text, district: Text, minimum_cover: Int }
+data AreaView is Json { name: Text, district: Text, minimum_cover: Int, cover: Int }
 
-fn area_view(name: Str, area: Area) -> AreaView {
-  AreaView { name, district: area.district, minimum_cover: area.minimum_cover }
+fn area_view(state: State, name: Str, area: Area) -> AreaView {
+  AreaView {
+    name,
+    district: area.district,
+    minimum_cover: area.minimum_cover,
+    cover: cover.in_area(state, name),
+  }
 }
 
 fn list_areas(_: SignedIn<Text>, request: Request, paging: Paging) -> Page<AreaView> {
   database.read(request, state => {
-    Page(state.areas.all().page(paging.from, paging.limit, (name, area) => area_view(name, area)))
+    Page(
+      state.areas.all()
+        .page(paging.from, paging.limit, (name, area) => area_view(state, name, area))
+    )
   })
+}
+
+fn show_area(_: SignedIn<Text>, name: Name) -> AreaView {
+  state = database.state()
+  area_view(state, name, error.found(state.areas.get(name)))
 }
 
 data AreaSettings is Json { district: Name, minimum_cover: MinimumCover }
@@ -39,7 +54,7 @@ fn put_area(caller: SignedIn<Text>, request: Request, name: Name, new: AreaSetti
     access.require_officer(state, tx.user_id)
     area = Area { district: new.district, minimum_cover: new.minimum_cover }
     places.put_area(edit state, name, area)
-    http.json_of(200, area_view(name, area))
+    http.json_of(200, area_view(state, name, area))
   })
 }
 

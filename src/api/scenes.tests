@@ -53,3 +53,11 @@ pub fn draw_map(admin: TestClient) {
     expect admin.put("/roads/{ends}", object("'minutes':{minutes}")).status() == 200
   }
 }
+
+pub fn arrive(client: TestClient, engine: Str, station: Str) -> Reply {
+  client.post("/engines/{engine}/arrival", object("'station':'{station}'"))
+}
+
+pub fn cover_in(client: TestClient, area: Str) -> Int {
+  client.get("/areas/{area}").int_at("cover")
+}

@@ -1,0 +1,74 @@
+// The engines, and their crews' reports.
+import error
+import json { Json }
+import server/http { Created, Reply, Request, Response, SignedIn }
+import server/verbs { Verbs }
+import ../access
+import ../engines { Engine }
+import ../places { Name }
+import ../reports
+import ../state { State, database }
+import ./paging { Page, Paging }
+
+pub fn add_routes(edit router: http.Router<Text>) {
+  router.read("GET /engines", list)
+  router.write("POST /engines", register)
+  router.read("GET /engines/:name", show)
+  router.write("POST /engines/:name/arrival", report_arrival)
+  router.write("POST /engines/:name/out-of-service", report_out_of_service)
+}
+
+pub data EngineView { name: Text, home: Text, status: Text, station: Text? = none }
+pub EngineView is Json
+
+pub fn engine_view(name: Str, engine: Engine) -> EngineView {
+  view = EngineView { name, home: engine.home, status: "" }
+  match engine.status {
+    :at_station(arrival) => EngineView { ..view, status: "at_station", station: arrival.station }
+    :returning => EngineView { ..view, status: "returning" }
+    :out_of_service => EngineView { ..view, status: "out_of_service" }
+  }
+}
+
+fn find_view(state: State, name: Str) -> EngineView {
+  engine_view(name, error.found(state.engines.get(name)))
+}
+
+fn list(_: SignedIn<Text>, request: Request, paging: Paging) -> Page<EngineView> {
+  database.read(request, state => {
+    Page(
+      state.engines.all()
+        .page(paging.from, paging.limit, (name, engine) => engine_view(name, engine))
+    )
+  })
+}
+
+fn show(_: SignedIn<Text>, name: Name) -> EngineView { find_view(database.state(), name) }
+
+data NewEngine is Json { name: Name, home: Name }
+
+fn register(caller: SignedIn<Text>, request: Request, new: NewEngine) -> Response {
+  database.write(request, caller, (state, tx) => {
+    access.require_officer(state, tx.user_id)
+    engines.register(edit state, new.name, new.home)
+    Created(find_view(state, new.name)).respond()
+  })
+}
+
+data Place is Json { station: Name }
+
+fn report_arrival(caller: SignedIn<Text>, request: Request, name: Name, place: Place) -> Response {
+  database.write(request, caller, (state, tx) => {
+    access.require_speaks_for(state, tx.user_id, name)
+    reports.arrive_at_station(edit state, tx, name, place.station)
+    http.json_of(200, find_view(state, name))
+  })
+}
+
+fn report_out_of_service(caller: SignedIn<Text>, request: Request, name: Name) -> Response {
+  database.write(request, caller, (state, tx) => {
+    access.require_speaks_for(state, tx.user_id, name)
+    reports.take_out_of_service(edit state, name)
+    http.json_of(200, find_view(state, name))
+  })
+}

@@ -1,0 +1,47 @@
+// Engines, and where each one is.
+import error
+import server/store
+import ./places { Name }
+import ./state { State }
+
+// A report that an engine has reached a station. Nothing else makes an engine count as cover.
+pub data Arrival { station: Text, area: Text, reported_by: Text, at: Moment }
+
+pub type Status = at_station(Arrival) | returning | out_of_service
+
+pub data Engine { home: Name, status: Status }
+
+// The area in which the engine counts as cover, if any.
+pub fn Engine.covered_area(self) -> Text? {
+  if @status is :at_station(arrival) { arrival.area } else { none }
+}
+
+pub data EngineIndexes { covers: store.Index<Text>, stands_at: store.Index<Text> }
+
+pub EngineIndexes is store.Indexes<Text, Engine> {
+  fn add_keys(edit self, _name: Text, engine: Engine) {
+    if engine.status is :at_station(arrival) {
+      @covers.add(arrival.area)
+      @stands_at.add(arrival.station)
+    }
+  }
+}
+
+pub const max_engines = 5_000
+
+// A new engine is on its way home, like any other that hasn't reported arriving.
+pub fn register(edit state: State, name: Name, home: Name) {
+  _ = places.known_station(state, home)
+  if state.engines.has(name) { fail error.conflict("That name is in use.", code: "taken") }
+  if state.engines.size() >= max_engines {
+    fail error.conflict("The board has too many engines.", code: "too_many")
+  }
+
+  state.engines.insert(name, Engine { home, status: :returning })
+}
+
+// Checks an engine that a request's body names.
+pub fn known_engine(state: State, name: Str) -> Engine {
+  state.engines.get(name)
+    else fail error.bad_request("There's no such engine.", code: "unknown_engine")
+}

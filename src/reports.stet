@@ -1,0 +1,36 @@
+// What crews report about their engines.
+import error
+import server/saved_state { Tx }
+import ./engines { Arrival, Engine }
+import ./places
+import ./state { State }
+
+// A report names the place, so that one that's late or repeated can't be taken for the end of a
+// later trip.
+pub fn arrive_at_station(edit state: State, tx: Tx, name: Str, station: Str) {
+  var engine = error.found(state.engines.get(name))
+  area = places.known_station(state, station).area
+  if not is_expected_at(engine, station) { fail not_expected() }
+
+  engine.status = :at_station(Arrival { station, area, reported_by: tx.user_id, at: tx.now })
+  state.engines.put(name, engine)
+}
+
+fn is_expected_at(engine: Engine, station: Str) -> Bool {
+  match engine.status {
+    :returning | :out_of_service => station == engine.home
+    :at_station(_) => false
+  }
+}
+
+fn not_expected() -> error.Error {
+  error.conflict("The engine isn't on its way there.", code: "not_expected")
+}
+
+// A breakdown is a fact and not a choice, so it needs no override. The engine is back in service
+// when it reports arriving at home.
+pub fn take_out_of_service(edit state: State, name: Str) {
+  var engine = error.found(state.engines.get(name))
+  engine.status = :out_of_service
+  state.engines.put(name, engine)
+}

@@ -1,0 +1,58 @@
+// These tests break each rule in `State.rules` on purpose. The routes never do, so nothing else
+// would notice if a rule were weakened or removed.
+import ./engines { Arrival }
+
+// The valley needs one engine, and has pine-1 and pine-2. pine-3 is on its way home.
+fn valley() -> State {
+  var state = State {}
+  state.people.put("olga", Person { name: "olga", role: :duty_officer })
+  state.people.put("pat", Person { name: "pat", role: :chief("pine") })
+  state.areas.put("valley", Area { district: "north", minimum_cover: 1 })
+  state.stations.put("pine", Station { area: "valley" })
+  for name in ["pine-1", "pine-2"] { state.engines.put(name, standing("valley", "pat")) }
+  state.engines.put("pine-3", Engine { home: "pine", status: :returning })
+  state
+}
+
+fn standing(area: Str, reported_by: Str) -> Engine {
+  Engine {
+    home: "pine",
+    status: :at_station(Arrival { station: "pine", area, reported_by, at: Moment.epoch() }),
+  }
+}
+
+// The name of the rule that stops `user_id` from making this edit, or "" if none does.
+fn broken_rule(user_id: Str, make_edit: fn(edit State)) -> Text {
+  before = valley()
+  var after = copy before, tx = saved_state.fake_tx(user_id, Moment.epoch())
+  make_edit(edit after)
+  saved_state.run_rules(before, after, edit tx)
+  if tx.broken_rule is some(rule) { "{rule.text()}" } else { "" }
+}
+
+test "a chief can't promote themselves, lower a minimum or move a station" {
+  expect broken_rule("pat", state => state.people.put("pat", Person {
+    name: "pat",
+    role: :duty_officer,
+  })).contains("gives out roles")
+
+  expect broken_rule("pat", state => state.areas.put("valley", Area {
+    district: "north",
+    minimum_cover: 0,
+  })).contains("sets an area's minimum")
+
+  expect broken_rule("pat", state => state.stations.put("pine", Station { area: "ridge" }))
+    .contains("stays in its area")
+}
+
+test "cover comes only from a report, for the station's own area" {
+  expect broken_rule("pat", state => state.engines.put("pine-3", standing("valley", "pat"))) == ""
+  for (user_id, area, reported_by) in [
+    ("olga", "valley", "olga"),
+    ("", "valley", "pat"),
+    ("pat", "ridge", "pat"),
+  ] {
+    expect broken_rule(user_id, state => state.engines.put("pine-3", standing(area, reported_by)))
+      .contains("reported arriving")
+  }
+}
