@@ -1,5 +1,6 @@
 // Who may do what. Handlers call these functions, and don't test a role themselves.
 import error
+import ./needs { Need }
 import ./people { Person }
 import ./state { State }
 
@@ -29,5 +30,20 @@ pub fn require_speaks_for(state: State, user_id: Str, name: Str) {
   _ = error.found(state.engines.get(name))
   if not speaks_for(state, user_id, name) {
     fail error.forbidden("Only the engine's crew or its own chief may do that.")
+  }
+}
+
+pub fn require_may_order(state: State, user_id: Str) {
+  if person(state, user_id).role is not (:commander | :duty_officer) {
+    fail error.forbidden("Only a commander or a duty officer may ask for engines.")
+  }
+}
+
+pub fn require_commands(state: State, user_id: Str, need: Need) {
+  is_own = need.purpose is :fire(fire)
+    and fire.commander == user_id
+    and person(state, user_id).role is :commander
+  if not is_own and not is_officer(state, user_id) {
+    fail error.forbidden("Only the request's commander or a duty officer may do that.")
   }
 }

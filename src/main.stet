@@ -12,6 +12,7 @@ import server/saved_state
 import ./api/accounts
 import ./api/fleet
 import ./api/map
+import ./api/requests
 import ./people { Person, administrator_rank }
 import ./state { database }
 
@@ -19,6 +20,7 @@ fn add_routes(edit router: http.Router<Text>) {
   accounts.add_routes(edit router)
   map.add_routes(edit router)
   fleet.add_routes(edit router)
+  requests.add_routes(edit router)
   router.health("/healthz", () => true)
 }
 

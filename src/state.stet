@@ -3,6 +3,7 @@ import server/saved_state { Tx }
 import server/store
 import ./access
 import ./engines { Engine, EngineIndexes }
+import ./needs { Need, NeedIndexes }
 import ./people { Person, administrator_rank }
 import ./places { Area, Name, Station }
 import ./roads { RoadMinutes }
@@ -13,6 +14,7 @@ pub type State {
   pub stations: store.Table<Text, Station> = store.Table(),
   pub roads: store.Table<(Text, Text), RoadMinutes> = store.Table(),  // by their two stations
   pub engines: store.Table<Text, Engine, store.InMemory, EngineIndexes> = store.Table(),
+  pub needs: store.Table<Text, Need, store.InMemory, NeedIndexes> = store.Table(),
 }
 
 pub State is store.Tables
@@ -24,7 +26,7 @@ pub State is saved_state.Stored {
 
   fn rules(before: State, after: State, edit tx: Tx) {
     // A new table won't compile until it's listed here.
-    State { people, areas, stations, roads: _, engines } = after
+    State { people, areas, stations, roads: _, engines, needs: _ } = after
 
     is_administrator = tx.role >= administrator_rank
     tx.guard_rule(

@@ -61,3 +61,39 @@ pub fn arrive(client: TestClient, engine: Str, station: Str) -> Reply {
 pub fn cover_in(client: TestClient, area: Str) -> Int {
   client.get("/areas/{area}").int_at("cover")
 }
+
+pub data Region { officer: TestClient, commander: TestClient, chiefs: Map<Text, TestClient> }
+
+pub fn Region.chief(self, station: Str) -> TestClient {
+  @chiefs.get(station) else panic("draw_map has no such station")
+}
+
+// The map, with a commander, and at each station a chief and two engines, such as pine-1 and
+// pine-2. No area has a minimum yet.
+pub fn set_up_region() -> Region {
+  officer = signed_in("admin")
+  draw_map(officer)
+  var chiefs = Map<Text, TestClient>()
+  for station in ["pine", "oak", "crag", "bay", "surf"] {
+    chief = enroll(officer, station, "\{'chief':'{station}'}")
+    for engine in ["{station}-1", "{station}-2"] {
+      expect officer.post("/engines", object("'name':'{engine}','home':'{station}'")).status()
+        == 201
+      expect arrive(chief, engine, station).status() == 200
+    }
+
+    chiefs[station] = chief
+  }
+
+  Region { officer, commander: enroll(officer, "cora", "'commander'"), chiefs }
+}
+
+pub fn with_region(scene: fn(Region)) { with_server(() => scene(set_up_region())) }
+
+// Posts a request, and returns its id.
+pub fn ask(commander: TestClient, near: Str, engines: Int, more: Str = "") -> Text {
+  commander.post(
+    "/requests",
+    object("'incident':'Elk Fire','near':'{near}','engines':{engines}{more}"),
+  ).text_at("id")
+}

@@ -1,0 +1,79 @@
+// Commanders' requests for engines.
+import error
+import json { Json }
+import server/http { Created, Reply, Request, Response, SignedIn }
+import server/verbs { Verbs }
+import ../access
+import ../needs { Need, Order, Progress }
+import ../state { State, database }
+import ./paging { Page, Paging }
+
+pub fn add_routes(edit router: http.Router<Text>) {
+  router.read("GET /requests", list)
+  router.write("POST /requests", post)
+  router.read("GET /requests/:id", show)
+  router.write("POST /requests/:id/close", close)
+}
+
+pub data NeedView {
+  id: Text,
+  kind: Text,
+  incident: Text?,
+  station: Text,
+  area: Text,
+  status: Progress,
+  engines: Int,
+  filled: Int,
+  unfilled: Int,
+  max_travel_minutes: Int?,
+  posted_at: Moment,
+}
+
+pub NeedView is Json
+
+pub fn need_view(id: Str, need: Need) -> NeedView {
+  NeedView {
+    id,
+    kind: if need.purpose is :fire(_) { "fire" } else { "cover" },
+    incident: if need.purpose is :fire(fire) { fire.incident } else { none },
+    station: need.station,
+    area: need.area,
+    status: need.progress(),
+    engines: need.wanted,
+    filled: need.filled,
+    unfilled: need.unfilled(),
+    max_travel_minutes: need.max_travel_minutes,
+    posted_at: need.posted_at,
+  }
+}
+
+fn find_view(state: State, id: Str) -> NeedView { need_view(id, error.found(state.needs.get(id))) }
+
+// The newest come first.
+fn list(_: SignedIn<Text>, request: Request, paging: Paging) -> Page<NeedView> {
+  database.read(request, state => {
+    Page(
+      state.needs.all()
+        .reversed()
+        .page(paging.from, paging.limit, (id, need) => need_view(id, need))
+    )
+  })
+}
+
+fn show(_: SignedIn<Text>, id: Str) -> NeedView { find_view(database.state(), id) }
+
+fn post(caller: SignedIn<Text>, request: Request, order: Order) -> Response {
+  database.write(request, caller, (state, tx) => {
+    access.require_may_order(state, tx.user_id)
+    id = needs.post_fire(edit state, edit tx, order)
+    Created(find_view(state, id)).respond()
+  })
+}
+
+fn close(caller: SignedIn<Text>, request: Request, id: Str) -> Response {
+  database.write(request, caller, (state, tx) => {
+    access.require_commands(state, tx.user_id, error.found(state.needs.get(id)))
+    needs.close(edit state, id)
+    http.json_of(200, find_view(state, id))
+  })
+}

@@ -1,0 +1,94 @@
+// Requests for engines. The code calls one a need, to keep it apart from an HTTP request.
+import error
+import json { Json }
+import server/saved_state { Tx }
+import server/store
+import ./places { Name }
+import ./state { State }
+
+pub type EngineCount = Int where 1 <= it <= 100
+pub type TravelLimit = Int where 1 <= it <= 10_080
+pub type Remark = Text where not it.is_blank() and it.size <= 500, "must have 1 to 500 bytes"
+
+// `commander` is a member's id.
+pub data Fire { incident: Remark, commander: Text }
+
+pub type Purpose = fire(Fire)
+
+// Travel times are measured to `station`, which for a fire is the nearest one. `filled` is the
+// number of engines in accepted claims.
+pub data Need {
+  purpose: Purpose,
+  station: Name,
+  area: Name,
+  wanted: EngineCount,
+  max_travel_minutes: TravelLimit?,
+  posted_at: Moment,
+  filled: Size = 0,
+  is_closed: Bool = false,
+} where filled <= wanted
+
+pub type Progress = open | filled | closed
+pub Progress is Json
+
+pub fn Need.progress(self) -> Progress {
+  if @is_closed { :closed } else if @filled == @wanted { :filled } else { :open }
+}
+
+pub fn Need.is_open(self) -> Bool { @progress() is :open }
+
+// How many more engines may be claimed.
+pub fn Need.unfilled(self) -> Int {
+  if @is_closed { 0 } else { @wanted - @filled }
+}
+
+// These have only the needs that are open.
+pub data NeedIndexes { open_since: store.Index<Moment>, open_for: store.Index<Text> }
+
+pub NeedIndexes is store.Indexes<Text, Need> {
+  fn add_keys(edit self, _id: Text, need: Need) {
+    if not need.is_open() { return }
+    @open_since.add(need.posted_at)
+    match need.purpose {
+      :fire(fire) => @open_for.add(fire.commander)
+    }
+  }
+}
+
+pub const max_open_per_commander = 100
+
+pub data Order {
+  incident: Remark,
+  near: Name,
+  engines: EngineCount,
+  max_travel_minutes: TravelLimit?,
+}
+
+pub Order is Json
+
+// Returns the new need's id.
+pub fn post_fire(edit state: State, edit tx: Tx, order: Order) -> Text {
+  area = places.known_station(state, order.near).area
+  if state.needs.count_by(it => it.open_for, tx.user_id) >= max_open_per_commander {
+    fail error.conflict("You have too many open requests.", code: "too_many")
+  }
+
+  id = tx.new_id()
+  state.needs.insert(id, Need {
+    purpose: :fire(Fire { incident: order.incident, commander: tx.user_id }),
+    station: order.near,
+    area,
+    wanted: order.engines,
+    max_travel_minutes: order.max_travel_minutes,
+    posted_at: tx.now,
+  })
+
+  id
+}
+
+// Stops asking for engines. Those that were already sent stay until they're released.
+pub fn close(edit state: State, id: Str) {
+  var need = error.found(state.needs.get(id))
+  need.is_closed = true
+  state.needs.put(id, need)
+}
