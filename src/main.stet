@@ -7,20 +7,28 @@ import system
 import server/auth
 import server/config
 import server/http
+import server/jobs
 import server/members
 import server/saved_state
 import ./api/accounts
 import ./api/fleet
+import ./api/inbox
 import ./api/map
 import ./api/requests
 import ./people { Person, administrator_rank }
 import ./state { database }
+import ./widening
 
 fn add_routes(edit router: http.Router<Text>) {
   accounts.add_routes(edit router)
   map.add_routes(edit router)
   fleet.add_routes(edit router)
   requests.add_routes(edit router)
+  inbox.add_routes(edit router)
+  router.background(() => {
+    jobs.when_due(database, state => state.needs.times(it => it.widens), widening.on_time)
+  })
+
   router.health("/healthz", () => true)
 }
 

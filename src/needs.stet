@@ -4,6 +4,7 @@ import json { Json }
 import server/saved_state { Tx }
 import server/store
 import ./places { Name }
+import ./reach { Distance, Ring }
 import ./state { State }
 
 pub type EngineCount = Int where 1 <= it <= 100
@@ -24,6 +25,8 @@ pub data Need {
   wanted: EngineCount,
   max_travel_minutes: TravelLimit?,
   posted_at: Moment,
+  ring: Ring = :area,
+  ring_since: Moment,
   filled: Size = 0,
   is_closed: Bool = false,
 } where filled <= wanted
@@ -42,17 +45,35 @@ pub fn Need.unfilled(self) -> Int {
   if @is_closed { 0 } else { @wanted - @filled }
 }
 
+pub fn Need.has_reached(self, distance: Distance) -> Bool { distance.ring.rank <= @ring.rank }
+
+pub const time_per_ring = 10m
+
+pub fn Need.widens_at(self) -> Moment? {
+  if @is_open() and @ring is not :everywhere { @ring_since + time_per_ring } else { none }
+}
+
 // These have only the needs that are open.
-pub data NeedIndexes { open_since: store.Index<Moment>, open_for: store.Index<Text> }
+pub data NeedIndexes {
+  open_since: store.Index<Moment>,
+  open_for: store.Index<Text>,
+  widens: store.Due,
+}
 
 pub NeedIndexes is store.Indexes<Text, Need> {
   fn add_keys(edit self, _id: Text, need: Need) {
     if not need.is_open() { return }
     @open_since.add(need.posted_at)
+    @widens.add(need.widens_at())
     match need.purpose {
       :fire(fire) => @open_for.add(fire.commander)
     }
   }
+}
+
+// Looks up a need that a stored row names.
+pub fn stored(state: State, id: Str) -> Need {
+  state.needs.get(id) else panic("needs are never removed")
 }
 
 pub const max_open_per_commander = 100
@@ -81,6 +102,7 @@ pub fn post_fire(edit state: State, edit tx: Tx, order: Order) -> Text {
     wanted: order.engines,
     max_travel_minutes: order.max_travel_minutes,
     posted_at: tx.now,
+    ring_since: tx.now,
   })
 
   id

@@ -44,3 +44,8 @@ pub fn known_station(state: State, name: Str) -> Station {
   state.stations.get(name)
     else fail error.bad_request("There's no such station.", code: "unknown_station")
 }
+
+// Looks up an area that a stored row names.
+pub fn area_named(state: State, name: Str) -> Area {
+  state.areas.get(name) else panic("areas are never removed")
+}

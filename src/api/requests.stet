@@ -5,6 +5,7 @@ import server/http { Created, Reply, Request, Response, SignedIn }
 import server/verbs { Verbs }
 import ../access
 import ../needs { Need, Order, Progress }
+import ../reach { Ring }
 import ../state { State, database }
 import ./paging { Page, Paging }
 
@@ -27,6 +28,8 @@ pub data NeedView {
   unfilled: Int,
   max_travel_minutes: Int?,
   posted_at: Moment,
+  open_to: Ring,
+  widens_at: Moment?,
 }
 
 pub NeedView is Json
@@ -44,6 +47,8 @@ pub fn need_view(id: Str, need: Need) -> NeedView {
     unfilled: need.unfilled(),
     max_travel_minutes: need.max_travel_minutes,
     posted_at: need.posted_at,
+    open_to: need.ring,
+    widens_at: need.widens_at(),
   }
 }
 
