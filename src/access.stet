@@ -2,6 +2,7 @@
 import error
 import ./needs { Need }
 import ./people { Person }
+import ./places { Name }
 import ./state { State }
 
 pub fn person(state: State, user_id: Str) -> Person {
@@ -46,4 +47,10 @@ pub fn require_commands(state: State, user_id: Str, need: Need) {
   if not is_own and not is_officer(state, user_id) {
     fail error.forbidden("Only the request's commander or a duty officer may do that.")
   }
+}
+
+pub fn own_station(state: State, user_id: Str) -> Name {
+  :chief(station) =
+    person(state, user_id).role else fail error.forbidden("Only a station's chief may do that.")
+  station
 }

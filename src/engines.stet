@@ -7,7 +7,10 @@ import ./state { State }
 // A report that an engine has reached a station. Nothing else makes an engine count as cover.
 pub data Arrival { station: Text, area: Text, reported_by: Text, at: Moment }
 
-pub type Status = at_station(Arrival) | returning | out_of_service
+// An engine's trip to meet a need.
+pub data Dispatch { claim_id: Text, need: Text, left_at: Moment, travel_minutes: Int }
+
+pub type Status = at_station(Arrival) | dispatched(Dispatch) | returning | out_of_service
 
 pub data Engine { home: Name, status: Status }
 
@@ -44,4 +47,9 @@ pub fn register(edit state: State, name: Name, home: Name) {
 pub fn known_engine(state: State, name: Str) -> Engine {
   state.engines.get(name)
     else fail error.bad_request("There's no such engine.", code: "unknown_engine")
+}
+
+// Looks up an engine that a stored row names.
+pub fn stored(state: State, name: Str) -> Engine {
+  state.engines.get(name) else panic("engines are never removed")
 }

@@ -114,3 +114,15 @@ pub fn close(edit state: State, id: Str) {
   need.is_closed = true
   state.needs.put(id, need)
 }
+
+pub fn require_open(need: Need) {
+  if not need.is_open() {
+    fail error.conflict("The request is {need.progress()}.", code: "not_open")
+  }
+}
+
+pub fn require_reached(need: Need, distance: Distance) {
+  if not need.has_reached(distance) {
+    fail error.conflict("The request isn't open to your station yet.", code: "not_in_reach")
+  }
+}

@@ -1,6 +1,7 @@
 // What crews report about their engines.
 import error
 import server/saved_state { Tx }
+import ./claims
 import ./engines { Arrival, Engine }
 import ./places
 import ./state { State }
@@ -19,7 +20,7 @@ pub fn arrive_at_station(edit state: State, tx: Tx, name: Str, station: Str) {
 fn is_expected_at(engine: Engine, station: Str) -> Bool {
   match engine.status {
     :returning | :out_of_service => station == engine.home
-    :at_station(_) => false
+    :at_station(_) | :dispatched(_) => false
   }
 }
 
@@ -29,8 +30,9 @@ fn not_expected() -> error.Error {
 
 // A breakdown is a fact and not a choice, so it needs no override. The engine is back in service
 // when it reports arriving at home.
-pub fn take_out_of_service(edit state: State, name: Str) {
+pub fn take_out_of_service(edit state: State, tx: Tx, name: Str) {
   var engine = error.found(state.engines.get(name))
+  if engine.status is :dispatched(dispatch) { claims.drop_engine(edit state, tx, name, dispatch) }
   engine.status = :out_of_service
   state.engines.put(name, engine)
 }

@@ -2,6 +2,7 @@
 import server/saved_state { Tx }
 import server/store
 import ./access
+import ./claims { Claim, ClaimIndexes }
 import ./engines { Engine, EngineIndexes }
 import ./needs { Need, NeedIndexes }
 import ./people { Person, administrator_rank }
@@ -15,6 +16,7 @@ pub type State {
   pub roads: store.Table<(Text, Text), RoadMinutes> = store.Table(),  // by their two stations
   pub engines: store.Table<Text, Engine, store.InMemory, EngineIndexes> = store.Table(),
   pub needs: store.Table<Text, Need, store.InMemory, NeedIndexes> = store.Table(),
+  pub claims: store.Table<Text, Claim, store.InMemory, ClaimIndexes> = store.Table(),
 }
 
 pub State is store.Tables
@@ -26,7 +28,7 @@ pub State is saved_state.Stored {
 
   fn rules(before: State, after: State, edit tx: Tx) {
     // A new table won't compile until it's listed here.
-    State { people, areas, stations, roads: _, engines, needs: _ } = after
+    State { people, areas, stations, roads: _, engines, needs, claims } = after
 
     is_administrator = tx.role >= administrator_rank
     tx.guard_rule(
@@ -51,5 +53,17 @@ pub State is saved_state.Stored {
     })
 
     tx.guard_rule("an engine is cover only where it has reported arriving", cover_is_reported)
+
+    // Need's own `where` keeps `filled` within what was asked for.
+    claims_add_up = claims.totals_match(
+      before.claims,
+      key: offer => offer.need,
+      amount: offer => offer.share(),
+      totals: needs,
+      totals_before: before.needs,
+      total: need => need.filled,
+    )
+
+    tx.guard_rule("accepted claims never add up to more than the request", claims_add_up)
   }
 }

@@ -56,3 +56,17 @@ test "cover comes only from a report, for the station's own area" {
       .contains("reported arriving")
   }
 }
+
+test "a claim is counted toward its request" {
+  offer = Claim {
+    need: "elk",
+    station: "pine",
+    area: "valley",
+    chief: "pat",
+    made_at: Moment.epoch(),
+    engines: ["pine-1"],
+    outcome: :accepted,
+  }
+
+  expect broken_rule("pat", state => state.claims.put("c", offer)).contains("never add up")
+}

@@ -18,13 +18,27 @@ pub fn add_routes(edit router: http.Router<Text>) {
   router.write("POST /engines/:name/out-of-service", report_out_of_service)
 }
 
-pub data EngineView { name: Text, home: Text, status: Text, station: Text? = none }
+pub data EngineView {
+  name: Text,
+  home: Text,
+  status: Text,
+  station: Text? = none,
+  request: Text? = none,
+  expected_at: Moment? = none,
+}
+
 pub EngineView is Json
 
 pub fn engine_view(name: Str, engine: Engine) -> EngineView {
   view = EngineView { name, home: engine.home, status: "" }
   match engine.status {
     :at_station(arrival) => EngineView { ..view, status: "at_station", station: arrival.station }
+    :dispatched(dispatch) => EngineView {
+      ..view,
+      status: "dispatched",
+      request: dispatch.need,
+      expected_at: dispatch.left_at + 1m * dispatch.travel_minutes,
+    }
     :returning => EngineView { ..view, status: "returning" }
     :out_of_service => EngineView { ..view, status: "out_of_service" }
   }
@@ -68,7 +82,7 @@ fn report_arrival(caller: SignedIn<Text>, request: Request, name: Name, place: P
 fn report_out_of_service(caller: SignedIn<Text>, request: Request, name: Name) -> Response {
   database.write(request, caller, (state, tx) => {
     access.require_speaks_for(state, tx.user_id, name)
-    reports.take_out_of_service(edit state, name)
+    reports.take_out_of_service(edit state, tx, name)
     http.json_of(200, find_view(state, name))
   })
 }

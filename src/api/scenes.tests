@@ -1,4 +1,5 @@
 // Helpers for the tests that run the real server on a simulated network, disk and clock.
+import json
 import server/scenarios { Reply, TestClient, anonymous, as_user }
 import ../main
 
@@ -96,4 +97,18 @@ pub fn ask(commander: TestClient, near: Str, engines: Int, more: Str = "") -> Te
     "/requests",
     object("'incident':'Elk Fire','near':'{near}','engines':{engines}{more}"),
   ).text_at("id")
+}
+
+pub fn Region.need(self, id: Str) -> Reply { @officer.get("/requests/{id}") }
+
+// Has a station's chief claim these engines for a request.
+pub fn Region.send(self, station: Str, id: Str, engines: [Text]) -> Reply {
+  @chief(station).post("/requests/{id}/claims", object("'engines':{json.encode(engines)}"))
+}
+
+pub fn Region.set_minimum(self, area: Str, minimum: Int) {
+  district = @officer.get("/areas/{area}").text_at("district")
+  expect @officer.put("/areas/{area}", object("'district':'{district}','minimum_cover':{minimum}"))
+      .status()
+    == 200
 }

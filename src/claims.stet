@@ -1,0 +1,115 @@
+// A chief's claim of all or part of a need, for engines that stand at their station.
+import error
+import json { Json }
+import server/saved_state { Tx }
+import server/store
+import ./access
+import ./cover
+import ./eligibility
+import ./engines { Dispatch }
+import ./needs
+import ./places { Name }
+import ./reach { Distance, Distances }
+import ./state { State }
+
+pub type EngineNames = List<Name>
+  where 1 <= it.size <= 100 and Set.of(it).size == it.size, "must name 1 to 100 different engines"
+
+pub type Outcome = accepted
+pub Outcome is Json
+
+// `chief` is a person's name.
+pub data Claim {
+  need: Text,
+  station: Name,
+  area: Name,
+  chief: Text,
+  made_at: Moment,
+  engines: List<Name>,
+  outcome: Outcome,
+}
+
+// How many of its need's engines the claim accounts for.
+pub fn Claim.share(self) -> Int { @engines.size }
+
+pub data ClaimIndexes { need: store.Index<Text> }
+
+pub ClaimIndexes is store.Indexes<Text, Claim> {
+  fn add_keys(edit self, _id: Text, offer: Claim) { @need.add(offer.need) }
+}
+
+// Returns the new claim's id. Either all of its engines are sent, or none.
+pub fn make(
+  edit state: State,
+  edit tx: Tx,
+  need_id: Str,
+  station: Name,
+  names: EngineNames,
+) -> Text {
+  offer = Claim {
+    need: need_id,
+    station,
+    area: places.known_station(state, station).area,
+    chief: access.person(state, tx.user_id).name,
+    made_at: tx.now,
+    engines: names,
+    outcome: :accepted,
+  }
+
+  distance = check(state, offer)
+  if not cover.can_spare(state, offer.area, offer.engines.size) {
+    fail error.conflict("That would leave the area below its minimum cover.", code: "cover_needed")
+  }
+
+  id = tx.new_id()
+  accept(edit state, tx, id, offer, distance)
+  id
+}
+
+// Fails unless the claim could be accepted now, apart from what it does to cover.
+fn check(state: State, offer: Claim) -> Distance {
+  need = error.found(state.needs.get(offer.need))
+  needs.require_open(need)
+  distance = Distances(state, offer.station).to(need.station)
+  needs.require_reached(need, distance)
+  if offer.engines.size > need.unfilled() {
+    fail error.conflict("The request only needs {need.unfilled()} more.", code: "too_many_engines")
+  }
+
+  for name in offer.engines {
+    engine = engines.known_engine(state, name)
+    if eligibility.obstacle(engine, offer.station, need, distance) is some(obstacle) {
+      fail obstacle.refusal()
+    }
+  }
+
+  distance
+}
+
+fn accept(edit state: State, tx: Tx, id: Str, offer: Claim, distance: Distance) {
+  travel_minutes = distance.minutes else panic("`check` found a route")
+  for name in offer.engines {
+    var engine = engines.stored(state, name)
+    engine.status =
+      :dispatched(Dispatch { claim_id: id, need: offer.need, left_at: tx.now, travel_minutes })
+    state.engines.put(name, engine)
+  }
+
+  var need = needs.stored(state, offer.need)
+  need.filled += offer.engines.size
+  state.needs.put(offer.need, need)
+  state.claims.put(id, Claim { ..offer, outcome: :accepted })
+}
+
+// Takes an engine that can't do its job out of its claim, so that another may be sent instead.
+pub fn drop_engine(edit state: State, tx: Tx, name: Str, dispatch: Dispatch) {
+  var offer = state.claims.get(dispatch.claim_id) else panic("claims are never removed")
+  position = offer.engines.find_where(listed => listed == name) else panic("its claim lists it")
+  offer.engines.remove(position)
+
+  var need = needs.stored(state, offer.need)
+  if not need.is_open() { need.ring_since = tx.now }
+  need.filled -= 1
+  state.needs.put(offer.need, need)
+  state.claims.put(dispatch.claim_id, offer)
+}
