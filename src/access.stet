@@ -54,3 +54,9 @@ pub fn own_station(state: State, user_id: Str) -> Name {
     person(state, user_id).role else fail error.forbidden("Only a station's chief may do that.")
   station
 }
+
+pub fn require_chief_of(state: State, user_id: Str, station: Str) {
+  if not is_chief_of(state, user_id, station) {
+    fail error.forbidden("Only that station's chief may do that.")
+  }
+}

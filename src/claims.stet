@@ -8,6 +8,7 @@ import ./cover
 import ./eligibility
 import ./engines { Dispatch }
 import ./needs
+import ./overrides { Consent }
 import ./places { Name }
 import ./reach { Distance, Distances }
 import ./state { State }
@@ -15,7 +16,9 @@ import ./state { State }
 pub type EngineNames = List<Name>
   where 1 <= it.size <= 100 and Set.of(it).size == it.size, "must name 1 to 100 different engines"
 
-pub type Outcome = accepted
+// A claim that would leave its area below the minimum waits for a duty officer. Until it's
+// accepted, it holds neither its engines nor a part of the need.
+pub type Outcome = waiting | accepted | refused | withdrawn | lapsed
 pub Outcome is Json
 
 // `chief` is a person's name.
@@ -30,12 +33,17 @@ pub data Claim {
 }
 
 // How many of its need's engines the claim accounts for.
-pub fn Claim.share(self) -> Int { @engines.size }
+pub fn Claim.share(self) -> Int {
+  if @outcome is :accepted { @engines.size } else { 0 }
+}
 
-pub data ClaimIndexes { need: store.Index<Text> }
+pub data ClaimIndexes { need: store.Index<Text>, waiting_for: store.Index<Text> }
 
 pub ClaimIndexes is store.Indexes<Text, Claim> {
-  fn add_keys(edit self, _id: Text, offer: Claim) { @need.add(offer.need) }
+  fn add_keys(edit self, _id: Text, offer: Claim) {
+    @need.add(offer.need)
+    if offer.outcome is :waiting { @waiting_for.add(offer.need) }
+  }
 }
 
 // Returns the new claim's id. Either all of its engines are sent, or none.
@@ -53,17 +61,62 @@ pub fn make(
     chief: access.person(state, tx.user_id).name,
     made_at: tx.now,
     engines: names,
-    outcome: :accepted,
+    outcome: :waiting,
   }
 
   distance = check(state, offer)
-  if not cover.can_spare(state, offer.area, offer.engines.size) {
-    fail error.conflict("That would leave the area below its minimum cover.", code: "cover_needed")
+  id = tx.new_id()
+  if cover.can_spare(state, offer.area, offer.engines.size) {
+    accept(edit state, tx, id, offer, distance)
+  } else {
+    if waiting_for(state, need_id).any(((_, other)) => other.station == station) {
+      fail error.conflict(
+        "Your station has a claim waiting for this request.",
+        code: "already_waiting",
+      )
+    }
+
+    state.claims.insert(id, offer)
   }
 
-  id = tx.new_id()
-  accept(edit state, tx, id, offer, distance)
   id
+}
+
+// A duty officer accepts a waiting claim. It has held nothing meanwhile, so it's checked again.
+pub fn override(edit state: State, edit tx: Tx, id: Str, consent: Consent) {
+  offer = find_waiting(state, id)
+  distance = check(state, offer)
+  overrides.record(edit state, edit tx, offer.area, offer.engines, Text(id), consent)
+  accept(edit state, tx, id, offer, distance)
+}
+
+pub fn refuse(edit state: State, id: Str) {
+  state.claims.put(id, Claim { ..find_waiting(state, id), outcome: :refused })
+}
+
+pub fn withdraw(edit state: State, id: Str) {
+  state.claims.put(id, Claim { ..find_waiting(state, id), outcome: :withdrawn })
+}
+
+// Ends the waiting claims that the need no longer has room for.
+pub fn lapse_excess(edit state: State, need_id: Str) {
+  room = needs.stored(state, need_id).unfilled()
+  for (id, offer) in waiting_for(state, need_id) {
+    if offer.engines.size > room { state.claims.put(id, Claim { ..offer, outcome: :lapsed }) }
+  }
+}
+
+fn waiting_for(state: State, need_id: Str) -> List<(Text, Claim)> {
+  state.claims.all_with_key(it => it.waiting_for, need_id).to_list()
+}
+
+fn find_waiting(state: State, id: Str) -> Claim {
+  offer = error.found(state.claims.get(id))
+  if offer.outcome is not :waiting {
+    fail error.conflict("The claim is already {offer.outcome}.", code: "not_waiting")
+  }
+
+  offer
 }
 
 // Fails unless the claim could be accepted now, apart from what it does to cover.
@@ -99,6 +152,7 @@ fn accept(edit state: State, tx: Tx, id: Str, offer: Claim, distance: Distance) 
   need.filled += offer.engines.size
   state.needs.put(offer.need, need)
   state.claims.put(id, Claim { ..offer, outcome: :accepted })
+  lapse_excess(edit state, offer.need)
 }
 
 // Takes an engine that can't do its job out of its claim, so that another may be sent instead.

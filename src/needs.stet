@@ -3,6 +3,7 @@ import error
 import json { Json }
 import server/saved_state { Tx }
 import server/store
+import ./claims
 import ./places { Name }
 import ./reach { Distance, Ring }
 import ./state { State }
@@ -113,6 +114,7 @@ pub fn close(edit state: State, id: Str) {
   var need = error.found(state.needs.get(id))
   need.is_closed = true
   state.needs.put(id, need)
+  claims.lapse_excess(edit state, id)
 }
 
 pub fn require_open(need: Need) {

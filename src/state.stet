@@ -5,6 +5,7 @@ import ./access
 import ./claims { Claim, ClaimIndexes }
 import ./engines { Engine, EngineIndexes }
 import ./needs { Need, NeedIndexes }
+import ./overrides { Override, OverrideIndexes }
 import ./people { Person, administrator_rank }
 import ./places { Area, Name, Station }
 import ./roads { RoadMinutes }
@@ -17,6 +18,10 @@ pub type State {
   pub engines: store.Table<Text, Engine, store.InMemory, EngineIndexes> = store.Table(),
   pub needs: store.Table<Text, Need, store.InMemory, NeedIndexes> = store.Table(),
   pub claims: store.Table<Text, Claim, store.InMemory, ClaimIndexes> = store.Table(),
+
+  // By area and id.
+  pub overrides: store.Table<(Text, Text), Override, store.InMemory, OverrideIndexes> =
+    store.Table(),
 }
 
 pub State is store.Tables
@@ -28,7 +33,7 @@ pub State is saved_state.Stored {
 
   fn rules(before: State, after: State, edit tx: Tx) {
     // A new table won't compile until it's listed here.
-    State { people, areas, stations, roads: _, engines, needs, claims } = after
+    State { people, areas, stations, roads: _, engines, needs, claims, overrides } = after
 
     is_administrator = tx.role >= administrator_rank
     tx.guard_rule(
@@ -65,5 +70,28 @@ pub State is saved_state.Stored {
     )
 
     tx.guard_rule("accepted claims never add up to more than the request", claims_add_up)
+
+    // This looks at the engines and not at the claims, so it covers every way of sending one.
+    minimum_is_kept = engines.all_changes(before.engines, (_, old_engine, new_engine) => {
+      area = old_engine?.covered_area() else return true
+      new_engine?.covered_area() == some(area)
+        or new_engine?.status is some(:out_of_service)
+        or (areas.get(area) is some(left)
+          and engines.count_by(it => it.covers, area) >= left.minimum_cover)
+        or overrides.count_under(area) > before.overrides.count_under(area)
+    })
+
+    tx.guard_rule("an area is left below its minimum only by an override", minimum_is_kept)
+
+    overrides_are_signed = overrides.all_changes(before.overrides, (_, old_record, new_record) => {
+      old_record is none
+        and is_officer
+        and new_record?.officer == before.people.get(tx.user_id)?.name
+    })
+
+    tx.guard_rule(
+      "an override is signed by a duty officer, and never altered",
+      overrides_are_signed,
+    )
   }
 }

@@ -1,6 +1,6 @@
 // These tests break each rule in `State.rules` on purpose. The routes never do, so nothing else
 // would notice if a rule were weakened or removed.
-import ./engines { Arrival }
+import ./engines { Arrival, Status }
 
 // The valley needs one engine, and has pine-1 and pine-2. pine-3 is on its way home.
 fn valley() -> State {
@@ -10,6 +10,7 @@ fn valley() -> State {
   state.areas.put("valley", Area { district: "north", minimum_cover: 1 })
   state.stations.put("pine", Station { area: "valley" })
   for name in ["pine-1", "pine-2"] { state.engines.put(name, standing("valley", "pat")) }
+  state.overrides.put(("valley", "earlier"), signed_by("olga"))
   state.engines.put("pine-3", Engine { home: "pine", status: :returning })
   state
 }
@@ -18,6 +19,18 @@ fn standing(area: Str, reported_by: Str) -> Engine {
   Engine {
     home: "pine",
     status: :at_station(Arrival { station: "pine", area, reported_by, at: Moment.epoch() }),
+  }
+}
+
+fn signed_by(officer: Str) -> Override {
+  Override {
+    officer,
+    reason: "lives at risk",
+    at: Moment.epoch(),
+    claim_id: none,
+    engines: [],
+    cover_left: 0,
+    minimum_cover: 1,
   }
 }
 
@@ -69,4 +82,37 @@ test "a claim is counted toward its request" {
   }
 
   expect broken_rule("pat", state => state.claims.put("c", offer)).contains("never add up")
+}
+
+fn send_away(edit state: State, names: [Text], status: Status = :returning) {
+  for name in names { state.engines.put(name, Engine { home: "pine", status }) }
+}
+
+test "the last engine leaves only by a breakdown, or with a new override for its area" {
+  expect broken_rule("pat", state => send_away(edit state, ["pine-1"])) == ""
+  expect broken_rule("pat", state => send_away(edit state, ["pine-1", "pine-2"], :out_of_service))
+    == ""
+  expect broken_rule("olga", state => send_away(edit state, ["pine-1", "pine-2"]))
+    .contains("below its minimum")
+  for area in ["valley", "ridge"] {
+    broken = broken_rule("olga", state => {
+      send_away(edit state, ["pine-1", "pine-2"])
+      state.overrides.put((area, "new"), signed_by("olga"))
+    })
+
+    expect (broken == "") == (area == "valley")
+  }
+}
+
+test "an override can't be forged, altered or removed" {
+  for (user_id, officer) in [("pat", "pat"), ("pat", "olga"), ("olga", "pat")] {
+    expect broken_rule(user_id, state => state.overrides.put(("valley", "new"), signed_by(officer)))
+      .contains("signed by")
+  }
+
+  altered = Override { ..signed_by("olga"), reason: "another reason" }
+  expect broken_rule("olga", state => state.overrides.put(("valley", "earlier"), altered))
+    .contains("never altered")
+  expect broken_rule("olga", state => state.overrides.remove(("valley", "earlier")))
+    .contains("never altered")
 }

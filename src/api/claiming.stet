@@ -1,10 +1,12 @@
-// Station chiefs' claims.
+// Station chiefs' claims, and duty officers' decisions on those that wait for an override.
 import error
 import json { Json }
 import server/http { Request, Response, SignedIn }
 import server/verbs { Verbs }
 import ../access
 import ../claims { Claim, EngineNames, Outcome }
+import ../overrides { Consent, Override }
+import ../places { Name }
 import ../state { State, database }
 import ./paging { Page, Paging }
 
@@ -12,6 +14,10 @@ pub fn add_routes(edit router: http.Router<Text>) {
   router.read("GET /requests/:id/claims", list)
   router.write("POST /requests/:id/claims", make)
   router.read("GET /claims/:id", show)
+  router.write("POST /claims/:id/override", override)
+  router.write("POST /claims/:id/refuse", refuse)
+  router.write("POST /claims/:id/withdraw", withdraw)
+  router.read("GET /overrides", list_overrides)
 }
 
 pub data ClaimView {
@@ -20,7 +26,7 @@ pub data ClaimView {
   station: Text,
   chief: Text,
   made_at: Moment,
-  engines: List<Text>,
+  engines: List<Name>,
   status: Outcome,
 }
 
@@ -33,7 +39,7 @@ pub fn claim_view(id: Str, offer: Claim) -> ClaimView {
     station: offer.station,
     chief: offer.chief,
     made_at: offer.made_at,
-    engines: offer.engines.map(name => Text(name)),
+    engines: offer.engines,
     status: offer.outcome,
   }
 }
@@ -58,6 +64,55 @@ fn make(caller: SignedIn<Text>, request: Request, id: Str, new: NewClaim) -> Res
   database.write(request, caller, (state, tx) => {
     station = access.own_station(state, tx.user_id)
     claim_id = claims.make(edit state, edit tx, id, station, new.engines)
-    http.json_of(201, find_view(state, claim_id))
+    view = find_view(state, claim_id)
+    if view.status is :accepted { http.json_of(201, view) } else { http.json_of(202, view) }
+  })
+}
+
+fn override(caller: SignedIn<Text>, request: Request, id: Str, consent: Consent) -> Response {
+  database.write(request, caller, (state, tx) => {
+    access.require_officer(state, tx.user_id)
+    claims.override(edit state, edit tx, id, consent)
+    http.json_of(200, find_view(state, id))
+  })
+}
+
+fn refuse(caller: SignedIn<Text>, request: Request, id: Str) -> Response {
+  database.write(request, caller, (state, tx) => {
+    access.require_officer(state, tx.user_id)
+    claims.refuse(edit state, id)
+    http.json_of(200, find_view(state, id))
+  })
+}
+
+fn withdraw(caller: SignedIn<Text>, request: Request, id: Str) -> Response {
+  database.write(request, caller, (state, tx) => {
+    access.require_chief_of(state, tx.user_id, error.found(state.claims.get(id)).station)
+    claims.withdraw(edit state, id)
+    http.json_of(200, find_view(state, id))
+  })
+}
+
+data OverrideView {
+  area: Text,
+  officer: Text,
+  reason: Text,
+  at: Moment,
+  claim_id: Text?,
+  engines: List<Name>,
+  cover_left: Int,
+  minimum_cover: Int,
+}
+
+OverrideView is Json
+
+// The newest come first. Chiefs can read these too, since it's their areas that are left thin.
+fn list_overrides(_: SignedIn<Text>, request: Request, paging: Paging) -> Page<OverrideView> {
+  database.read(request, state => {
+    rows = state.overrides.all_by(it => it.at).reversed()
+    Page(rows.page(paging.from, paging.limit, ((area, _), record) => {
+      Override { officer, reason, at, claim_id, engines, cover_left, minimum_cover } = record
+      OverrideView { area, officer, reason, at, claim_id, engines, cover_left, minimum_cover }
+    }))
   })
 }

@@ -1,5 +1,5 @@
 import server/scenarios { wait }
-import ./scenes { ask, cover_in, is_refused, with_region }
+import ./scenes { approve, ask, cover_in, is_refused, with_region }
 
 with scenarios
 
@@ -56,11 +56,71 @@ test "an engine that breaks down reopens its place in the request" {
   })
 }
 
-test "an area keeps its minimum cover" {
+test "a claim that breaks the minimum waits until a duty officer's override is recorded" {
   with_region(region => {
     region.set_minimum("valley", 3)
     id = ask(region.commander, "pine", 2)
     expect region.send("pine", id, ["pine-1"]).status() == 201
-    expect is_refused(region.send("oak", id, ["oak-1"]), 409, "cover_needed")
+    waiting = region.send("oak", id, ["oak-1"])
+    claim_id = waiting.text_at("id")
+    expect waiting.status() == 202 and waiting.text_at("status") == "waiting"
+    expect cover_in(region.officer, "valley") == 3 and region.need(id).int_at("filled") == 1
+    expect is_refused(region.send("oak", id, ["oak-2"]), 409, "already_waiting")
+
+    for stranger in [region.chief("oak"), region.commander] {
+      expect approve(stranger, claim_id, 2).status() == 403
+    }
+
+    expect region.officer.post("/claims/{claim_id}/override", `{"reason":" ","cover_left":2}`)
+        .status()
+      == 400
+    expect approve(region.officer, claim_id, 2).text_at("status") == "accepted"
+    expect is_refused(approve(region.officer, claim_id, 0), 409, "not_waiting")
+    expect cover_in(region.officer, "valley") == 2 and region.need(id).int_at("filled") == 2
+
+    records = region.chief("oak").get("/overrides")
+    expect records.int_at("items.size") == 1 and records.text_at("items.0.claim_id") == claim_id
+    expect records.text_at("items.0.officer") == "admin"
+      and records.text_at("items.0.reason") == "homes at risk"
+    expect records.int_at("items.0.cover_left") == 2
+      and records.int_at("items.0.minimum_cover") == 3
+  })
+}
+
+test "an override is checked against the board as it is now" {
+  with_region(region => {
+    region.set_minimum("valley", 4)
+    id = ask(region.commander, "pine", 5)
+    from_pine = region.send("pine", id, ["pine-1"]).text_at("id")
+    from_oak = region.send("oak", id, ["oak-1"]).text_at("id")
+    _ = region.chief("oak").post("/engines/oak-1/out-of-service", "")
+    expect is_refused(approve(region.officer, from_oak, 0), 409, "not_at_station")
+    expect is_refused(approve(region.officer, from_pine, 3), 409, "cover_changed")
+    expect region.officer.get("/overrides").int_at("items.size") == 0
+    expect approve(region.officer, from_pine, 2).status() == 200
+  })
+}
+
+test "a waiting claim can be refused or withdrawn, and lapses when there's no room for it" {
+  with_region(region => {
+    region.set_minimum("valley", 3)
+    id = ask(region.commander, "pine", 2)
+    for (action, allowed, outcome) in [
+      ("refuse", region.officer, "refused"),
+      ("withdraw", region.chief("pine"), "withdrawn"),
+    ] {
+      claim_id = region.send("pine", id, ["pine-1", "pine-2"]).text_at("id")
+      expect region.chief("oak").post("/claims/{claim_id}/{action}", "").status() == 403
+      expect allowed.post("/claims/{claim_id}/{action}", "").text_at("status") == outcome
+      expect is_refused(approve(region.officer, claim_id, 0), 409, "not_waiting")
+    }
+
+    too_large = region.send("pine", id, ["pine-1", "pine-2"]).text_at("id")
+    _ = region.send("oak", id, ["oak-1"])
+    expect region.officer.get("/claims/{too_large}").text_at("status") == "lapsed"
+
+    too_late = region.send("pine", id, ["pine-1"]).text_at("id")
+    _ = region.commander.post("/requests/{id}/close", "")
+    expect region.officer.get("/claims/{too_late}").text_at("status") == "lapsed"
   })
 }

@@ -112,3 +112,10 @@ pub fn Region.set_minimum(self, area: Str, minimum: Int) {
       .status()
     == 200
 }
+
+pub fn approve(client: TestClient, claim_id: Str, cover_left: Int) -> Reply {
+  client.post(
+    "/claims/{claim_id}/override",
+    object("'reason':'homes at risk','cover_left':{cover_left}"),
+  )
+}

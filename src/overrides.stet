@@ -1,0 +1,58 @@
+// The record of each time that a duty officer let an area fall below its minimum cover.
+import error
+import json { Json }
+import server/saved_state { Tx }
+import server/store
+import ./access
+import ./cover
+import ./needs { Remark }
+import ./places { Name }
+import ./state { State }
+
+// `officer` is a person's name. `cover_left` is the area's cover once the engines had gone.
+pub data Override {
+  officer: Text,
+  reason: Remark,
+  at: Moment,
+  claim_id: Text?,
+  engines: List<Name>,
+  cover_left: Int,
+  minimum_cover: Int,
+}
+
+pub data OverrideIndexes { at: store.Index<Moment> }
+
+pub OverrideIndexes is store.Indexes<(Text, Text), Override> {
+  fn add_keys(edit self, _key: (Text, Text), record: Override) { @at.add(record.at) }
+}
+
+// `cover_left` is the least cover that the officer agrees to. Other engines may have left since
+// they looked at the board, and they mustn't sign for more than they saw.
+pub data Consent { reason: Remark, cover_left: Size }
+pub Consent is Json
+
+// Call this just before the engines leave the area.
+pub fn record(
+  edit state: State,
+  edit tx: Tx,
+  area: Str,
+  engines: [Name],
+  claim_id: Text?,
+  consent: Consent,
+) {
+  access.require_officer(state, tx.user_id)
+  cover_left = cover.in_area(state, area) - engines.size
+  if cover_left < consent.cover_left {
+    fail error.conflict("The area's cover would fall to {cover_left}.", code: "cover_changed")
+  }
+
+  state.overrides.insert((area, tx.new_id()), Override {
+    officer: access.person(state, tx.user_id).name,
+    reason: consent.reason,
+    at: tx.now,
+    claim_id,
+    engines: copy engines,
+    cover_left,
+    minimum_cover: cover.minimum(state, area),
+  })
+}
