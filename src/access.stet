@@ -60,3 +60,12 @@ pub fn require_chief_of(state: State, user_id: Str, station: Str) {
     fail error.forbidden("Only that station's chief may do that.")
   }
 }
+
+// A commander releases the engines that were sent to their own fire, and a duty officer any.
+pub fn require_may_release(state: State, user_id: Str, name: Str) {
+  if error.found(state.engines.get(name)).dispatch() is some(dispatch) {
+    require_commands(state, user_id, needs.stored(state, dispatch.need))
+  } else {
+    require_officer(state, user_id)
+  }
+}

@@ -10,13 +10,26 @@ pub data Arrival { station: Text, area: Text, reported_by: Text, at: Moment }
 // An engine's trip to meet a need.
 pub data Dispatch { claim_id: Text, need: Text, left_at: Moment, travel_minutes: Int }
 
-pub type Status = at_station(Arrival) | dispatched(Dispatch) | returning | out_of_service
+pub type Status =
+  | at_station(Arrival)
+  | dispatched(Dispatch)
+  | at_fire(Dispatch)
+  | returning
+  | out_of_service
 
 pub data Engine { home: Name, status: Status }
 
 // The area in which the engine counts as cover, if any.
 pub fn Engine.covered_area(self) -> Text? {
   if @status is :at_station(arrival) { arrival.area } else { none }
+}
+
+// The job that the engine is driving to or working on.
+pub fn Engine.dispatch(self) -> Dispatch? {
+  match @status {
+    :dispatched(dispatch) | :at_fire(dispatch) => dispatch
+    :at_station(_) | :returning | :out_of_service => none
+  }
 }
 
 pub data EngineIndexes { covers: store.Index<Text>, stands_at: store.Index<Text> }

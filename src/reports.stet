@@ -20,8 +20,28 @@ pub fn arrive_at_station(edit state: State, tx: Tx, name: Str, station: Str) {
 fn is_expected_at(engine: Engine, station: Str) -> Bool {
   match engine.status {
     :returning | :out_of_service => station == engine.home
-    :at_station(_) | :dispatched(_) => false
+    :at_station(_) | :dispatched(_) | :at_fire(_) => false
   }
+}
+
+pub fn arrive_at_fire(edit state: State, name: Str, need_id: Str) {
+  var engine = error.found(state.engines.get(name))
+  :dispatched(dispatch) = engine.status else fail not_expected()
+  if dispatch.need != need_id { fail not_expected() }
+
+  engine.status = :at_fire(dispatch)
+  state.engines.put(name, engine)
+}
+
+// The engine can't get through. Once it's at a fire, it leaves only when it's released.
+pub fn turn_back(edit state: State, tx: Tx, name: Str) {
+  var engine = error.found(state.engines.get(name))
+  :dispatched(dispatch) = engine.status
+    else fail error.conflict("The engine isn't on its way to a job.", code: "not_dispatched")
+
+  claims.drop_engine(edit state, tx, name, dispatch)
+  engine.status = :returning
+  state.engines.put(name, engine)
 }
 
 fn not_expected() -> error.Error {
@@ -32,7 +52,7 @@ fn not_expected() -> error.Error {
 // when it reports arriving at home.
 pub fn take_out_of_service(edit state: State, tx: Tx, name: Str) {
   var engine = error.found(state.engines.get(name))
-  if engine.status is :dispatched(dispatch) { claims.drop_engine(edit state, tx, name, dispatch) }
+  if engine.dispatch() is some(dispatch) { claims.drop_engine(edit state, tx, name, dispatch) }
   engine.status = :out_of_service
   state.engines.put(name, engine)
 }

@@ -6,6 +6,7 @@ import server/verbs { Verbs }
 import ../access
 import ../engines { Engine }
 import ../places { Name }
+import ../releases
 import ../reports
 import ../state { State, database }
 import ./paging { Page, Paging }
@@ -16,6 +17,8 @@ pub fn add_routes(edit router: http.Router<Text>) {
   router.read("GET /engines/:name", show)
   router.write("POST /engines/:name/arrival", report_arrival)
   router.write("POST /engines/:name/out-of-service", report_out_of_service)
+  router.write("POST /engines/:name/turn-back", report_turning_back)
+  router.write("POST /engines/:name/release", release)
 }
 
 pub data EngineView {
@@ -39,6 +42,7 @@ pub fn engine_view(name: Str, engine: Engine) -> EngineView {
       request: dispatch.need,
       expected_at: dispatch.left_at + 1m * dispatch.travel_minutes,
     }
+    :at_fire(dispatch) => EngineView { ..view, status: "at_fire", request: dispatch.need }
     :returning => EngineView { ..view, status: "returning" }
     :out_of_service => EngineView { ..view, status: "out_of_service" }
   }
@@ -69,12 +73,23 @@ fn register(caller: SignedIn<Text>, request: Request, new: NewEngine) -> Respons
   })
 }
 
-data Place is Json { station: Name }
+// In JSON, this is {"station": name} or {"fire": request id}.
+type Place = station(Name) | fire(Text)
+data NewArrival is Json { at: Place }
 
-fn report_arrival(caller: SignedIn<Text>, request: Request, name: Name, place: Place) -> Response {
+fn report_arrival(
+  caller: SignedIn<Text>,
+  request: Request,
+  name: Name,
+  new: NewArrival,
+) -> Response {
   database.write(request, caller, (state, tx) => {
     access.require_speaks_for(state, tx.user_id, name)
-    reports.arrive_at_station(edit state, tx, name, place.station)
+    match new.at {
+      :station(station) => reports.arrive_at_station(edit state, tx, name, station)
+      :fire(need_id) => reports.arrive_at_fire(edit state, name, need_id)
+    }
+
     http.json_of(200, find_view(state, name))
   })
 }
@@ -83,6 +98,22 @@ fn report_out_of_service(caller: SignedIn<Text>, request: Request, name: Name) -
   database.write(request, caller, (state, tx) => {
     access.require_speaks_for(state, tx.user_id, name)
     reports.take_out_of_service(edit state, tx, name)
+    http.json_of(200, find_view(state, name))
+  })
+}
+
+fn report_turning_back(caller: SignedIn<Text>, request: Request, name: Name) -> Response {
+  database.write(request, caller, (state, tx) => {
+    access.require_speaks_for(state, tx.user_id, name)
+    reports.turn_back(edit state, tx, name)
+    http.json_of(200, find_view(state, name))
+  })
+}
+
+fn release(caller: SignedIn<Text>, request: Request, name: Name) -> Response {
+  database.write(request, caller, (state, tx) => {
+    access.require_may_release(state, tx.user_id, name)
+    releases.release(edit state, name)
     http.json_of(200, find_view(state, name))
   })
 }

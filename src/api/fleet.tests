@@ -1,5 +1,8 @@
 import server/scenarios
-import ./scenes { arrive, cover_in, draw_map, enroll, is_refused, signed_in, with_server }
+import ./scenes {
+  arrive, arrive_at_fire, ask, with_region, cover_in, draw_map, enroll, is_refused, signed_in,
+  with_server,
+}
 
 with scenarios
 
@@ -34,5 +37,38 @@ test "only an engine's crew or its own chief reports for it" {
     }
 
     expect arrive(enroll(admin, "pine", "\{'chief':'pine'}"), "pine-1", "pine").status() == 200
+  })
+}
+
+test "a released engine is cover again only once it reports from home" {
+  with_region(region => {
+    (id, chief) = (ask(region.commander, "oak", 1), region.chief("pine"))
+    _ = region.send("pine", id, ["pine-1"])
+    expect is_refused(arrive(chief, "pine-1", "pine"), 409, "not_expected")
+    expect is_refused(arrive(chief, "pine-1", "oak"), 409, "not_expected")
+    expect is_refused(arrive_at_fire(chief, "pine-1", "another"), 409, "not_expected")
+    expect arrive_at_fire(chief, "pine-1", id).text_at("status") == "at_fire"
+    expect is_refused(chief.post("/engines/pine-1/turn-back", ""), 409, "not_dispatched")
+
+    for stranger in [chief, enroll(region.officer, "carl", "'commander'")] {
+      expect stranger.post("/engines/pine-1/release", "").status() == 403
+    }
+
+    expect region.commander.post("/engines/pine-1/release", "").text_at("status") == "returning"
+    expect is_refused(region.officer.post("/engines/pine-1/release", ""), 409, "not_assigned")
+    expect is_refused(arrive_at_fire(chief, "pine-1", id), 409, "not_expected")
+    expect region.need(id).text_at("status") == "filled" and cover_in(chief, "valley") == 3
+    expect arrive(chief, "pine-1", "pine").status() == 200 and cover_in(chief, "valley") == 4
+  })
+}
+
+test "an engine that turns back reopens its place in the request" {
+  with_region(region => {
+    id = ask(region.commander, "oak", 2)
+    claim_id = region.send("pine", id, ["pine-1", "pine-2"]).text_at("id")
+    expect region.chief("pine").post("/engines/pine-1/turn-back", "").text_at("status")
+      == "returning"
+    expect region.need(id).int_at("unfilled") == 1
+    expect region.officer.get("/claims/{claim_id}").json_at("engines") == `["pine-2"]`
   })
 }

@@ -56,7 +56,11 @@ pub fn draw_map(admin: TestClient) {
 }
 
 pub fn arrive(client: TestClient, engine: Str, station: Str) -> Reply {
-  client.post("/engines/{engine}/arrival", object("'station':'{station}'"))
+  client.post("/engines/{engine}/arrival", object("'at':\{'station':'{station}'}"))
+}
+
+pub fn arrive_at_fire(client: TestClient, engine: Str, id: Str) -> Reply {
+  client.post("/engines/{engine}/arrival", object("'at':\{'fire':'{id}'}"))
 }
 
 pub fn cover_in(client: TestClient, area: Str) -> Int {
