@@ -64,7 +64,7 @@ pub fn make(
     outcome: :waiting,
   }
 
-  distance = check(state, offer)
+  distance = check(state, offer, tx.now)
   id = tx.new_id()
   if cover.can_spare(state, offer.area, offer.engines.size) {
     accept(edit state, tx, id, offer, distance)
@@ -85,7 +85,7 @@ pub fn make(
 // A duty officer accepts a waiting claim. It has held nothing meanwhile, so it's checked again.
 pub fn override(edit state: State, edit tx: Tx, id: Str, consent: Consent) {
   offer = find_waiting(state, id)
-  distance = check(state, offer)
+  distance = check(state, offer, tx.now)
   overrides.record(edit state, edit tx, offer.area, offer.engines, Text(id), consent)
   accept(edit state, tx, id, offer, distance)
 }
@@ -120,7 +120,7 @@ fn find_waiting(state: State, id: Str) -> Claim {
 }
 
 // Fails unless the claim could be accepted now, apart from what it does to cover.
-fn check(state: State, offer: Claim) -> Distance {
+fn check(state: State, offer: Claim, now: Moment) -> Distance {
   need = error.found(state.needs.get(offer.need))
   needs.require_open(need)
   distance = Distances(state, offer.station).to(need.station)
@@ -131,7 +131,7 @@ fn check(state: State, offer: Claim) -> Distance {
 
   for name in offer.engines {
     engine = engines.known_engine(state, name)
-    if eligibility.obstacle(engine, offer.station, need, distance) is some(obstacle) {
+    if eligibility.obstacle(engine, offer.station, need, distance, now) is some(obstacle) {
       fail obstacle.refusal()
     }
   }
@@ -145,6 +145,7 @@ fn accept(edit state: State, tx: Tx, id: Str, offer: Claim, distance: Distance) 
     var engine = engines.stored(state, name)
     engine.status =
       :dispatched(Dispatch { claim_id: id, need: offer.need, left_at: tx.now, travel_minutes })
+    engine.left_for_fire = tx.now
     state.engines.put(name, engine)
   }
 

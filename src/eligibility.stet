@@ -5,14 +5,21 @@ import ./engines { Engine }
 import ./needs { Need }
 import ./reach { Distance }
 
-pub type Obstacle = not_at_station | no_route | too_far
+pub type Obstacle = not_at_station | resting | no_route | too_far
 pub Obstacle is Json
 
 // What keeps the engine from setting out from `station`, which is `distance` from the need. No
 // override lifts any of these.
-pub fn obstacle(engine: Engine, station: Str, need: Need, distance: Distance) -> Obstacle? {
+pub fn obstacle(
+  engine: Engine,
+  station: Str,
+  need: Need,
+  distance: Distance,
+  now: Moment,
+) -> Obstacle? {
   :at_station(arrival) = engine.status else return :not_at_station
   if arrival.station != station { return :not_at_station }
+  if engine.is_resting(now) { return :resting }
   minutes = distance.minutes else return :no_route
   if need.max_travel_minutes is some(limit) and minutes > limit { return :too_far }
   none
@@ -21,6 +28,7 @@ pub fn obstacle(engine: Engine, station: Str, need: Need, distance: Distance) ->
 pub fn Obstacle.refusal(self) -> error.Error {
   match self {
     :not_at_station => error.conflict("An engine isn't at your station.", code: "not_at_station")
+    :resting => error.conflict("A crew is still resting.", code: "resting")
     :no_route => error.conflict("No open road leads there.", code: "no_route")
     :too_far => error.conflict("The drive is longer than the request allows.", code: "too_far")
   }

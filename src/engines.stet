@@ -17,7 +17,15 @@ pub type Status =
   | returning
   | out_of_service
 
-pub data Engine { home: Name, status: Status }
+// `left_for_fire` is kept until the engine is at a station again, when it decides the crew's rest.
+pub data Engine {
+  home: Name,
+  status: Status,
+  left_for_fire: Moment? = none,
+  rests_until: Moment? = none,
+}
+
+pub fn Engine.is_resting(self, now: Moment) -> Bool { @rests_until is some(end) and now < end }
 
 // The area in which the engine counts as cover, if any.
 pub fn Engine.covered_area(self) -> Text? {

@@ -4,6 +4,7 @@ import server/saved_state { Tx }
 import ./claims
 import ./engines { Arrival, Engine }
 import ./places
+import ./rest
 import ./state { State }
 
 // A report names the place, so that one that's late or repeated can't be taken for the end of a
@@ -12,6 +13,11 @@ pub fn arrive_at_station(edit state: State, tx: Tx, name: Str, station: Str) {
   var engine = error.found(state.engines.get(name))
   area = places.known_station(state, station).area
   if not is_expected_at(engine, station) { fail not_expected() }
+
+  if engine.left_for_fire is some(left_at) {
+    engine.rests_until = tx.now + rest.owed_after(tx.now - left_at)
+    engine.left_for_fire = none
+  }
 
   engine.status = :at_station(Arrival { station, area, reported_by: tx.user_id, at: tx.now })
   state.engines.put(name, engine)

@@ -93,5 +93,24 @@ pub State is saved_state.Stored {
       "an override is signed by a duty officer, and never altered",
       overrides_are_signed,
     )
+
+    // Setting out is the only way to get a job, so an engine that's away can't be given a second.
+    sent_from_a_station = engines.all_changes(before.engines, (_, old_engine, new_engine) => {
+      dispatch = new_engine?.dispatch() else return true
+      old_engine?.dispatch() == some(dispatch) or old_engine?.status is some(:at_station(_))
+    })
+
+    tx.guard_rule("no engine is promised to two places at once", sent_from_a_station)
+
+    fit_to_go = engines.all_changes(before.engines, (_, old_engine, new_engine) => {
+      dispatch = new_engine?.dispatch() else return true
+      engine = old_engine else return false
+      if engine.dispatch() == some(dispatch) { return true }
+      need = needs.get(dispatch.need) else return false
+      (engine.rests_until else tx.now) <= tx.now
+        and dispatch.travel_minutes <= (need.max_travel_minutes else dispatch.travel_minutes)
+    })
+
+    tx.guard_rule("an engine sets out rested, and within the request's travel time", fit_to_go)
   }
 }

@@ -1,15 +1,34 @@
 // These tests break each rule in `State.rules` on purpose. The routes never do, so nothing else
 // would notice if a rule were weakened or removed.
-import ./engines { Arrival, Status }
+import ./engines { Arrival, Dispatch, Status }
+import ./needs { Fire }
 
-// The valley needs one engine, and has pine-1 and pine-2. pine-3 is on its way home.
+// The valley needs one engine, and has pine-1 and pine-2. pine-3 is on its way home, pine-4 is on
+// its way to the Elk fire, and pine-5 is resting in the ridge.
 fn valley() -> State {
   var state = State {}
   state.people.put("olga", Person { name: "olga", role: :duty_officer })
   state.people.put("pat", Person { name: "pat", role: :chief("pine") })
   state.areas.put("valley", Area { district: "north", minimum_cover: 1 })
+  state.areas.put("ridge", Area { district: "north", minimum_cover: 0 })
   state.stations.put("pine", Station { area: "valley" })
   for name in ["pine-1", "pine-2"] { state.engines.put(name, standing("valley", "pat")) }
+  state.engines.put("pine-4", Engine { ..standing("valley", "pat"), status: sent("earlier", 5) })
+  state.engines.put("pine-5", Engine {
+    ..standing("ridge", "pat"),
+    rests_until: Moment.epoch() + 1ms,
+  })
+
+  state.needs.put("elk", Need {
+    purpose: :fire(Fire { incident: "Elk", commander: "cora" }),
+    station: "pine",
+    area: "valley",
+    wanted: 2,
+    max_travel_minutes: 30,
+    posted_at: Moment.epoch(),
+    ring_since: Moment.epoch(),
+  })
+
   state.overrides.put(("valley", "earlier"), signed_by("olga"))
   state.engines.put("pine-3", Engine { home: "pine", status: :returning })
   state
@@ -20,6 +39,10 @@ fn standing(area: Str, reported_by: Str) -> Engine {
     home: "pine",
     status: :at_station(Arrival { station: "pine", area, reported_by, at: Moment.epoch() }),
   }
+}
+
+fn sent(claim_id: Str, travel_minutes: Int) -> Status {
+  :dispatched(Dispatch { claim_id, need: "elk", left_at: Moment.epoch(), travel_minutes })
 }
 
 fn signed_by(officer: Str) -> Override {
@@ -115,4 +138,16 @@ test "an override can't be forged, altered or removed" {
     .contains("never altered")
   expect broken_rule("olga", state => state.overrides.remove(("valley", "earlier")))
     .contains("never altered")
+}
+
+test "only a rested engine at a station sets out, and only if it's near enough" {
+  expect broken_rule("pat", state => send_away(edit state, ["pine-1"], sent("c", 30))) == ""
+  expect broken_rule("pat", state => send_away(edit state, ["pine-1"], sent("c", 31)))
+    .contains("travel time")
+  expect broken_rule("pat", state => send_away(edit state, ["pine-5"], sent("c", 5)))
+    .contains("rested")
+  expect broken_rule(
+    "pat",
+    state => send_away(edit state, [each("pine-3", "pine-4")], sent("c", 5)),
+  ).contains("two places")
 }

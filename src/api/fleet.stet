@@ -8,6 +8,7 @@ import ../engines { Engine }
 import ../places { Name }
 import ../releases
 import ../reports
+import ../rest { RestMinutes }
 import ../state { State, database }
 import ./paging { Page, Paging }
 
@@ -19,6 +20,7 @@ pub fn add_routes(edit router: http.Router<Text>) {
   router.write("POST /engines/:name/out-of-service", report_out_of_service)
   router.write("POST /engines/:name/turn-back", report_turning_back)
   router.write("POST /engines/:name/release", release)
+  router.write("PUT /engines/:name/rest", set_rest)
 }
 
 pub data EngineView {
@@ -28,12 +30,13 @@ pub data EngineView {
   station: Text? = none,
   request: Text? = none,
   expected_at: Moment? = none,
+  rests_until: Moment?,
 }
 
 pub EngineView is Json
 
 pub fn engine_view(name: Str, engine: Engine) -> EngineView {
-  view = EngineView { name, home: engine.home, status: "" }
+  view = EngineView { name, home: engine.home, status: "", rests_until: engine.rests_until }
   match engine.status {
     :at_station(arrival) => EngineView { ..view, status: "at_station", station: arrival.station }
     :dispatched(dispatch) => EngineView {
@@ -114,6 +117,16 @@ fn release(caller: SignedIn<Text>, request: Request, name: Name) -> Response {
   database.write(request, caller, (state, tx) => {
     access.require_may_release(state, tx.user_id, name)
     releases.release(edit state, name)
+    http.json_of(200, find_view(state, name))
+  })
+}
+
+data NewRest is Json { minutes: RestMinutes }
+
+fn set_rest(caller: SignedIn<Text>, request: Request, name: Name, new: NewRest) -> Response {
+  database.write(request, caller, (state, tx) => {
+    access.require_chief_of(state, tx.user_id, error.found(state.engines.get(name)).home)
+    rest.set(edit state, tx.now, name, new.minutes)
     http.json_of(200, find_view(state, name))
   })
 }

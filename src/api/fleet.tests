@@ -1,4 +1,4 @@
-import server/scenarios
+import server/scenarios { wait }
 import ./scenes {
   arrive, arrive_at_fire, ask, with_region, cover_in, draw_map, enroll, is_refused, signed_in,
   with_server,
@@ -70,5 +70,39 @@ test "an engine that turns back reopens its place in the request" {
       == "returning"
     expect region.need(id).int_at("unfilled") == 1
     expect region.officer.get("/claims/{claim_id}").json_at("engines") == `["pine-2"]`
+  })
+}
+
+test "a crew rests for half of its time away, and is cover meanwhile" {
+  with_region(region => {
+    (id, chief) = (ask(region.commander, "oak", 5), region.chief("pine"))
+    _ = region.send("pine", id, ["pine-1"])
+    wait(3h)
+    _ = region.commander.post("/engines/pine-1/release", "")
+    expect is_refused(chief.put("/engines/pine-1/rest", `{"minutes":0}`), 409, "not_at_station")
+    wait(1h)
+    _ = arrive(chief, "pine-1", "pine")
+    expect cover_in(chief, "valley") == 4
+
+    // A spell out of service doesn't cut the rest short.
+    _ = chief.post("/engines/pine-1/out-of-service", "")
+    _ = arrive(chief, "pine-1", "pine")
+    wait(119m)
+    expect is_refused(region.send("pine", id, ["pine-1"]), 409, "resting")
+    wait(2m)
+    expect region.send("pine", id, ["pine-1"]).status() == 201
+  })
+}
+
+test "a chief stands a crew down, which no override lifts, or puts a fresh one on" {
+  with_region(region => {
+    region.set_minimum("valley", 4)
+    (id, chief) = (ask(region.commander, "oak", 5), region.chief("pine"))
+    claim_id = region.send("pine", id, ["pine-1"]).text_at("id")
+    expect region.chief("oak").put("/engines/pine-1/rest", `{"minutes":60}`).status() == 403
+    expect chief.put("/engines/pine-1/rest", `{"minutes":60}`).status() == 200
+    expect is_refused(scenes.approve(region.officer, claim_id, 0), 409, "resting")
+    _ = chief.put("/engines/pine-1/rest", `{"minutes":0}`)
+    expect scenes.approve(region.officer, claim_id, 0).status() == 200
   })
 }
