@@ -12,6 +12,7 @@ import ./overrides { Consent }
 import ./places { Name }
 import ./reach { Distance, Distances }
 import ./state { State }
+import ./widening
 
 pub type EngineNames = List<Name>
   where 1 <= it.size <= 100 and Set.of(it).size == it.size, "must name 1 to 100 different engines"
@@ -57,7 +58,7 @@ pub fn make(
   offer = Claim {
     need: need_id,
     station,
-    area: places.known_station(state, station).area,
+    area: places.area_of(state, station),
     chief: access.person(state, tx.user_id).name,
     made_at: tx.now,
     engines: names,
@@ -154,6 +155,7 @@ fn accept(edit state: State, tx: Tx, id: Str, offer: Claim, distance: Distance) 
   state.needs.put(offer.need, need)
   state.claims.put(id, Claim { ..offer, outcome: :accepted })
   lapse_excess(edit state, offer.need)
+  widening.if_nobody_can_help(edit state, tx.now, offer.need)
 }
 
 // Takes an engine that can't do its job out of its claim, so that another may be sent instead.
@@ -167,4 +169,5 @@ pub fn drop_engine(edit state: State, tx: Tx, name: Str, dispatch: Dispatch) {
   need.filled -= 1
   state.needs.put(offer.need, need)
   state.claims.put(dispatch.claim_id, offer)
+  widening.if_nobody_can_help(edit state, tx.now, dispatch.need)
 }

@@ -7,6 +7,7 @@ import ./claims
 import ./places { Name }
 import ./reach { Distance, Ring }
 import ./state { State }
+import ./widening
 
 pub type EngineCount = Int where 1 <= it <= 100
 pub type TravelLimit = Int where 1 <= it <= 10_080
@@ -28,6 +29,7 @@ pub data Need {
   posted_at: Moment,
   ring: Ring = :area,
   ring_since: Moment,
+  declined_by: List<Name> = [],
   filled: Size = 0,
   is_closed: Bool = false,
 } where filled <= wanted
@@ -47,6 +49,10 @@ pub fn Need.unfilled(self) -> Int {
 }
 
 pub fn Need.has_reached(self, distance: Distance) -> Bool { distance.ring.rank <= @ring.rank }
+
+pub fn Need.was_declined_by(self, station: Str) -> Bool {
+  @declined_by.any(name => name == station)
+}
 
 pub const time_per_ring = 10m
 
@@ -106,6 +112,7 @@ pub fn post_fire(edit state: State, edit tx: Tx, order: Order) -> Text {
     ring_since: tx.now,
   })
 
+  widening.if_nobody_can_help(edit state, tx.now, id)
   id
 }
 

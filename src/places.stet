@@ -49,3 +49,8 @@ pub fn known_station(state: State, name: Str) -> Station {
 pub fn area_named(state: State, name: Str) -> Area {
   state.areas.get(name) else panic("areas are never removed")
 }
+
+// The area of a station that a stored row names.
+pub fn area_of(state: State, station: Str) -> Name {
+  (state.stations.get(station) else panic("stations are never removed")).area
+}

@@ -18,7 +18,7 @@ pub Ring is Json
 pub data Distance { ring: Ring, minutes: Int? }
 
 // The distances from one station to all of the others.
-pub type Distances { to_station: Map<Text, Distance> }
+pub type Distances { pub readonly to_station: Map<Text, Distance> }
 
 pub fn Distances.new(state: State, origin: Str) -> Distances {
   locations = locate_stations(state)

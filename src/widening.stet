@@ -1,15 +1,63 @@
 // Opening a need to stations that are farther away. A need never narrows again.
+import error
 import server/saved_state { Tx }
-import ./needs
+import ./cover
+import ./eligibility
+import ./needs { Need }
+import ./places { Name }
+import ./reach { Distance, Distances, Ring }
 import ./state { State }
 
 // The step that runs when a need's `widens_at` has come.
-pub fn on_time(edit state: State, edit _tx: Tx, id: Str) {
+pub fn on_time(edit state: State, edit tx: Tx, id: Str) {
   var need = needs.stored(state, id)
 
   // The next ring's time counts from when this one was due, so that a need catches up after the
   // server has been down.
   need.ring_since = need.widens_at() else panic("the need is due")
   need.ring = need.ring.wider else panic("a need that's due has a wider ring")
+  need.ring = ring_with_help(state, need, tx.now)
   state.needs.put(id, need)
+}
+
+// A station that has declined may still change its mind and claim.
+pub fn decline(edit state: State, now: Moment, id: Str, station: Name) {
+  var need = error.found(state.needs.get(id))
+  needs.require_open(need)
+  needs.require_reached(need, Distances(state, station).to(need.station))
+  need.declined_by.push_unique(station)
+  state.needs.put(id, need)
+  if_nobody_can_help(edit state, now, id)
+}
+
+// Widens a need at once, if no station that it has reached is worth waiting for.
+pub fn if_nobody_can_help(edit state: State, now: Moment, id: Str) {
+  need = needs.stored(state, id)
+  if need.widens_at() is none { return }
+  ring = ring_with_help(state, need, now)
+  if ring != need.ring { state.needs.put(id, Need { ..need, ring, ring_since: now }) }
+}
+
+// The nearest ring, from the need's own outward, that takes in a station which could help.
+fn ring_with_help(state: State, need: Need, now: Moment) -> Ring {
+  claim result.rank >= need.ring.rank
+
+  var nearest = Ring.everywhere
+  for station, distance in Distances(state, need.station).to_station {
+    if distance.ring.rank < nearest.rank and could_help(state, station, need, distance, now) {
+      nearest = distance.ring
+    }
+  }
+
+  if nearest.rank > need.ring.rank { nearest } else { need.ring }
+}
+
+// A station that would need an override isn't waited for, since engines from farther away are what
+// spares its area.
+fn could_help(state: State, station: Str, need: Need, distance: Distance, now: Moment) -> Bool {
+  not need.was_declined_by(station)
+    and cover.can_spare(state, places.area_of(state, station), 1)
+    and cover.engines_at(state, station).any(((_, engine)) => {
+      eligibility.obstacle(engine, station, need, distance, now) is none
+    })
 }

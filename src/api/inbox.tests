@@ -1,5 +1,5 @@
 import server/scenarios { kill, start, wait }
-import ./scenes { Region, ask, with_region }
+import ./scenes { Region, ask, is_refused, with_region }
 
 with scenarios
 
@@ -36,5 +36,36 @@ test "a request catches up on the time that the server was down" {
     start([])
     wait(5s)
     expect region.commander.get("/requests/{id}").text_at("open_to") == "neighbors"
+  })
+}
+
+test "a request widens at once when everyone in reach has declined or sent all that they have" {
+  with_region(region => {
+    id = ask(region.commander, "pine", 5)
+    expect is_refused(region.chief("crag").post("/requests/{id}/decline", ""), 409, "not_in_reach")
+    expect region.chief("oak").post("/requests/{id}/decline", "").text_at("open_to") == "area"
+    _ = region.send("pine", id, ["pine-1", "pine-2"])
+    expect region.need(id).text_at("open_to") == "district"
+
+    // The new ring gets its full ten minutes.
+    wait(9m)
+    expect region.chief("crag").post("/requests/{id}/decline", "").text_at("open_to") == "neighbors"
+    wait(9m)
+    expect region.need(id).text_at("open_to") == "neighbors"
+    expect region.send("oak", id, ["oak-1"]).status() == 201
+  })
+}
+
+test "nobody waits for stations that are at their minimum, or whose crews are resting" {
+  with_region(region => {
+    region.set_minimum("valley", 4)
+    _ = region.chief("crag").put("/engines/crag-1/rest", `{"minutes":60}`)
+    expect region.need(ask(region.commander, "pine", 5)).text_at("open_to") == "district"
+    inbox = region.chief("crag").get("/stations/crag/requests")
+    expect inbox.json_at("items.0.ready") == `["crag-2"]` and inbox.int_at("items.0.spare") == 2
+    expect inbox.text_at("items.0.held.crag-1") == "resting"
+
+    _ = region.chief("crag").put("/engines/crag-2/rest", `{"minutes":60}`)
+    expect region.need(ask(region.commander, "pine", 5)).text_at("open_to") == "neighbors"
   })
 }

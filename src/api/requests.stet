@@ -5,8 +5,10 @@ import server/http { Created, Reply, Request, Response, SignedIn }
 import server/verbs { Verbs }
 import ../access
 import ../needs { Need, Order, Progress }
+import ../places { Name }
 import ../reach { Ring }
 import ../state { State, database }
+import ../widening
 import ./paging { Page, Paging }
 
 pub fn add_routes(edit router: http.Router<Text>) {
@@ -14,6 +16,7 @@ pub fn add_routes(edit router: http.Router<Text>) {
   router.write("POST /requests", post)
   router.read("GET /requests/:id", show)
   router.write("POST /requests/:id/close", close)
+  router.write("POST /requests/:id/decline", decline)
 }
 
 pub data NeedView {
@@ -30,6 +33,7 @@ pub data NeedView {
   posted_at: Moment,
   open_to: Ring,
   widens_at: Moment?,
+  declined_by: List<Name>,
 }
 
 pub NeedView is Json
@@ -49,6 +53,7 @@ pub fn need_view(id: Str, need: Need) -> NeedView {
     posted_at: need.posted_at,
     open_to: need.ring,
     widens_at: need.widens_at(),
+    declined_by: need.declined_by,
   }
 }
 
@@ -79,6 +84,13 @@ fn close(caller: SignedIn<Text>, request: Request, id: Str) -> Response {
   database.write(request, caller, (state, tx) => {
     access.require_commands(state, tx.user_id, error.found(state.needs.get(id)))
     needs.close(edit state, id)
+    http.json_of(200, find_view(state, id))
+  })
+}
+
+fn decline(caller: SignedIn<Text>, request: Request, id: Str) -> Response {
+  database.write(request, caller, (state, tx) => {
+    widening.decline(edit state, tx.now, id, access.own_station(state, tx.user_id))
     http.json_of(200, find_view(state, id))
   })
 }
