@@ -5,8 +5,9 @@ import server/saved_state { Tx }
 import server/store
 import ./access
 import ./cover
+import ./cover_jobs
 import ./eligibility
-import ./engines { Dispatch }
+import ./engines { Dispatch, Post }
 import ./needs
 import ./overrides { Consent }
 import ./places { Name }
@@ -68,7 +69,7 @@ pub fn make(
   distance = check(state, offer, tx.now)
   id = tx.new_id()
   if cover.can_spare(state, offer.area, offer.engines.size) {
-    accept(edit state, tx, id, offer, distance)
+    accept(edit state, edit tx, id, offer, distance)
   } else {
     if waiting_for(state, need_id).any(((_, other)) => other.station == station) {
       fail error.conflict(
@@ -88,7 +89,7 @@ pub fn override(edit state: State, edit tx: Tx, id: Str, consent: Consent) {
   offer = find_waiting(state, id)
   distance = check(state, offer, tx.now)
   overrides.record(edit state, edit tx, offer.area, offer.engines, Text(id), consent)
-  accept(edit state, tx, id, offer, distance)
+  accept(edit state, edit tx, id, offer, distance)
 }
 
 pub fn refuse(edit state: State, id: Str) {
@@ -140,22 +141,32 @@ fn check(state: State, offer: Claim, now: Moment) -> Distance {
   distance
 }
 
-fn accept(edit state: State, tx: Tx, id: Str, offer: Claim, distance: Distance) {
-  travel_minutes = distance.minutes else panic("`check` found a route")
+fn accept(edit state: State, edit tx: Tx, id: Str, offer: Claim, distance: Distance) {
+  var need = needs.stored(state, offer.need)
+  dispatch = Dispatch {
+    claim_id: id,
+    need: offer.need,
+    destination: match need.purpose {
+      :fire(_) => :fire
+      :cover => :cover(Post { station: need.station, area: need.area })
+    },
+    left_at: tx.now,
+    travel_minutes: distance.minutes else panic("`check` found a route"),
+  }
+
   for name in offer.engines {
     var engine = engines.stored(state, name)
-    engine.status =
-      :dispatched(Dispatch { claim_id: id, need: offer.need, left_at: tx.now, travel_minutes })
-    engine.left_for_fire = tx.now
+    engine.status = :dispatched(dispatch)
+    if dispatch.destination is :fire { engine.left_for_fire = tx.now }
     state.engines.put(name, engine)
   }
 
-  var need = needs.stored(state, offer.need)
   need.filled += offer.engines.size
   state.needs.put(offer.need, need)
   state.claims.put(id, Claim { ..offer, outcome: :accepted })
   lapse_excess(edit state, offer.need)
   widening.if_nobody_can_help(edit state, tx.now, offer.need)
+  cover_jobs.review(edit state, edit tx, offer.area)
 }
 
 // Takes an engine that can't do its job out of its claim, so that another may be sent instead.

@@ -14,6 +14,15 @@ pub fn minimum(state: State, area: Str) -> Int { places.area_named(state, area).
 
 pub fn spare(state: State, area: Str) -> Int { max(in_area(state, area) - minimum(state, area), 0) }
 
+pub fn shortfall(state: State, area: Str) -> Int {
+  max(minimum(state, area) - in_area(state, area), 0)
+}
+
+// The engines that are driving to the area on cover jobs. They aren't cover yet.
+pub fn heading_for(state: State, area: Str) -> Int {
+  state.engines.count_by(it => it.heads_for_area, area)
+}
+
 // Whether the area would still have its minimum if that many engines left.
 pub fn can_spare(state: State, area: Str, engines: Size) -> Bool {
   in_area(state, area) - engines >= minimum(state, area)

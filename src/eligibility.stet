@@ -5,7 +5,7 @@ import ./engines { Engine }
 import ./needs { Need }
 import ./reach { Distance }
 
-pub type Obstacle = not_at_station | resting | no_route | too_far
+pub type Obstacle = not_at_station | same_area | resting | no_route | too_far
 pub Obstacle is Json
 
 // What keeps the engine from setting out from `station`, which is `distance` from the need. No
@@ -19,6 +19,7 @@ pub fn obstacle(
 ) -> Obstacle? {
   :at_station(arrival) = engine.status else return :not_at_station
   if arrival.station != station { return :not_at_station }
+  if need.purpose is :cover and arrival.area == need.area { return :same_area }
   if engine.is_resting(now) { return :resting }
   minutes = distance.minutes else return :no_route
   if need.max_travel_minutes is some(limit) and minutes > limit { return :too_far }
@@ -28,6 +29,7 @@ pub fn obstacle(
 pub fn Obstacle.refusal(self) -> error.Error {
   match self {
     :not_at_station => error.conflict("An engine isn't at your station.", code: "not_at_station")
+    :same_area => error.conflict("A move within the area adds no cover.", code: "same_area")
     :resting => error.conflict("A crew is still resting.", code: "resting")
     :no_route => error.conflict("No open road leads there.", code: "no_route")
     :too_far => error.conflict("The drive is longer than the request allows.", code: "too_far")

@@ -7,8 +7,17 @@ import ./state { State }
 // A report that an engine has reached a station. Nothing else makes an engine count as cover.
 pub data Arrival { station: Text, area: Text, reported_by: Text, at: Moment }
 
+pub data Post { station: Text, area: Text }
+pub type Destination = fire | cover(Post)
+
 // An engine's trip to meet a need.
-pub data Dispatch { claim_id: Text, need: Text, left_at: Moment, travel_minutes: Int }
+pub data Dispatch {
+  claim_id: Text,
+  need: Text,
+  destination: Destination,
+  left_at: Moment,
+  travel_minutes: Int,
+}
 
 pub type Status =
   | at_station(Arrival)
@@ -32,6 +41,18 @@ pub fn Engine.covered_area(self) -> Text? {
   if @status is :at_station(arrival) { arrival.area } else { none }
 }
 
+// The station that the engine is driving to on a cover job.
+pub fn Engine.heading_for(self) -> Post? {
+  if @status is :dispatched(dispatch) and dispatch.destination is :cover(post) {
+    post
+  } else {
+    none
+  }
+}
+
+// The area that would need another engine if it lost this one.
+pub fn Engine.relied_on_by(self) -> Text? { @covered_area() else @heading_for()?.area }
+
 // The job that the engine is driving to or working on.
 pub fn Engine.dispatch(self) -> Dispatch? {
   match @status {
@@ -40,7 +61,13 @@ pub fn Engine.dispatch(self) -> Dispatch? {
   }
 }
 
-pub data EngineIndexes { covers: store.Index<Text>, stands_at: store.Index<Text> }
+pub data EngineIndexes {
+  covers: store.Index<Text>,
+  stands_at: store.Index<Text>,
+  heads_for_area: store.Index<Text>,
+  heads_for_station: store.Index<Text>,
+  home: store.Index<Text>,
+}
 
 pub EngineIndexes is store.Indexes<Text, Engine> {
   fn add_keys(edit self, _name: Text, engine: Engine) {
@@ -48,6 +75,13 @@ pub EngineIndexes is store.Indexes<Text, Engine> {
       @covers.add(arrival.area)
       @stands_at.add(arrival.station)
     }
+
+    if engine.heading_for() is some(post) {
+      @heads_for_area.add(post.area)
+      @heads_for_station.add(post.station)
+    }
+
+    @home.add(engine.home)
   }
 }
 

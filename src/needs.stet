@@ -16,7 +16,7 @@ pub type Remark = Text where not it.is_blank() and it.size <= 500, "must have 1 
 // `commander` is a member's id.
 pub data Fire { incident: Remark, commander: Text }
 
-pub type Purpose = fire(Fire)
+pub type Purpose = fire(Fire) | cover
 
 // Travel times are measured to `station`, which for a fire is the nearest one. `filled` is the
 // number of engines in accepted claims.
@@ -64,6 +64,8 @@ pub fn Need.widens_at(self) -> Moment? {
 pub data NeedIndexes {
   open_since: store.Index<Moment>,
   open_for: store.Index<Text>,
+  cover_area: store.Index<Text>,
+  cover_station: store.Index<Text>,
   widens: store.Due,
 }
 
@@ -74,6 +76,10 @@ pub NeedIndexes is store.Indexes<Text, Need> {
     @widens.add(need.widens_at())
     match need.purpose {
       :fire(fire) => @open_for.add(fire.commander)
+      :cover => {
+        @cover_area.add(need.area)
+        @cover_station.add(need.station)
+      }
     }
   }
 }
@@ -116,9 +122,17 @@ pub fn post_fire(edit state: State, edit tx: Tx, order: Order) -> Text {
   id
 }
 
+pub fn close_fire(edit state: State, id: Str) {
+  if error.found(state.needs.get(id)).purpose is :cover {
+    fail error.conflict("A cover job closes when its area has its minimum.", code: "cover_job")
+  }
+
+  close(edit state, id)
+}
+
 // Stops asking for engines. Those that were already sent stay until they're released.
 pub fn close(edit state: State, id: Str) {
-  var need = error.found(state.needs.get(id))
+  var need = stored(state, id)
   need.is_closed = true
   state.needs.put(id, need)
   claims.lapse_excess(edit state, id)

@@ -1,5 +1,8 @@
 // The map. Each station is in one area, and each area is in one district.
 import error
+import server/saved_state { Tx }
+import server/store
+import ./cover_jobs
 import ./state { State }
 
 const name_bytes = ascii_set_where(c => c is 'a'..='z' | '0'..='9' | '-')
@@ -14,19 +17,26 @@ pub type MinimumCover = Int where 0 <= it <= 50
 pub data Area { district: Name, minimum_cover: MinimumCover }
 pub data Station { area: Name }
 
+pub data StationIndexes { area: store.Index<Text> }
+
+pub StationIndexes is store.Indexes<Text, Station> {
+  fn add_keys(edit self, _name: Text, station: Station) { @area.add(station.area) }
+}
+
 pub const max_areas = 1_000
 pub const max_stations = 1_000
 
-pub fn put_area(edit state: State, name: Name, take area: Area) {
+pub fn put_area(edit state: State, edit tx: Tx, name: Name, take area: Area) {
   if not state.areas.has(name) and state.areas.size() >= max_areas {
     fail error.conflict("The map has too many areas.", code: "too_many")
   }
 
   state.areas.put(name, area)
+  cover_jobs.review(edit state, edit tx, name)
 }
 
 // A station never changes its area, since that would move cover without any engine arriving.
-pub fn add_station(edit state: State, name: Name, take station: Station) {
+pub fn add_station(edit state: State, edit tx: Tx, name: Name, station: Station) {
   if not state.areas.has(station.area) {
     fail error.bad_request("There's no such area.", code: "unknown_area")
   }
@@ -37,6 +47,7 @@ pub fn add_station(edit state: State, name: Name, take station: Station) {
   }
 
   state.stations.insert(name, station)
+  cover_jobs.review(edit state, edit tx, station.area)
 }
 
 // Checks a station that a request's body names.

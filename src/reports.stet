@@ -2,14 +2,15 @@
 import error
 import server/saved_state { Tx }
 import ./claims
-import ./engines { Arrival, Engine }
+import ./cover_jobs
+import ./engines { Arrival, Engine, Status }
 import ./places
 import ./rest
 import ./state { State }
 
 // A report names the place, so that one that's late or repeated can't be taken for the end of a
 // later trip.
-pub fn arrive_at_station(edit state: State, tx: Tx, name: Str, station: Str) {
+pub fn arrive_at_station(edit state: State, edit tx: Tx, name: Str, station: Str) {
   var engine = error.found(state.engines.get(name))
   area = places.known_station(state, station).area
   if not is_expected_at(engine, station) { fail not_expected() }
@@ -21,32 +22,23 @@ pub fn arrive_at_station(edit state: State, tx: Tx, name: Str, station: Str) {
 
   engine.status = :at_station(Arrival { station, area, reported_by: tx.user_id, at: tx.now })
   state.engines.put(name, engine)
+  cover_jobs.review(edit state, edit tx, area)
 }
 
 fn is_expected_at(engine: Engine, station: Str) -> Bool {
   match engine.status {
     :returning | :out_of_service => station == engine.home
-    :at_station(_) | :dispatched(_) | :at_fire(_) => false
+    :dispatched(dispatch) => dispatch.destination is :cover(post) and post.station == station
+    :at_station(_) | :at_fire(_) => false
   }
 }
 
 pub fn arrive_at_fire(edit state: State, name: Str, need_id: Str) {
   var engine = error.found(state.engines.get(name))
   :dispatched(dispatch) = engine.status else fail not_expected()
-  if dispatch.need != need_id { fail not_expected() }
+  if dispatch.need != need_id or dispatch.destination is not :fire { fail not_expected() }
 
   engine.status = :at_fire(dispatch)
-  state.engines.put(name, engine)
-}
-
-// The engine can't get through. Once it's at a fire, it leaves only when it's released.
-pub fn turn_back(edit state: State, tx: Tx, name: Str) {
-  var engine = error.found(state.engines.get(name))
-  :dispatched(dispatch) = engine.status
-    else fail error.conflict("The engine isn't on its way to a job.", code: "not_dispatched")
-
-  claims.drop_engine(edit state, tx, name, dispatch)
-  engine.status = :returning
   state.engines.put(name, engine)
 }
 
@@ -54,11 +46,25 @@ fn not_expected() -> error.Error {
   error.conflict("The engine isn't on its way there.", code: "not_expected")
 }
 
+// The engine can't get through. Once it's at a fire, it leaves only when it's released.
+pub fn turn_back(edit state: State, edit tx: Tx, name: Str) {
+  if error.found(state.engines.get(name)).status is not :dispatched(_) {
+    fail error.conflict("The engine isn't on its way to a job.", code: "not_dispatched")
+  }
+
+  drop_out(edit state, edit tx, name, :returning)
+}
+
 // A breakdown is a fact and not a choice, so it needs no override. The engine is back in service
 // when it reports arriving at home.
-pub fn take_out_of_service(edit state: State, tx: Tx, name: Str) {
-  var engine = error.found(state.engines.get(name))
+pub fn take_out_of_service(edit state: State, edit tx: Tx, name: Str) {
+  drop_out(edit state, edit tx, name, :out_of_service)
+}
+
+// Takes the engine off whatever it was doing, and asks for another in its place.
+fn drop_out(edit state: State, edit tx: Tx, name: Str, status: Status) {
+  engine = error.found(state.engines.get(name))
+  state.engines.put(name, Engine { ..engine, status })
   if engine.dispatch() is some(dispatch) { claims.drop_engine(edit state, tx, name, dispatch) }
-  engine.status = :out_of_service
-  state.engines.put(name, engine)
+  cover_jobs.review_without(edit state, edit tx, engine)
 }

@@ -7,13 +7,13 @@ import ./engines { Engine, EngineIndexes }
 import ./needs { Need, NeedIndexes }
 import ./overrides { Override, OverrideIndexes }
 import ./people { Person, administrator_rank }
-import ./places { Area, Name, Station }
+import ./places { Area, Name, Station, StationIndexes }
 import ./roads { RoadMinutes }
 
 pub type State {
   pub people: store.Table<Text, Person> = store.Table(),  // by member id
   pub areas: store.Table<Text, Area> = store.Table(),
-  pub stations: store.Table<Text, Station> = store.Table(),
+  pub stations: store.Table<Text, Station, store.InMemory, StationIndexes> = store.Table(),
   pub roads: store.Table<(Text, Text), RoadMinutes> = store.Table(),  // by their two stations
   pub engines: store.Table<Text, Engine, store.InMemory, EngineIndexes> = store.Table(),
   pub needs: store.Table<Text, Need, store.InMemory, NeedIndexes> = store.Table(),
@@ -112,5 +112,26 @@ pub State is saved_state.Stored {
     })
 
     tx.guard_rule("an engine sets out rested, and within the request's travel time", fit_to_go)
+
+    gaps_have_jobs = areas.all_changes(before.areas, (area, _, _) => after.has_enough_jobs(area))
+      and stations.all_new_values(
+        before.stations,
+        station => station.area,
+        area => after.has_enough_jobs(area),
+      )
+      and needs.all_old_rows(before.needs, need => after.has_enough_jobs(need.area))
+      and engines.all_old_rows(before.engines, engine => {
+        after.has_enough_jobs(engine.relied_on_by() else return true)
+      })
+
+    tx.guard_rule("an area has a cover job for each engine that it lacks", gaps_have_jobs)
   }
+}
+
+fn State.has_enough_jobs(self, area: Str) -> Bool {
+  if @stations.count_by(it => it.area, area) == 0 { return true }
+  planned = @engines.count_by(it => it.covers, area)
+    + @engines.count_by(it => it.heads_for_area, area)
+    + @needs.count_by(it => it.cover_area, area)
+  @areas.get(area) is some(found) and planned >= found.minimum_cover
 }

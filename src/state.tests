@@ -1,5 +1,6 @@
 // These tests break each rule in `State.rules` on purpose. The routes never do, so nothing else
 // would notice if a rule were weakened or removed.
+import ./cover_jobs
 import ./engines { Arrival, Dispatch, Status }
 import ./needs { Fire }
 
@@ -42,7 +43,13 @@ fn standing(area: Str, reported_by: Str) -> Engine {
 }
 
 fn sent(claim_id: Str, travel_minutes: Int) -> Status {
-  :dispatched(Dispatch { claim_id, need: "elk", left_at: Moment.epoch(), travel_minutes })
+  :dispatched(Dispatch {
+    claim_id,
+    need: "elk",
+    destination: :fire,
+    left_at: Moment.epoch(),
+    travel_minutes,
+  })
 }
 
 fn signed_by(officer: Str) -> Override {
@@ -109,6 +116,8 @@ test "a claim is counted toward its request" {
 
 fn send_away(edit state: State, names: [Text], status: Status = :returning) {
   for name in names { state.engines.put(name, Engine { home: "pine", status }) }
+  var tx = saved_state.fake_tx("", Moment.epoch())
+  cover_jobs.review(edit state, edit tx, "valley")
 }
 
 test "the last engine leaves only by a breakdown, or with a new override for its area" {
@@ -150,4 +159,17 @@ test "only a rested engine at a station sets out, and only if it's near enough" 
     "pat",
     state => send_away(edit state, [each("pine-3", "pine-4")], sent("c", 5)),
   ).contains("two places")
+}
+
+test "an area can't be left short without a cover job" {
+  expect broken_rule("olga", state => state.areas.put("valley", Area {
+    district: "north",
+    minimum_cover: 3,
+  })).contains("cover job")
+
+  expect broken_rule("pat", state => {
+    for name in ["pine-1", "pine-2"] {
+      state.engines.put(name, Engine { home: "pine", status: :out_of_service })
+    }
+  }).contains("cover job")
 }

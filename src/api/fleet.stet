@@ -89,7 +89,7 @@ fn report_arrival(
   database.write(request, caller, (state, tx) => {
     access.require_speaks_for(state, tx.user_id, name)
     match new.at {
-      :station(station) => reports.arrive_at_station(edit state, tx, name, station)
+      :station(station) => reports.arrive_at_station(edit state, edit tx, name, station)
       :fire(need_id) => reports.arrive_at_fire(edit state, name, need_id)
     }
 
@@ -100,7 +100,7 @@ fn report_arrival(
 fn report_out_of_service(caller: SignedIn<Text>, request: Request, name: Name) -> Response {
   database.write(request, caller, (state, tx) => {
     access.require_speaks_for(state, tx.user_id, name)
-    reports.take_out_of_service(edit state, tx, name)
+    reports.take_out_of_service(edit state, edit tx, name)
     http.json_of(200, find_view(state, name))
   })
 }
@@ -108,7 +108,7 @@ fn report_out_of_service(caller: SignedIn<Text>, request: Request, name: Name) -
 fn report_turning_back(caller: SignedIn<Text>, request: Request, name: Name) -> Response {
   database.write(request, caller, (state, tx) => {
     access.require_speaks_for(state, tx.user_id, name)
-    reports.turn_back(edit state, tx, name)
+    reports.turn_back(edit state, edit tx, name)
     http.json_of(200, find_view(state, name))
   })
 }
@@ -116,7 +116,7 @@ fn report_turning_back(caller: SignedIn<Text>, request: Request, name: Name) -> 
 fn release(caller: SignedIn<Text>, request: Request, name: Name) -> Response {
   database.write(request, caller, (state, tx) => {
     access.require_may_release(state, tx.user_id, name)
-    releases.release(edit state, name)
+    releases.release(edit state, edit tx, name)
     http.json_of(200, find_view(state, name))
   })
 }

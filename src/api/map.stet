@@ -53,7 +53,7 @@ fn put_area(caller: SignedIn<Text>, request: Request, name: Name, new: AreaSetti
   database.write(request, caller, (state, tx) => {
     access.require_officer(state, tx.user_id)
     area = Area { district: new.district, minimum_cover: new.minimum_cover }
-    places.put_area(edit state, name, area)
+    places.put_area(edit state, edit tx, name, area)
     http.json_of(200, area_view(state, name, area))
   })
 }
@@ -71,7 +71,7 @@ fn list_stations(_: SignedIn<Text>, request: Request, paging: Paging) -> Page<St
 fn add_station(caller: SignedIn<Text>, request: Request, new: StationView) -> Response {
   database.write(request, caller, (state, tx) => {
     access.require_officer(state, tx.user_id)
-    places.add_station(edit state, new.name, Station { area: new.area })
+    places.add_station(edit state, edit tx, new.name, Station { area: new.area })
     Created(new).respond()
   })
 }

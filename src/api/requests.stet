@@ -1,4 +1,4 @@
-// Commanders' requests for engines.
+// Commanders' requests for engines. Cover jobs are read, claimed and declined as requests too.
 import error
 import json { Json }
 import server/http { Created, Reply, Request, Response, SignedIn }
@@ -83,7 +83,7 @@ fn post(caller: SignedIn<Text>, request: Request, order: Order) -> Response {
 fn close(caller: SignedIn<Text>, request: Request, id: Str) -> Response {
   database.write(request, caller, (state, tx) => {
     access.require_commands(state, tx.user_id, error.found(state.needs.get(id)))
-    needs.close(edit state, id)
+    needs.close_fire(edit state, id)
     http.json_of(200, find_view(state, id))
   })
 }

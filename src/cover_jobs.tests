@@ -1,0 +1,100 @@
+import server/scenarios
+import ./api/scenes {
+  Region, approve, arrive, arrive_at_fire, ask, cover_in, is_refused, with_region,
+}
+
+with scenarios
+
+// The id and the station of each open cover job, oldest first.
+fn open_jobs(region: Region) -> List<(Text, Text)> {
+  listed = region.officer.get("/requests")
+  var jobs = List<(Text, Text)>()
+  for i in reverse 0..listed.int_at("items.size") {
+    if listed.text_at("items.{i}.kind") == "cover"
+        and listed.text_at("items.{i}.status") == "open" {
+      jobs.push((listed.text_at("items.{i}.id"), listed.text_at("items.{i}.station")))
+    }
+  }
+
+  jobs
+}
+
+fn job_stations(region: Region) -> Text { open_jobs(region).map(job => job.1).join(" ") }
+
+// Empties pine by an override, which leaves the valley one short. Returns the cover job's id.
+fn empty_pine(region: Region) -> Text {
+  region.set_minimum("valley", 3)
+  waiting = region.send("pine", ask(region.commander, "oak", 2), ["pine-1", "pine-2"])
+  expect job_stations(region) == ""
+  _ = approve(region.officer, waiting.text_at("id"), 2)
+  expect job_stations(region) == "pine"
+  open_jobs(region)[0].0
+}
+
+test "an emptied station gets a job, and the engine that takes it is cover once it arrives" {
+  with_region(region => {
+    (job, crag) = (empty_pine(region), region.chief("crag"))
+    expect region.need(job).text_at("open_to") == "district"
+    expect is_refused(region.send("oak", job, ["oak-1"]), 409, "same_area")
+    expect is_refused(region.officer.post("/requests/{job}/close", ""), 409, "cover_job")
+
+    expect region.send("crag", job, ["crag-1"]).status() == 201
+    expect job_stations(region) == ""
+      and cover_in(crag, "valley") == 2
+      and cover_in(crag, "ridge") == 1
+    expect is_refused(arrive(crag, "crag-1", "oak"), 409, "not_expected")
+    expect is_refused(arrive_at_fire(crag, "crag-1", job), 409, "not_expected")
+    expect arrive(crag, "crag-1", "pine").status() == 200
+    expect job_stations(region) == ""
+      and cover_in(crag, "valley") == 3
+      and cover_in(crag, "ridge") == 1
+
+    // It's now its host's to send, and the move has cost its crew no rest.
+    fire = ask(region.commander, "crag", 1)
+    expect is_refused(region.send("crag", fire, ["crag-1"]), 409, "not_at_station")
+    expect region.send("pine", ask(region.commander, "pine", 1), ["crag-1"]).status() == 202
+  })
+}
+
+test "a move that leaves its own area thin needs an override, and posts a job there" {
+  with_region(region => {
+    job = empty_pine(region)
+    region.set_minimum("ridge", 2)
+    waiting = region.send("crag", job, ["crag-1"])
+    expect approve(region.officer, waiting.text_at("id"), 1).status() == 200
+    expect job_stations(region) == "crag"
+  })
+}
+
+test "a job is posted again if its engine will never arrive" {
+  with_region(region => {
+    _ = region.send("crag", empty_pine(region), ["crag-1"])
+    action = each("turn-back", "out-of-service", "release")
+    client = if action == "release" { region.officer } else { region.chief("crag") }
+    expect client.post("/engines/crag-1/{action}", "").status() == 200
+    expect job_stations(region) == "pine"
+  })
+}
+
+test "jobs go to the emptiest stations, and close as engines come home" {
+  with_region(region => {
+    region.set_minimum("valley", 4)
+    for engine in ["oak-1", "pine-1", "pine-2"] {
+      _ = region.chief(engine.cut('-').0).post("/engines/{engine}/out-of-service", "")
+    }
+
+    expect job_stations(region) == "oak pine pine"
+    _ = arrive(region.chief("oak"), "oak-1", "oak")
+    expect job_stations(region) == "pine pine"
+    region.set_minimum("valley", 2)
+    expect job_stations(region) == ""
+  })
+}
+
+test "a new area gets its jobs along with its first station" {
+  with_region(region => {
+    _ = region.officer.put("/areas/mesa", `{"district":"east","minimum_cover":2}`)
+    _ = region.officer.post("/stations", `{"name":"butte","area":"mesa"}`)
+    expect job_stations(region) == "butte butte"
+  })
+}
