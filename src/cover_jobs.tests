@@ -98,3 +98,27 @@ test "a new area gets its jobs along with its first station" {
     expect job_stations(region) == "butte butte"
   })
 }
+
+test "an engine that stands in goes home once it can be spared, or by an override" {
+  with_region(region => {
+    (officer, crag) = (region.officer, region.chief("crag"))
+    _ = region.send("crag", empty_pine(region), ["crag-1"])
+    _ = arrive(crag, "crag-1", "pine")
+    expect crag.post("/engines/crag-1/release", "").status() == 403
+    expect is_refused(officer.post("/engines/crag-1/release", ""), 409, "cover_needed")
+
+    if each(true, false) {
+      _ = officer.post("/engines/pine-1/release", "")
+      _ = arrive(region.chief("pine"), "pine-1", "pine")
+      expect officer.post("/engines/crag-1/release", "").status() == 200
+      expect job_stations(region) == "" and officer.get("/overrides").int_at("items.size") == 1
+    } else {
+      consent = `{"reason":"needed at home","cover_left":2}`
+      expect region.commander.post("/engines/crag-1/release/override", consent).status() == 403
+      expect officer.post("/engines/crag-1/release/override", consent).status() == 200
+      expect job_stations(region) == "pine" and officer.get("/overrides").int_at("items.size") == 2
+    }
+
+    expect arrive(crag, "crag-1", "crag").status() == 200 and cover_in(crag, "ridge") == 2
+  })
+}

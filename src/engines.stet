@@ -53,6 +53,11 @@ pub fn Engine.heading_for(self) -> Post? {
 // The area that would need another engine if it lost this one.
 pub fn Engine.relied_on_by(self) -> Text? { @covered_area() else @heading_for()?.area }
 
+// Whether the engine is covering a station that isn't its own.
+pub fn Engine.is_standing_in(self) -> Bool {
+  @status is :at_station(arrival) and arrival.station != @home
+}
+
 // The job that the engine is driving to or working on.
 pub fn Engine.dispatch(self) -> Dispatch? {
   match @status {

@@ -1,15 +1,25 @@
 // Sending engines home.
 import error
 import server/saved_state { Tx }
+import ./cover
 import ./cover_jobs
 import ./engines { Engine }
+import ./overrides { Consent }
+import ./places { Name }
 import ./state { State }
 
-// The engine's claim still counts, so its place in the request doesn't reopen.
-pub fn release(edit state: State, edit tx: Tx, name: Str) {
+// The engine's claim still counts, so its place in a fire's request doesn't reopen. If it's
+// standing in for an area that can't spare it, this takes a duty officer's consent.
+pub fn release(edit state: State, edit tx: Tx, name: Name, consent: Consent?) {
   engine = error.found(state.engines.get(name))
-  if engine.dispatch() is none {
+  if engine.dispatch() is none and not engine.is_standing_in() {
     fail error.conflict("The engine has no job to be released from.", code: "not_assigned")
+  }
+
+  if engine.covered_area() is some(area) and not cover.can_spare(state, area, 1) {
+    given = consent
+      else fail error.conflict("That would leave the area below its minimum.", code: "cover_needed")
+    overrides.record(edit state, edit tx, area, [name], none, given)
   }
 
   state.engines.put(name, Engine { ..engine, status: :returning })

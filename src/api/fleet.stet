@@ -5,6 +5,7 @@ import server/http { Created, Reply, Request, Response, SignedIn }
 import server/verbs { Verbs }
 import ../access
 import ../engines { Engine }
+import ../overrides { Consent }
 import ../places { Name }
 import ../releases
 import ../reports
@@ -20,6 +21,7 @@ pub fn add_routes(edit router: http.Router<Text>) {
   router.write("POST /engines/:name/out-of-service", report_out_of_service)
   router.write("POST /engines/:name/turn-back", report_turning_back)
   router.write("POST /engines/:name/release", release)
+  router.write("POST /engines/:name/release/override", release_by_override)
   router.write("PUT /engines/:name/rest", set_rest)
 }
 
@@ -116,7 +118,20 @@ fn report_turning_back(caller: SignedIn<Text>, request: Request, name: Name) -> 
 fn release(caller: SignedIn<Text>, request: Request, name: Name) -> Response {
   database.write(request, caller, (state, tx) => {
     access.require_may_release(state, tx.user_id, name)
-    releases.release(edit state, edit tx, name)
+    releases.release(edit state, edit tx, name, none)
+    http.json_of(200, find_view(state, name))
+  })
+}
+
+fn release_by_override(
+  caller: SignedIn<Text>,
+  request: Request,
+  name: Name,
+  consent: Consent,
+) -> Response {
+  database.write(request, caller, (state, tx) => {
+    access.require_officer(state, tx.user_id)
+    releases.release(edit state, edit tx, name, consent)
     http.json_of(200, find_view(state, name))
   })
 }
