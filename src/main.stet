@@ -11,6 +11,7 @@ import server/jobs
 import server/members
 import server/saved_state
 import ./api/accounts
+import ./api/board
 import ./api/claiming
 import ./api/fleet
 import ./api/inbox
@@ -27,6 +28,7 @@ fn add_routes(edit router: http.Router<Text>) {
   requests.add_routes(edit router)
   inbox.add_routes(edit router)
   claiming.add_routes(edit router)
+  board.add_routes(edit router)
   router.background(() => {
     jobs.when_due(database, state => state.needs.times(it => it.widens), widening.on_time)
   })

@@ -62,7 +62,7 @@ pub fn Need.widens_at(self) -> Moment? {
 
 // These have only the needs that are open.
 pub data NeedIndexes {
-  open_since: store.Index<Moment>,
+  urgency: store.Index<(Int, Moment)>,  // fires before cover jobs, and then the oldest first
   open_for: store.Index<Text>,
   cover_area: store.Index<Text>,
   cover_station: store.Index<Text>,
@@ -72,7 +72,7 @@ pub data NeedIndexes {
 pub NeedIndexes is store.Indexes<Text, Need> {
   fn add_keys(edit self, _id: Text, need: Need) {
     if not need.is_open() { return }
-    @open_since.add(need.posted_at)
+    @urgency.add((if need.purpose is :fire(_) { 0 } else { 1 }, need.posted_at))
     @widens.add(need.widens_at())
     match need.purpose {
       :fire(fire) => @open_for.add(fire.commander)

@@ -25,14 +25,14 @@ data InboxItem is Json {
   held: Map<Text, Obstacle>,
 }
 
-// The open requests that have reached the station, oldest first.
+// The open requests that have reached the station, most urgent first.
 fn list(_: SignedIn<Text>, request: Request, name: Name, paging: Paging) -> Page<InboxItem> {
   now = Clock.now()
   database.read(request, state => {
     spare = cover.spare(state, error.found(state.stations.get(name)).area)
     standing = cover.engines_at(state, name)
     distances = Distances(state, name)
-    Page(state.needs.all_by(it => it.open_since).page(paging.from, paging.limit, (id, need) => {
+    Page(state.needs.all_by(it => it.urgency).page(paging.from, paging.limit, (id, need) => {
       distance = distances.to(need.station)
       if not need.has_reached(distance) { return none }
 

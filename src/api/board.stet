@@ -1,0 +1,74 @@
+// What duty officers watch.
+import json { Json }
+import server/http { Request, SignedIn }
+import server/verbs { Verbs }
+import ../access
+import ../cover
+import ../engines
+import ../state { database }
+import ./claiming { ClaimView, claim_view }
+import ./paging { Page, Paging }
+import ./requests { NeedView, need_view }
+
+pub fn add_routes(edit router: http.Router<Text>) {
+  router.read("GET /board/unfilled", list_unfilled)
+  router.read("GET /board/waiting-claims", list_waiting_claims)
+  router.read("GET /board/thin-areas", list_thin_areas)
+}
+
+fn list_unfilled(caller: SignedIn<Text>, request: Request, paging: Paging) -> Page<NeedView> {
+  database.read(request, state => {
+    access.require_officer(state, caller.id)
+    rows = state.needs.all_by(it => it.urgency)
+    Page(rows.page(paging.from, paging.limit, (id, need) => need_view(id, need)))
+  })
+}
+
+// `cover_left` is what the area would have if the claim were accepted now.
+data WaitingClaim is Json { claim: ClaimView, area: Text, cover_left: Int, minimum_cover: Int }
+
+fn list_waiting_claims(
+  caller: SignedIn<Text>,
+  request: Request,
+  paging: Paging,
+) -> Page<WaitingClaim> {
+  database.read(request, state => {
+    access.require_officer(state, caller.id)
+    Page(state.claims.all_by(it => it.waiting_for).page(paging.from, paging.limit, (id, offer) => {
+      leaving = offer.engines.count(
+        name => engines.stored(state, name).covered_area() is some(area) and area == offer.area
+      )
+      WaitingClaim {
+        claim: claim_view(id, offer),
+        area: offer.area,
+        cover_left: cover.in_area(state, offer.area) - leaving,
+        minimum_cover: cover.minimum(state, offer.area),
+      }
+    }))
+  })
+}
+
+data ThinArea is Json {
+  name: Text,
+  cover: Int,
+  minimum_cover: Int,
+  on_the_way: Int,
+  open_jobs: Int,
+}
+
+// An area stays on this list until enough engines have arrived, even if every job is taken.
+fn list_thin_areas(caller: SignedIn<Text>, request: Request, paging: Paging) -> Page<ThinArea> {
+  database.read(request, state => {
+    access.require_officer(state, caller.id)
+    Page(state.areas.all().page(paging.from, paging.limit, (name, area) => {
+      if cover.shortfall(state, name) == 0 { return none }
+      some(ThinArea {
+        name,
+        cover: cover.in_area(state, name),
+        minimum_cover: area.minimum_cover,
+        on_the_way: cover.heading_for(state, name),
+        open_jobs: state.needs.count_by(it => it.cover_area, name),
+      })
+    }))
+  })
+}
