@@ -1,12 +1,15 @@
 // What duty officers watch.
+import error
 import json { Json }
 import server/http { Request, SignedIn }
 import server/verbs { Verbs }
 import ../access
 import ../cover
 import ../engines
+import ../release_order { Reason }
 import ../state { database }
 import ./claiming { ClaimView, claim_view }
+import ./fleet { EngineView, engine_view }
 import ./paging { Page, Paging }
 import ./requests { NeedView, need_view }
 
@@ -14,6 +17,7 @@ pub fn add_routes(edit router: http.Router<Text>) {
   router.read("GET /board/unfilled", list_unfilled)
   router.read("GET /board/waiting-claims", list_waiting_claims)
   router.read("GET /board/thin-areas", list_thin_areas)
+  router.read("GET /board/release-order", show_release_order)
 }
 
 fn list_unfilled(caller: SignedIn<Text>, request: Request, paging: Paging) -> Page<NeedView> {
@@ -70,5 +74,30 @@ fn list_thin_areas(caller: SignedIn<Text>, request: Request, paging: Paging) -> 
         open_jobs: state.needs.count_by(it => it.cover_area, name),
       })
     }))
+  })
+}
+
+data ForFire is http.Query { request: Text? }
+data Release is Json { engine: EngineView, reason: Reason, since: Moment }
+data ReleaseOrder is Json { items: List<Release> }
+
+// This isn't in pages, since each release changes the order of the rest.
+fn show_release_order(caller: SignedIn<Text>, request: Request, only: ForFire) -> ReleaseOrder {
+  now = Clock.now()
+  database.read(request, state => {
+    access.require_officer(state, caller.id)
+    var suggestions = release_order.suggest(state, now)
+    if only.request is some(id) {
+      _ = error.found(state.needs.get(id))
+      suggestions.retain(suggestion => suggestion.engine.dispatch()?.need == some(id))
+    }
+
+    ReleaseOrder {
+      items: suggestions.map(suggestion => Release {
+        engine: engine_view(suggestion.name, suggestion.engine),
+        reason: suggestion.reason,
+        since: suggestion.since,
+      }),
+    }
   })
 }

@@ -29,7 +29,7 @@ test "the board follows a claim from its override to the arrival of cover" {
 
 test "the board is for duty officers" {
   with_region(region => {
-    for page in ["unfilled", "waiting-claims", "thin-areas"] {
+    for page in ["unfilled", "waiting-claims", "thin-areas", "release-order"] {
       expect region.commander.get("/board/{page}").status() == 403
     }
   })
