@@ -1,0 +1,152 @@
+// Races, crashes and searches over the whole server.
+import tasks
+import server/access_test { Customer }
+import server/request_search
+import server/scenarios { Reply, power_loss, start }
+import ./api/scenes {
+  Region, approve, arrive, arrive_at_fire, ask, cover_in, enroll, object, signed_in, with_region,
+  with_server,
+}
+
+with scenarios
+
+// The valley's two chiefs each claim their two engines, one to a claim, all at the same time.
+fn claim_together(region: Region, id: Str) -> List<Reply> {
+  tasks.map_index(4, i => {
+    station = if i < 2 { "pine" } else { "oak" }
+    engine = "{station}-{i % 2 + 1}"
+    region.chief(station)
+      .with_header("idempotency-key", engine)
+      .post("/requests/{id}/claims", object("'engines':['{engine}']"))
+  })
+}
+
+fn count_accepted(replies: [Reply]) -> Int { replies.count(reply => reply.end is :status(201)) }
+
+test "chiefs who claim at the same time never overfill a request" {
+  with_region(region => {
+    id = ask(region.commander, "pine", 3)
+    expect count_accepted(simulate(only: [], () => claim_together(region, id))) == 3
+    expect region.need(id).int_at("filled") == 3 and cover_in(region.officer, "valley") == 1
+  })
+}
+
+test "chiefs who claim at the same time can't both take an area's last spare engine" {
+  with_region(region => {
+    region.set_minimum("valley", 3)
+    id = ask(region.commander, "pine", 4)
+    expect count_accepted(simulate(only: [], () => claim_together(region, id))) == 1
+    expect cover_in(region.officer, "valley") == 3
+  })
+}
+
+test "an engine that's claimed for two fires at the same time goes to one" {
+  with_region(region => {
+    ids = [ask(region.commander, "pine", 1), ask(region.commander, "oak", 1)]
+    replies =
+      simulate(only: [], () => tasks.map_index(2, i => region.send("pine", ids[i], ["pine-1"])))
+    expect count_accepted(replies) == 1
+    expect ids.sum(id => region.need(id).int_at("filled")) == 1
+  })
+}
+
+test "whatever fails, an acknowledged claim is kept and a retry doesn't count twice" {
+  set_time_limit(5m)
+  with_region(region => {
+    id = ask(region.commander, "pine", 5)
+    replies = simulate(() => claim_together(region, id))
+    saved = region.officer.get("/requests/{id}/claims")
+    for reply in replies {
+      if reply.end is :status(201) { expect saved.contains(reply.text_at("id")) }
+    }
+
+    expect count_accepted(claim_together(region, id)) == 4
+    expect region.need(id).int_at("filled") == 4
+  })
+}
+
+test "whatever fails, an override, its engines and its cover jobs are saved together" {
+  set_time_limit(5m)
+  with_region(region => {
+    region.set_minimum("valley", 4)
+    claim_id =
+      region.send("pine", ask(region.commander, "pine", 2), ["pine-1", "pine-2"]).text_at("id")
+    reply = simulate(() => approve(region.officer, claim_id, 2))
+    power_loss()
+    start([])
+
+    overrides = region.officer.get("/overrides").int_at("items.size")
+    if reply.end is :status(200) { expect overrides == 1 }
+    expect cover_in(region.officer, "valley") == 4 - 2 * overrides
+    expect region.officer.get("/board/unfilled").int_at("items.size") == 1 + overrides
+  })
+}
+
+// Adds a district of two areas, and takes it through each state that's hard to reach by chance.
+fn set_up_district(name: Str) -> Customer {
+  admin = signed_in("admin")
+  officer = enroll(admin, "{name}-officer", "'duty_officer'")
+  commander = enroll(admin, "{name}-commander", "'commander'")
+  (home, next) = ("{name}-a", "{name}-b")
+  for (place, minimum) in [(home, 2), (next, 0)] {
+    _ = officer.put("/areas/{place}", object("'district':'{name}','minimum_cover':{minimum}"))
+    _ = officer.post("/stations", object("'name':'{place}','area':'{place}'"))
+    for n in 1..=2 {
+      _ = officer.post("/engines", object("'name':'{place}{n}','home':'{place}'"))
+    }
+  }
+
+  _ = officer.delete("/roads/{home}/{next}")
+  _ = officer.put("/roads/{home}/{next}", `{"minutes":5}`)
+  (chief, neighbor) =
+    (enroll(admin, home, "\{'chief':'{home}'}"), enroll(admin, next, "\{'chief':'{next}'}"))
+  crew = enroll(admin, "{name}-crew", "\{'crew':'{home}1'}")
+  for n in 1..=2 {
+    _ = arrive(chief, "{home}{n}", home)
+    _ = arrive(neighbor, "{next}{n}", next)
+  }
+
+  fire = ask(commander, home, 3)
+  first = chief.post("/requests/{fire}/claims", object("'engines':['{home}1']")).text_at("id")
+  expect approve(officer, first, 1).status() == 200
+  _ = arrive_at_fire(crew, "{home}1", fire)
+  inbox = chief.get("/stations/{home}/requests")
+  job = inbox.text_at("items.{inbox.int_at("items.size") - 1}.request.id")
+  _ = neighbor.post("/requests/{job}/claims", object("'engines':['{next}1']"))
+  _ = arrive(neighbor, "{next}1", home)
+  _ = neighbor.post("/requests/{fire}/claims", object("'engines':['{next}2']"))
+  _ = chief.post("/requests/{fire}/claims", object("'engines':['{home}2']"))
+
+  Customer {
+    people: [officer, commander, chief, neighbor, crew],
+    staff: [admin],
+    staff_only: ["/people/*"],
+    refused: [
+      (commander, "/board/*"),
+      (chief, "/board/*"),
+      (
+        commander,
+        "POST PUT DELETE /* except /requests /requests/:id/close /engines/:name/release /login /logout /me/*",
+      ),
+      (
+        chief,
+        "POST PUT DELETE /areas/* /stations/* /roads/* /engines /requests /requests/:id/close /claims/:id/override /claims/:id/refuse /engines/:name/release/*",
+      ),
+      (
+        crew,
+        "POST PUT DELETE /* except /engines/:name/arrival /engines/:name/turn-back /engines/:name/out-of-service /login /logout /me/*",
+      ),
+    ],
+  }
+}
+
+// Everyone works on the same board, so this tests the roles and the sign-in.
+test "each route refuses the roles that may not use it" {
+  set_time_limit(5m)
+  access_test.run(with_server, set_up_district, [:shared("/*")])
+}
+
+test "no sequence of requests breaks a rule" (seed: request_search.Seed) {
+  set_time_limit(5m)
+  request_search.run(with_server, seed, set_up_district)
+}
