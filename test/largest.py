@@ -1,0 +1,144 @@
+#!/usr/bin/env python3
+"""Runs the built server with the largest map that it allows, and then kills it and starts it again."""
+import http.client
+import json
+import os
+import subprocess
+import threading
+import time
+from concurrent.futures import ThreadPoolExecutor
+
+STATIONS, ROADS, ENGINES = 1000, 5000, 5000
+PASSWORD = "a long password"
+connections = threading.local()
+slowest = {}
+
+
+def start():
+    settings = dict(os.environ, ADMIN_NAME="admin", ADMIN_PASSWORD=PASSWORD)
+    server = subprocess.Popen(
+        [os.environ["PROGRAM"]], env=settings, stdout=subprocess.PIPE, stderr=open("log", "a")
+    )
+    assert server.stdout.readline(), open("log").read()
+    return server
+
+
+def call(token, method, path, body=None, status=200):
+    if not hasattr(connections, "open"):
+        connections.open = http.client.HTTPConnection("127.0.0.1", int(os.environ["PORT"]))
+    headers = {"content-type": "application/json"}
+    if token:
+        headers["authorization"] = f"Bearer {token}"
+    began = time.monotonic()
+    connections.open.request(method, path, body and json.dumps(body), headers)
+    response = connections.open.getresponse()
+    text = response.read()
+    route = method + " " + "/".join("*" if any(map(str.isdigit, p)) else p for p in path.split("/"))
+    slowest[route] = max(slowest.get(route, 0), time.monotonic() - began)
+    assert response.status == status, (method, path, response.status, text)
+    return json.loads(text) if text else None
+
+
+def log_in(name):
+    return call(None, "POST", "/login", {"name": name, "password": PASSWORD})["token"]
+
+
+def enroll(admin, name, role):
+    call(admin, "POST", "/people", {"name": name, "password": PASSWORD, "role": role}, 201)
+    return log_in(name)
+
+
+def each(count, work):
+    with ThreadPoolExecutor(16) as pool:
+        list(pool.map(work, range(count)))
+
+
+def set_minimum(admin, area, minimum):
+    call(admin, "PUT", f"/areas/a{area}", {"district": f"d{area // 10}", "minimum_cover": minimum})
+
+
+def draw_largest_map(admin):
+    """Area 0 has half of the stations, and station 0 has half of the engines."""
+
+    def add_station(s):
+        call(admin, "POST", "/stations", {"name": f"s{s}", "area": f"a{s * (s % 2)}"}, 201)
+
+    def add_road(r):
+        start = r % STATIONS
+        end = (start + 1 + 7 * (r // STATIONS)) % STATIONS
+        call(admin, "PUT", f"/roads/s{start}/s{end}", {"minutes": 5 + r % 30})
+
+    def add_engine(e):
+        call(admin, "POST", "/engines", {"name": f"e{e}", "home": f"s{e % 2}"}, 201)
+
+    each(1000, lambda area: set_minimum(admin, area, 0))
+    each(STATIONS, add_station)
+    each(ROADS, add_road)
+    each(ENGINES, add_engine)
+    call(admin, "PUT", "/areas/one-more", {"district": "d0", "minimum_cover": 0}, 409)
+    call(admin, "POST", "/stations", {"name": "one-more", "area": "a0"}, 409)
+    call(admin, "PUT", "/roads/s0/s500", {"minutes": 5}, 409)
+    call(admin, "POST", "/engines", {"name": "one-more", "home": "s0"}, 409)
+
+
+def work_the_board(admin):
+    chiefs = [enroll(admin, f"chief-{s}", {"chief": f"s{s}"}) for s in range(2)]
+
+    def arrive(e):
+        call(chiefs[e % 2], "POST", f"/engines/e{e}/arrival", {"at": {"station": f"s{e % 2}"}})
+
+    def ask(status=201):
+        order = {"incident": "Elk Fire", "near": "s0", "engines": 100}
+        return call(admin, "POST", "/requests", order, status).get("id")
+
+    def send(first, status):
+        engines = [f"e{2 * e}" for e in range(first, first + 100)]
+        return call(chiefs[0], "POST", f"/requests/{ask()}/claims", {"engines": engines}, status)
+
+    each(ENGINES, arrive)
+    set_minimum(admin, 0, 50)
+    set_minimum(admin, 3, 50)
+    call(chiefs[0], "GET", "/stations/s0/requests?limit=200")
+    for first in range(0, 2400, 100):
+        send(first, 201)
+
+    # The last hundred engines leave, and one override posts the most jobs that an area can have.
+    # Every other crew is resting, so each job has to look at all of them.
+    each(2500, lambda e: call(chiefs[1], "PUT", f"/engines/e{2 * e + 1}/rest", {"minutes": 60}))
+    waiting = send(2400, 202)
+    assert call(admin, "GET", "/board/waiting-claims")["items"][0]["cover_left"] == 0
+    call(admin, "POST", f"/claims/{waiting['id']}/override", {"reason": "test", "cover_left": 0})
+    assert call(admin, "GET", "/board/thin-areas")["items"][0]["open_jobs"] == 50
+    set_minimum(admin, 0, 0)
+    set_minimum(admin, 0, 50)
+
+    for _ in range(100):
+        last = ask()
+    ask(409)
+    call(chiefs[1], "POST", f"/requests/{last}/decline")
+    assert len(call(chiefs[1], "GET", "/stations/s1/requests?limit=200")["items"]) > 0
+    assert len(call(admin, "GET", "/board/unfilled?limit=200")["items"]) == 200
+    assert len(call(admin, "GET", "/stations/s0/travel-times")["minutes"]) == STATIONS
+    assert len(call(admin, "GET", "/board/release-order")["items"]) == 2500
+
+
+server = start()
+try:
+    admin = log_in("admin")
+    draw_largest_map(admin)
+    work_the_board(admin)
+    before = call(admin, "GET", "/board/release-order")
+
+    server.kill()
+    server.wait()
+    del connections.open
+    server = start()
+    assert call(admin, "GET", "/board/release-order") == before
+    assert len(call(admin, "GET", "/overrides")["items"]) == 1
+
+    server.terminate()
+    assert server.wait(30) == 0
+finally:
+    server.kill()
+    for route, seconds in sorted(slowest.items(), key=lambda item: -item[1]):
+        print(f"{seconds * 1000:6.0f} ms  {route}")
