@@ -67,21 +67,25 @@ pub fn make(
   }
 
   distance = check(state, offer, tx.now)
-  id = tx.new_id()
-  if cover.can_spare(state, offer.area, offer.engines.size) {
-    accept(edit state, edit tx, id, offer, distance)
-  } else {
-    if waiting_for(state, need_id).any(((_, other)) => other.station == station) {
-      fail error.conflict(
-        "Your station has a claim waiting for this request.",
-        code: "already_waiting",
-      )
-    }
-
-    state.claims.insert(id, offer)
+  needs_override = not cover.can_spare(state, offer.area, offer.engines.size)
+  if needs_override and has_waiting_claim(state, need_id, station) {
+    fail error.conflict(
+      "Your station has a claim waiting for this request.",
+      code: "already_waiting",
+    )
   }
 
+  id = tx.new_id()
+  state.claims.insert(id, offer)
+  if not needs_override { accept(edit state, edit tx, id, offer, distance) }
   id
+}
+
+fn has_waiting_claim(state: State, need_id: Str, station: Str) -> Bool {
+  state.claims
+    .all_with_key(it => it.waiting_for, need_id)
+    .values()
+    .any(offer => offer.station == station)
 }
 
 // A duty officer accepts a waiting claim. It has held nothing meanwhile, so it's checked again.
@@ -103,13 +107,16 @@ pub fn withdraw(edit state: State, id: Str) {
 // Ends the waiting claims that the need no longer has room for.
 pub fn lapse_excess(edit state: State, need_id: Str) {
   room = needs.stored(state, need_id).unfilled()
-  for (id, offer) in waiting_for(state, need_id) {
-    if offer.engines.size > room { state.claims.put(id, Claim { ..offer, outcome: :lapsed }) }
+  for id in state.claims.all_with_key(it => it.waiting_for, need_id).keys() {
+    offer = stored(state, id)
+    if offer.outcome is :waiting and offer.engines.size > room {
+      state.claims.put(id, Claim { ..offer, outcome: :lapsed })
+    }
   }
 }
 
-fn waiting_for(state: State, need_id: Str) -> List<(Text, Claim)> {
-  state.claims.all_with_key(it => it.waiting_for, need_id).to_list()
+fn stored(state: State, id: Str) -> Claim {
+  state.claims.get(id) else panic("claims are never removed")
 }
 
 fn find_waiting(state: State, id: Str) -> Claim {
@@ -123,6 +130,17 @@ fn find_waiting(state: State, id: Str) -> Claim {
 
 // Fails unless the claim could be accepted now, apart from what it does to cover.
 fn check(state: State, offer: Claim, now: Moment) -> Distance {
+  claim if succeeds {
+    state.needs.row(offer.need) is some(need)
+      and offer.engines.size <= need.unfilled()
+      and every name in offer.engines {
+        state.engines.row(name) is some(engine)
+          and engine.covered_area() is some(area)
+          and area == offer.area
+          and eligibility.obstacle(engine, offer.station, need, result, now) is none
+      }
+  }
+
   need = error.found(state.needs.get(offer.need))
   needs.require_open(need)
   distance = Distances(state, offer.station).to(need.station)
@@ -136,12 +154,19 @@ fn check(state: State, offer: Claim, now: Moment) -> Distance {
     if eligibility.obstacle(engine, offer.station, need, distance, now) is some(obstacle) {
       fail obstacle.refusal()
     }
+
+    if not (engine.covered_area() is some(area) and area == offer.area) {
+      panic("a station stays in its area")
+    }
   }
 
   distance
 }
 
 fn accept(edit state: State, edit tx: Tx, id: Str, offer: Claim, distance: Distance) {
+  proved require state.needs.row(offer.need) is some(row)
+    and row.filled + offer.engines.size <= row.wanted
+
   var need = needs.stored(state, offer.need)
   dispatch = Dispatch {
     claim_id: id,
@@ -154,13 +179,7 @@ fn accept(edit state: State, edit tx: Tx, id: Str, offer: Claim, distance: Dista
     travel_minutes: distance.minutes else panic("`check` found a route"),
   }
 
-  for name in offer.engines {
-    var engine = engines.stored(state, name)
-    engine.status = :dispatched(dispatch)
-    if dispatch.destination is :fire { engine.left_for_fire = tx.now }
-    state.engines.put(name, engine)
-  }
-
+  send(edit state, offer, dispatch)
   need.filled += offer.engines.size
   state.needs.put(offer.need, need)
   state.claims.put(id, Claim { ..offer, outcome: :accepted })
@@ -169,9 +188,32 @@ fn accept(edit state: State, edit tx: Tx, id: Str, offer: Claim, distance: Dista
   cover_jobs.review(edit state, edit tx, offer.area)
 }
 
+fn send(edit state: State, offer: Claim, dispatch: Dispatch) {
+  claim state.engines.count_by(it => it.covers, offer.area)
+    >= (old state).engines.count_by(it => it.covers, offer.area) - offer.engines.size
+  claim every name: Text {
+    identical(state.engines.row(name), (old state).engines.row(name))
+      or (offer.engines.any(listed => listed == name)
+        and state.engines.row(name)?.status == some(:dispatched(dispatch)))
+  }
+
+  for sent, name in offer.engines {
+    invariant state.engines.count_by(it => it.covers, offer.area)
+      >= (old state).engines.count_by(it => it.covers, offer.area) - sent
+
+    var engine = engines.stored(state, name)
+    engine.status = :dispatched(dispatch)
+    if dispatch.destination is :fire { engine.left_for_fire = dispatch.left_at }
+    spec covering = state.engines.rows_with(it => it.covers, offer.area).size()
+    state.engines.put(name, engine)
+    prove state.engines.rows_with(it => it.covers, offer.area).size() >= covering - 1
+  }
+}
+
 // Takes an engine that can't do its job out of its claim, so that another may be sent instead.
 pub fn drop_engine(edit state: State, tx: Tx, name: Str, dispatch: Dispatch) {
-  var offer = state.claims.get(dispatch.claim_id) else panic("claims are never removed")
+  var offer = stored(state, dispatch.claim_id)
+  if offer.outcome is not :accepted { panic("only an accepted claim sends an engine") }
   position = offer.engines.find_where(listed => listed == name) else panic("its claim lists it")
   offer.engines.remove(position)
 

@@ -57,7 +57,9 @@ pub State is saved_state.Stored {
           and stations.get(arrival.station)?.area == some(arrival.area))
     })
 
-    tx.guard_rule("an engine is cover only where it has reported arriving", cover_is_reported)
+    kept_cover_is_reported =
+      tx.keeps_rule("an engine is cover only where it has reported arriving", cover_is_reported)
+    proved require kept_cover_is_reported
 
     // Need's own `where` keeps `filled` within what was asked for.
     claims_add_up = claims.totals_match(
@@ -69,7 +71,9 @@ pub State is saved_state.Stored {
       total: need => need.filled,
     )
 
-    tx.guard_rule("accepted claims never add up to more than the request", claims_add_up)
+    kept_claims_add_up =
+      tx.keeps_rule("accepted claims never add up to more than the request", claims_add_up)
+    proved require kept_claims_add_up
 
     // This looks at the engines and not at the claims, so it covers every way of sending one.
     minimum_is_kept = engines.all_changes(before.engines, (_, old_engine, new_engine) => {
@@ -81,7 +85,9 @@ pub State is saved_state.Stored {
         or overrides.count_under(area) > before.overrides.count_under(area)
     })
 
-    tx.guard_rule("an area is left below its minimum only by an override", minimum_is_kept)
+    kept_minimum_is_kept =
+      tx.keeps_rule("an area is left below its minimum only by an override", minimum_is_kept)
+    proved require kept_minimum_is_kept
 
     overrides_are_signed = overrides.all_changes(before.overrides, (_, old_record, new_record) => {
       old_record is none
@@ -89,10 +95,11 @@ pub State is saved_state.Stored {
         and new_record?.officer == before.people.get(tx.user_id)?.name
     })
 
-    tx.guard_rule(
+    kept_overrides_are_signed = tx.keeps_rule(
       "an override is signed by a duty officer, and never altered",
       overrides_are_signed,
     )
+    proved require kept_overrides_are_signed
 
     // Setting out is the only way to get a job, so an engine that's away can't be given a second.
     sent_from_a_station = engines.all_changes(before.engines, (_, old_engine, new_engine) => {
@@ -100,7 +107,9 @@ pub State is saved_state.Stored {
       old_engine?.dispatch() == some(dispatch) or old_engine?.status is some(:at_station(_))
     })
 
-    tx.guard_rule("no engine is promised to two places at once", sent_from_a_station)
+    kept_sent_from_a_station =
+      tx.keeps_rule("no engine is promised to two places at once", sent_from_a_station)
+    proved require kept_sent_from_a_station
 
     fit_to_go = engines.all_changes(before.engines, (_, old_engine, new_engine) => {
       dispatch = new_engine?.dispatch() else return true
@@ -111,7 +120,9 @@ pub State is saved_state.Stored {
         and dispatch.travel_minutes <= (need.max_travel_minutes else dispatch.travel_minutes)
     })
 
-    tx.guard_rule("an engine sets out rested, and within the request's travel time", fit_to_go)
+    kept_fit_to_go =
+      tx.keeps_rule("an engine sets out rested, and within the request's travel time", fit_to_go)
+    proved require kept_fit_to_go
 
     gaps_have_jobs = areas.all_changes(before.areas, (area, _, _) => after.has_enough_jobs(area))
       and stations.all_new_values(
