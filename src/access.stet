@@ -10,6 +10,9 @@ pub fn person(state: State, user_id: Str) -> Person {
 }
 
 pub fn is_officer(state: State, user_id: Str) -> Bool {
+  // The routes and the rules both call this, so only this claim would notice a mistake in it.
+  claim result == (state.people.row(user_id) is some(row) and row.role is :duty_officer)
+
   state.people.get(user_id)?.role is some(:duty_officer)
 }
 
@@ -23,6 +26,12 @@ pub fn is_chief_of(state: State, user_id: Str, station: Str) -> Bool {
 
 // A crew reports for its own engine, and its chief can pass on what it says by radio.
 pub fn speaks_for(state: State, user_id: Str, name: Str) -> Bool {
+  claim result == match state.people.row(user_id)?.role {
+    some(:crew(own)) => own == name
+    some(:chief(station)) => state.engines.row(name) is some(row) and row.home == station
+    else => false
+  }
+
   (state.people.get(user_id)?.role is some(:crew(own)) and own == name)
     or (state.engines.get(name) is some(engine) and is_chief_of(state, user_id, engine.home))
 }

@@ -34,11 +34,6 @@ pub data Claim {
   outcome: Outcome,
 }
 
-// How many of its need's engines the claim accounts for.
-pub fn Claim.share(self) -> Int {
-  if @outcome is :accepted { @engines.size } else { 0 }
-}
-
 pub data ClaimIndexes { need: store.Index<Text>, waiting_for: store.Index<Text> }
 
 pub ClaimIndexes is store.Indexes<Text, Claim> {

@@ -38,6 +38,8 @@ pub fn Engine.is_resting(self, now: Moment) -> Bool { @rests_until is some(end) 
 
 // The area in which the engine counts as cover, if any.
 pub fn Engine.covered_area(self) -> Text? {
+  claim (result is not none) == (@status is :at_station(_))
+
   if @status is :at_station(arrival) { arrival.area } else { none }
 }
 
@@ -60,6 +62,8 @@ pub fn Engine.is_standing_in(self) -> Bool {
 
 // The job that the engine is driving to or working on.
 pub fn Engine.dispatch(self) -> Dispatch? {
+  claim (result is not none) == (@status is (:dispatched(_) | :at_fire(_)))
+
   match @status {
     :dispatched(dispatch) | :at_fire(dispatch) => dispatch
     :at_station(_) | :returning | :out_of_service => none
@@ -76,6 +80,13 @@ pub data EngineIndexes {
 
 pub EngineIndexes is store.Indexes<Text, Engine> {
   fn add_keys(edit self, _name: Text, engine: Engine) {
+    // An area's cover is the count of this key, in the routes and in the rules alike.
+    claim every area: Text {
+      @covers.has(area)
+        == ((old @covers).has(area)
+          or (engine.status is :at_station(report) and report.area == area))
+    }
+
     if engine.status is :at_station(arrival) {
       @covers.add(arrival.area)
       @stands_at.add(arrival.station)

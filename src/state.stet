@@ -65,7 +65,7 @@ pub State is saved_state.Stored {
     claims_add_up = claims.totals_match(
       before.claims,
       key: offer => offer.need,
-      amount: offer => offer.share(),
+      amount: offer => if offer.outcome is :accepted { offer.engines.size } else { 0 },
       totals: needs,
       totals_before: before.needs,
       total: need => need.filled,
@@ -74,6 +74,21 @@ pub State is saved_state.Stored {
     kept_claims_add_up =
       tx.keeps_rule("accepted claims never add up to more than the request", claims_add_up)
     proved require kept_claims_add_up
+
+    // An engine that set out with no claim to count it would get past the rule above.
+    sent_by_claim = engines.all_changes(before.engines, (name, old_engine, new_engine) => {
+      dispatch = new_engine?.dispatch() else return true
+      if old_engine?.dispatch() == some(dispatch) { return true }
+      offer = claims.get(dispatch.claim_id) else return false
+      offer.outcome is :accepted
+        and before.claims.get(dispatch.claim_id)?.outcome is not some(:accepted)
+        and offer.need == dispatch.need
+        and offer.engines.any(listed => listed == name)
+    })
+
+    kept_sent_by_claim =
+      tx.keeps_rule("an engine sets out only as its claim is accepted", sent_by_claim)
+    proved require kept_sent_by_claim
 
     // This looks at the engines and not at the claims, so it covers every way of sending one.
     minimum_is_kept = engines.all_changes(before.engines, (_, old_engine, new_engine) => {

@@ -100,18 +100,21 @@ test "cover comes only from a report, for the station's own area" {
   }
 }
 
-test "a claim is counted toward its request" {
-  offer = Claim {
+fn accepted_claim(engine: Name) -> Claim {
+  Claim {
     need: "elk",
     station: "pine",
     area: "valley",
     chief: "pat",
     made_at: Moment.epoch(),
-    engines: ["pine-1"],
+    engines: [engine],
     outcome: :accepted,
   }
+}
 
-  expect broken_rule("pat", state => state.claims.put("c", offer)).contains("never add up")
+test "a claim is counted toward its request" {
+  expect broken_rule("pat", state => state.claims.put("c", accepted_claim("pine-1")))
+    .contains("never add up")
 }
 
 fn send_away(edit state: State, names: [Text], status: Status = :returning) {
@@ -149,16 +152,28 @@ test "an override can't be forged, altered or removed" {
     .contains("never altered")
 }
 
+fn dispatch_by_claim(edit state: State, name: Name, travel_minutes: Int) {
+  state.claims.put("c", accepted_claim(name))
+  _ = state.needs.update("elk", need => { need.filled += 1 })
+  send_away(edit state, [name], sent("c", travel_minutes))
+}
+
 test "only a rested engine at a station sets out, and only if it's near enough" {
-  expect broken_rule("pat", state => send_away(edit state, ["pine-1"], sent("c", 30))) == ""
-  expect broken_rule("pat", state => send_away(edit state, ["pine-1"], sent("c", 31)))
+  expect broken_rule("pat", state => dispatch_by_claim(edit state, "pine-1", 30)) == ""
+  expect broken_rule("pat", state => dispatch_by_claim(edit state, "pine-1", 31))
     .contains("travel time")
-  expect broken_rule("pat", state => send_away(edit state, ["pine-5"], sent("c", 5)))
-    .contains("rested")
-  expect broken_rule(
-    "pat",
-    state => send_away(edit state, [each("pine-3", "pine-4")], sent("c", 5)),
-  ).contains("two places")
+  expect broken_rule("pat", state => dispatch_by_claim(edit state, "pine-5", 5)).contains("rested")
+  expect broken_rule("pat", state => dispatch_by_claim(edit state, each("pine-3", "pine-4"), 5))
+    .contains("two places")
+}
+
+test "an engine can't set out with no claim, or on another engine's" {
+  expect broken_rule("pat", state => send_away(edit state, ["pine-1"], sent("c", 5)))
+    .contains("as its claim")
+  expect broken_rule("pat", state => {
+    dispatch_by_claim(edit state, "pine-1", 5)
+    send_away(edit state, ["pine-2"], sent("c", 5))
+  }).contains("as its claim")
 }
 
 test "an area can't be left short without a cover job" {
