@@ -5,6 +5,7 @@ import ./cover
 import ./engines { Engine }
 import ./needs { Need }
 import ./places { Name }
+import ./roads { RoadMap }
 import ./state { State }
 import ./widening
 
@@ -13,11 +14,11 @@ import ./widening
 // may be hours away.
 pub fn review(edit state: State, edit tx: Tx, area: Str) {
   lacking = max(cover.shortfall(state, area) - cover.heading_for(state, area), 0)
-  open = state.needs.count_by(it => it.cover_area, area)
-  for _ in lacking..open { needs.close(edit state, least_useful_job(state, area)) }
-  for _ in open..lacking {
+  stations = if lacking > 0 { stations_to_fill(state, area) } else { List<Text>() }
+  while unwanted_job(state, area, stations, lacking) is some(id) { needs.close(edit state, id) }
+  for _ in state.needs.count_by(it => it.cover_area, area)..lacking {
     // An area that has no station yet gets its jobs along with the first.
-    station = emptiest_station(state, area) else return
+    station = emptiest(state, stations) else return
     post(edit state, edit tx, station)
   }
 }
@@ -42,19 +43,27 @@ fn post(edit state: State, edit tx: Tx, station: Name) {
   widening.if_nobody_can_help(edit state, tx.now, id)
 }
 
-// Of stations that are equally empty, this is the one that usually has the most engines.
-fn emptiest_station(state: State, area: Str) -> Name? {
+// Nobody could take a job at a station that's cut off, so it gets one only if they all are.
+fn stations_to_fill(state: State, area: Str) -> List<Text> {
   stations = state.stations.all_with_key(it => it.area, area).keys()
+  reachable = RoadMap(state).joined_to_others(stations)
+  if reachable.is_empty() { stations } else { reachable }
+}
+
+// Of stations that are equally empty, this is the one that usually has the most engines.
+fn emptiest(state: State, stations: [Text]) -> Name? {
   Name.of(try stations.min_by(station => {
     (planned_at(state, station), -state.engines.count_by(it => it.home, station))
   }))
 }
 
-// The job for the fullest station. Of several it's the newest, since older ones have widened more.
-fn least_useful_job(state: State, area: Str) -> Text {
+// A job that isn't for one of `stations`, or else, if there are too many, the one for the fullest
+// station. Of several it's the newest, since older ones have widened more.
+fn unwanted_job(state: State, area: Str, stations: [Text], lacking: Int) -> Text? {
   jobs = state.needs.all_with_key(it => it.cover_area, area).reversed().to_list()
-  (id, _) = jobs.min_by(((_, job)) => -planned_at(state, job.station)) else panic("a job is open")
-  id
+  if jobs.first_where(((_, job)) => not stations.has(job.station)) is some((id, _)) { return id }
+  if jobs.size <= lacking { return none }
+  (try jobs.min_by(((_, job)) => -planned_at(state, job.station))).0
 }
 
 // How many engines the station will have once its jobs are done.

@@ -122,3 +122,16 @@ test "an engine that stands in goes home once it can be spared, or by an overrid
     expect arrive(crag, "crag-1", "crag").status() == 200 and cover_in(crag, "ridge") == 2
   })
 }
+
+test "a job moves off a station that's cut off, while its area has another" {
+  with_region(region => {
+    _ = empty_pine(region)
+    _ = region.officer.delete("/roads/pine/oak")
+    expect job_stations(region) == "oak"
+    _ = region.officer.delete("/roads/oak/crag")
+    expect job_stations(region) == "oak"
+    _ = region.officer.put("/roads/pine/crag", `{"minutes":50}`)
+    expect job_stations(region) == "pine"
+    expect region.send("crag", open_jobs(region)[0].0, ["crag-1"]).status() == 201
+  })
+}

@@ -75,7 +75,7 @@ fn Day.new() -> Day {
     day.set_minimum(s / 2, 0)
     expect day.change("officer", (state, tx) => {
       places.add_station(edit state, edit tx, "s{s}", Station { area: "a{s / 2}" })
-      if s > 0 { roads.put_road(edit state, "s{s - 1}", "s{s}", 10) }
+      if s > 0 { roads.put_road(edit state, edit tx, "s{s - 1}", "s{s}", 10) }
       for e in [2 * s, 2 * s + 1] { engines.register(edit state, "e{e}", "s{s}") }
     })
 

@@ -1,6 +1,8 @@
 // Roads between stations, and the travel times that follow from them.
 import error
 import graph
+import server/saved_state { Tx }
+import ./cover_jobs
 import ./places { Name }
 import ./state { State }
 
@@ -13,7 +15,13 @@ fn road_key(one_end: Str, other_end: Str) -> (Text, Text) {
   if one_end < other_end { (one_end, other_end) } else { (other_end, one_end) }
 }
 
-pub fn put_road(edit state: State, one_end: Name, other_end: Name, minutes: RoadMinutes) {
+pub fn put_road(
+  edit state: State,
+  edit tx: Tx,
+  one_end: Name,
+  other_end: Name,
+  minutes: RoadMinutes,
+) {
   if not state.stations.has(one_end) or not state.stations.has(other_end) {
     fail error.not_found("There's no such station.")
   }
@@ -25,12 +33,20 @@ pub fn put_road(edit state: State, one_end: Name, other_end: Name, minutes: Road
   }
 
   state.roads.put(key, minutes)
+  review_ends(edit state, edit tx, key)
 }
 
-pub fn close_road(edit state: State, one_end: Str, other_end: Str) {
+pub fn close_road(edit state: State, edit tx: Tx, one_end: Str, other_end: Str) {
   key = road_key(one_end, other_end)
   _ = error.found(state.roads.get(key))
   state.roads.remove(key)
+  review_ends(edit state, edit tx, key)
+}
+
+// A road can cut a station off or join it up again, which changes where its area's cover jobs go.
+fn review_ends(edit state: State, edit tx: Tx, ends: (Text, Text)) {
+  cover_jobs.review(edit state, edit tx, places.area_of(state, ends.0))
+  cover_jobs.review(edit state, edit tx, places.area_of(state, ends.1))
 }
 
 // The map as a graph. Build it once to ask about several stations.
@@ -65,4 +81,13 @@ pub fn RoadMap.minutes_from(self, origin: Str) -> Map<Text, Int> {
   }
 
   minutes
+}
+
+// Those of these stations that open roads join to some station that isn't among them.
+pub fn RoadMap.joined_to_others(self, stations: [Text]) -> List<Text> {
+  inside = Set.of(stations)
+  others =
+    @numbers.filter_map((name, number) => if inside.has(name) { none } else { some(Int(number)) })
+  is_reached = @network.graph.reached(others)
+  stations.filter(station => is_reached[number_of(@numbers, station)])
 }

@@ -1,10 +1,11 @@
-import ./places { Station }
+import ./places { Area, Station }
 
 type End = Int where 0 <= it < 5
 data Road { one_end: End, other_end: End, minutes: RoadMinutes }
 
 test "travel times agree with trying every stop on the way" (roads: List<Road>) {
-  var state = State {}
+  var state = State {}, tx = saved_state.fake_tx("", Moment.epoch())
+  state.areas.insert("a", Area { district: "d", minimum_cover: 0 })
   for end in 0..5 { state.stations.insert("s{end}", Station { area: "a" }) }
 
   no_route = 1_000_000
@@ -12,7 +13,7 @@ test "travel times agree with trying every stop on the way" (roads: List<Road>) 
     List.filled_by(5, from => List.filled_by(5, to => if from == to { 0 } else { no_route }))
   for road in roads {
     if road.one_end == road.other_end { continue }
-    put_road(edit state, "s{road.one_end}", "s{road.other_end}", road.minutes)
+    put_road(edit state, edit tx, "s{road.one_end}", "s{road.other_end}", road.minutes)
     best[road.one_end][road.other_end] = road.minutes
     best[road.other_end][road.one_end] = road.minutes
   }

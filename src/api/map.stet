@@ -105,7 +105,7 @@ fn put_road(
 ) -> Response {
   database.write(request, caller, (state, tx) => {
     access.require_officer(state, tx.user_id)
-    roads.put_road(edit state, from, to, new.minutes)
+    roads.put_road(edit state, edit tx, from, to, new.minutes)
     http.json_of(200, RoadView { from, to, minutes: new.minutes })
   })
 }
@@ -113,7 +113,7 @@ fn put_road(
 fn close_road(caller: SignedIn<Text>, request: Request, from: Name, to: Name) -> Response {
   database.write(request, caller, (state, tx) => {
     access.require_officer(state, tx.user_id)
-    roads.close_road(edit state, from, to)
+    roads.close_road(edit state, edit tx, from, to)
     http.empty(204)
   })
 }
