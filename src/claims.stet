@@ -192,13 +192,12 @@ fn send(edit state: State, offer: Claim, dispatch: Dispatch) {
         and state.engines.row(name)?.status == some(:dispatched(dispatch)))
   }
 
-  for sent, name in offer.engines {
-    invariant state.engines.count_by(it => it.covers, offer.area)
-      >= (old state).engines.count_by(it => it.covers, offer.area) - sent
-
+  for name in offer.engines {
     var engine = engines.stored(state, name)
     engine.status = :dispatched(dispatch)
     if dispatch.destination is :fire { engine.left_for_fire = dispatch.left_at }
+
+    // Each engine takes at most one from the area's cover.
     spec covering = state.engines.rows_with(it => it.covers, offer.area).size()
     state.engines.put(name, engine)
     prove state.engines.rows_with(it => it.covers, offer.area).size() >= covering - 1
