@@ -10,6 +10,8 @@ SPEC.md doesn't settle these. Each line says what the board does until the owner
 - **What are the crew rest limits?** After a fire, a crew rests for half of the time that it was away,
   and for 8 hours at most. After 16 hours away, it's first in the release order.
 - **How fast does a request widen?** By one ring every 10 minutes.
+- **May a duty officer override crew rest or travel time?** No, only minimum cover. A chief can put a
+  fresh crew on.
 
 ## Rules that must always hold
 1. No claim leaves my area below its minimum cover, unless a duty officer's override is on record.
@@ -17,5 +19,48 @@ SPEC.md doesn't settle these. Each line says what the board does until the owner
 3. Accepted claims never add up to more engines than I asked for.
 4. No engine is promised to two places at once.
 5. Nobody is sent a crew that's still resting, or an engine that can't get there in time.
-6. An area that's short of cover has a cover job for each engine that it lacks.
+6. An area that's short of cover has a cover job, open or under way, for each engine that it lacks.
 7. A request that isn't filled keeps widening, until every station has been asked.
+
+## Other rules
+**Claims**
+- A claim is accepted whole or not at all. It's made by the chief of the station where the engines
+  stand, so an engine that's standing in is its host's to send.
+- A waiting claim holds nothing, and is checked again at its override. It lapses when its request has
+  no room for it. A station may have one waiting for each request.
+- An engine stops being cover when its claim is accepted. It isn't cover at a fire, even in its own area.
+- An engine that turns back or goes out of service leaves its claim, and its place in the request
+  reopens. One that's released still counts, so its place doesn't.
+- Closing a request stops new claims. Its engines stay until they're released.
+
+**Widening**
+- A request never narrows, and its clock stops while it's filled. It catches up after an outage.
+- A chief who has claimed part is still waited for, until they decline or have nothing to spare. One
+  who has declined may still claim.
+- Whether anyone can help is looked at when a request is posted, claimed, declined, reopened or due.
+  If a station loses its spare engines in another way, the request waits out its ten minutes.
+
+**Cover**
+- A new engine, or one that was out of service, is cover once it reports arriving at home. A report
+  from anywhere but the engine's destination is refused.
+- Going out of service and raising a minimum need no override, and post cover jobs.
+- A cover job is for one engine from another area, has no travel limit, and costs the crew no rest.
+  It closes by itself when it's no longer needed, and can't be closed by hand.
+- A job avoids a station that closed roads have cut off, unless all of the area's stations are.
+- An engine on its way home doesn't close a job until it arrives.
+- Only a duty officer releases an engine that's on a cover job or standing in.
+
+**Release order**
+- First come crews that have been away for 16 hours, then engines standing in that can be spared, then
+  as many engines as their home area lacks, and then the rest. Within each, the longest away is first.
+
+**Records and limits**
+- A place's or an engine's name has up to 40 lower-case letters, digits and hyphens.
+- Areas, stations, engines, requests, claims and overrides are never deleted. To retire an engine, take
+  it out of service.
+- A removed person's name isn't used again. There's no password reset, so someone who forgets theirs
+  gets a new account. The administrator chooses each first password, so people should change it.
+- The board holds 1,000 areas, 1,000 stations, 5,000 roads and 5,000 engines. A minimum is at most 50,
+  a request is for at most 100 engines, and one person may have 100 requests open.
+- A road takes at most a day, a travel limit or a rest that a chief sets is at most a week, and an
+  incident's name or a reason has at most 500 bytes.
