@@ -1,0 +1,55 @@
+// The rules on where engines count as cover, and on leaving an area short of it.
+import server/saved_state { Tx }
+import ../access
+import ../state { State }
+
+pub fn cover_is_reported(before: State, after: State, tx: Tx) -> Bool {
+  after.engines.all_changes(before.engines, (name, old_engine, new_engine) => {
+    some(:at_station(arrival)) = new_engine?.status else return true
+    old_engine?.status == new_engine?.status
+      or (access.speaks_for(before, tx.user_id, name)
+        and arrival.reported_by == tx.user_id
+        and after.stations.get(arrival.station)?.area == some(arrival.area))
+  })
+}
+
+// This looks at the engines and not at the claims, so it covers every way of sending one.
+pub fn minimum_is_kept(before: State, after: State) -> Bool {
+  after.engines.all_changes(before.engines, (_, old_engine, new_engine) => {
+    area = old_engine?.covered_area() else return true
+    new_engine?.covered_area() == some(area)
+      or new_engine?.status is some(:out_of_service)
+      or (after.areas.get(area) is some(left)
+        and after.engines.count_by(it => it.covers, area) >= left.minimum_cover)
+      or after.overrides.count_under(area) > before.overrides.count_under(area)
+  })
+}
+
+pub fn overrides_are_signed(before: State, after: State, tx: Tx) -> Bool {
+  after.overrides.all_changes(before.overrides, (_, old_record, new_record) => {
+    old_record is none
+      and access.is_officer(before, tx.user_id)
+      and new_record?.officer == before.people.get(tx.user_id)?.name
+  })
+}
+
+pub fn gaps_have_jobs(before: State, after: State) -> Bool {
+  after.areas.all_changes(before.areas, (area, _, _) => has_enough_jobs(after, area))
+    and after.stations.all_new_values(
+      before.stations,
+      station => station.area,
+      area => has_enough_jobs(after, area),
+    )
+    and after.needs.all_old_rows(before.needs, need => has_enough_jobs(after, need.area))
+    and after.engines.all_old_rows(before.engines, engine => {
+      has_enough_jobs(after, engine.relied_on_by() else return true)
+    })
+}
+
+fn has_enough_jobs(state: State, area: Str) -> Bool {
+  if state.stations.count_by(it => it.area, area) == 0 { return true }
+  planned = state.engines.count_by(it => it.covers, area)
+    + state.engines.count_by(it => it.heads_for_area, area)
+    + state.needs.count_by(it => it.cover_area, area)
+  state.areas.get(area) is some(found) and planned >= found.minimum_cover
+}
