@@ -2,10 +2,8 @@
 import error
 import server/store
 import ./places { Name }
+import ./reports { Arrival }
 import ./state { State }
-
-// A report that an engine has reached a station. Nothing else makes an engine count as cover.
-pub data Arrival { station: Text, area: Text, reported_by: Text, at: Moment }
 
 pub data Post { station: Text, area: Text }
 pub type Destination = fire | cover(Post)

@@ -1,16 +1,36 @@
 // What crews report about their engines.
 import error
 import server/saved_state { Tx }
+import server/store
 import ./claims
 import ./cover_jobs
-import ./engines { Arrival, Engine, Status }
+import ./engines { Engine, Status }
 import ./places
 import ./rest
 import ./state { State }
 
+// A report that an engine has reached a station. Nothing else makes an engine count as cover, and
+// no other module can make one.
+pub type Arrival {
+  pub readonly station: Text,
+  pub readonly area: Text,
+  pub readonly reported_by: Text,
+  pub readonly at: Moment,
+}
+
+pub Arrival is store.Row
+
 // A report names the place, so that one that's late or repeated can't be taken for the end of a
 // later trip.
 pub fn arrive_at_station(edit state: State, edit tx: Tx, name: Str, station: Str) {
+  claim if succeeds {
+    state.engines.row(name)?.status is some(:at_station(arrival)) and arrival.station == station
+  }
+
+  claim every other: Text {
+    other == name or identical(state.engines.row(other), (old state).engines.row(other))
+  }
+
   var engine = error.found(state.engines.get(name))
   area = places.known_station(state, station).area
   if not is_expected_at(engine, station) { fail not_expected() }

@@ -59,6 +59,18 @@ pub State is saved_state.Stored {
     )
     proved require cover_is_reported
 
+    homes_are_fixed = tx.keeps_rule(
+      "an engine keeps its home, and is never removed",
+      cover_rules.homes_are_fixed(before, after),
+    )
+    proved require homes_are_fixed
+
+    bound_for_its_request = tx.keeps_rule(
+      "an engine is bound for the place that asked for it",
+      cover_rules.bound_for_its_request(before, after),
+    )
+    proved require bound_for_its_request
+
     claims_add_up = tx.keeps_rule(
       "accepted claims never add up to more than the request",
       claim_rules.claims_add_up(before, after),

@@ -1,18 +1,20 @@
 // These tests break each rule in `State.rules` on purpose. The routes never do, so nothing else
 // would notice if a rule were weakened or removed.
 import ./cover_jobs
-import ./engines { Arrival, Dispatch, Status }
+import ./engines { Destination, Dispatch, Post, Status }
 import ./needs { Fire }
+import ./reports { forged_arrival }
 
 // The valley needs one engine, and has pine-1 and pine-2. pine-3 is on its way home, pine-4 is on
-// its way to the Elk fire, and pine-5 is resting in the ridge.
+// its way to the Elk fire, pine-5 is resting in the ridge, and pine-6 is on its way to cover crag.
 fn valley() -> State {
   var state = State {}
   state.people.put("olga", Person { name: "olga", role: :duty_officer })
   state.people.put("pat", Person { name: "pat", role: :chief("pine") })
   state.areas.put("valley", Area { district: "north", minimum_cover: 1 })
   state.areas.put("ridge", Area { district: "north", minimum_cover: 0 })
-  state.stations.put("pine", Station { area: "valley" })
+  for name in ["pine", "oak"] { state.stations.put(name, Station { area: "valley" }) }
+  state.stations.put("crag", Station { area: "ridge" })
   for name in ["pine-1", "pine-2"] { state.engines.put(name, standing("valley", "pat")) }
   state.engines.put("pine-4", Engine { ..standing("valley", "pat"), status: sent("earlier", 5) })
   state.engines.put("pine-5", Engine {
@@ -32,21 +34,24 @@ fn valley() -> State {
 
   state.overrides.put(("valley", "earlier"), signed_by("olga"))
   state.engines.put("pine-3", Engine { home: "pine", status: :returning })
+  state.engines.put("pine-6", Engine { home: "pine", status: sent("earlier", 5, to_crag()) })
   state
 }
 
 fn standing(area: Str, reported_by: Str) -> Engine {
   Engine {
     home: "pine",
-    status: :at_station(Arrival { station: "pine", area, reported_by, at: Moment.epoch() }),
+    status: :at_station(forged_arrival("pine", area, reported_by, Moment.epoch())),
   }
 }
 
-fn sent(claim_id: Str, travel_minutes: Int) -> Status {
+fn to_crag() -> Destination { :cover(Post { station: "crag", area: "ridge" }) }
+
+fn sent(claim_id: Str, travel_minutes: Int, destination: Destination = :fire) -> Status {
   :dispatched(Dispatch {
     claim_id,
     need: "elk",
-    destination: :fire,
+    destination,
     left_at: Moment.epoch(),
     travel_minutes,
   })
@@ -98,6 +103,37 @@ test "cover comes only from a report, for the station's own area" {
     expect broken_rule(user_id, state => state.engines.put("pine-3", standing(area, reported_by)))
       .contains("reported arriving")
   }
+}
+
+// The rule that stops its own chief from recording that an engine has arrived.
+fn broken_by_arrival(name: Str, station: Str, at: Moment = Moment.epoch()) -> Text {
+  broken_rule("pat", state => state.engines.put(name, Engine {
+    home: "pine",
+    status: :at_station(forged_arrival(station, places.area_of(state, station), "pat", at)),
+  }))
+}
+
+test "an engine arrives only at the station that it was bound for" {
+  (name, station) = (each("pine-3", "pine-4", "pine-6", "new"), each("pine", "oak", "crag"))
+  if (name, station) is (("pine-3", "pine") | ("pine-6", "crag")) {
+    expect broken_by_arrival(name, station) == ""
+  } else {
+    expect broken_by_arrival(name, station).contains("reported arriving")
+  }
+}
+
+test "an engine can't hop between stations, or date its report otherwise" {
+  expect broken_by_arrival("pine-1", each("oak", "crag")).contains("reported arriving")
+  expect broken_by_arrival("pine-3", "pine", Moment.epoch() + each(-1ms, 1ms))
+    .contains("reported arriving")
+}
+
+test "an engine can't be given another home, or be removed" {
+  expect broken_rule("olga", state => {
+    state.engines.put("pine-3", Engine { home: "crag", status: :returning })
+  }).contains("keeps its home")
+
+  expect broken_rule("olga", state => state.engines.remove("pine-3")).contains("never removed")
 }
 
 fn accepted_claim(engine: Name) -> Claim {
@@ -174,6 +210,13 @@ test "an engine can't set out with no claim, or on another engine's" {
     dispatch_by_claim(edit state, "pine-1", 5)
     send_away(edit state, ["pine-2"], sent("c", 5))
   }).contains("as its claim")
+}
+
+test "an engine that's claimed for a fire can't be sent to a station" {
+  expect broken_rule("pat", state => {
+    dispatch_by_claim(edit state, "pine-1", 5)
+    send_away(edit state, ["pine-1"], sent("c", 5, to_crag()))
+  }).contains("the place that asked")
 }
 
 test "an area can't be left short without a cover job" {

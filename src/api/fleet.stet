@@ -88,6 +88,11 @@ fn report_arrival(
   name: Name,
   new: NewArrival,
 ) -> Response {
+  // What's recorded is the engine in the path, and the station in the body.
+  claim before reports.arrive_at_station(_, _, engine, station) {
+    engine == name and new.at is :station(reported) and station == reported
+  }
+
   database.write(request, caller, (state, tx) => {
     access.require_speaks_for(state, tx.user_id, name)
     match new.at {
