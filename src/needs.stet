@@ -57,6 +57,9 @@ pub fn Need.was_declined_by(self, station: Str) -> Bool {
 pub const time_per_ring = 10m
 
 pub fn Need.widens_at(self) -> Moment? {
+  claim (result is none) == (@is_closed or @filled == @wanted or @ring is :everywhere)
+  claim if result is some(due) { due == @ring_since + 10m }
+
   if @is_open() and @ring is not :everywhere { @ring_since + time_per_ring } else { none }
 }
 
@@ -71,6 +74,11 @@ pub data NeedIndexes {
 
 pub NeedIndexes is store.Indexes<Text, Need> {
   fn add_keys(edit self, _id: Text, need: Need) {
+    // The background job widens whatever is in this index, at the time that's given here.
+    claim every time: Moment {
+      @widens.index.has(time) == ((old @widens).index.has(time) or need.widens_at() == some(time))
+    }
+
     if not need.is_open() { return }
     @urgency.add((if need.purpose is :fire(_) { 0 } else { 1 }, need.posted_at))
     @widens.add(need.widens_at())

@@ -12,6 +12,7 @@ import ./roads { RoadMinutes }
 import ./rules/claim_rules
 import ./rules/cover_rules
 import ./rules/crew_rules
+import ./rules/request_rules
 
 pub type State {
   pub people: store.Table<Text, Person> = store.Table(),  // by member id
@@ -77,6 +78,12 @@ pub State is saved_state.Stored {
     )
     proved require claims_add_up
 
+    terms_are_fixed = tx.keeps_rule(
+      "a request's terms never change, and a closed one stays closed",
+      request_rules.terms_are_fixed(before, after),
+    )
+    proved require terms_are_fixed
+
     sent_by_claim = tx.keeps_rule(
       "an engine sets out only as its claim is accepted",
       claim_rules.sent_by_claim(before, after),
@@ -106,6 +113,12 @@ pub State is saved_state.Stored {
       crew_rules.fit_to_go(before, after, tx.now),
     )
     proved require fit_to_go
+
+    keeps_widening = tx.keeps_rule(
+      "a request never narrows, and its next ring is never put off",
+      request_rules.keeps_widening(before, after, tx.now),
+    )
+    proved require keeps_widening
 
     tx.guard_rule(
       "an area has a cover job for each engine that it lacks",

@@ -3,6 +3,7 @@
 import ./cover_jobs
 import ./engines { Destination, Dispatch, Post, Status }
 import ./needs { Fire }
+import ./reach { Ring }
 import ./reports { forged_arrival }
 
 // The valley needs one engine, and has pine-1 and pine-2. pine-3 is on its way home, pine-4 is on
@@ -22,20 +23,25 @@ fn valley() -> State {
     rests_until: Moment.epoch() + 1ms,
   })
 
-  state.needs.put("elk", Need {
+  state.needs.put("elk", elk_fire())
+  state.needs.put("ash", Need { ..elk_fire(), is_closed: true })
+  state.overrides.put(("valley", "earlier"), signed_by("olga"))
+  state.engines.put("pine-3", Engine { home: "pine", status: :returning })
+  state.engines.put("pine-6", Engine { home: "pine", status: sent("earlier", 5, to_crag()) })
+  state
+}
+
+fn elk_fire() -> Need {
+  Need {
     purpose: :fire(Fire { incident: "Elk", commander: "cora" }),
     station: "pine",
     area: "valley",
     wanted: 2,
     max_travel_minutes: 30,
-    posted_at: Moment.epoch(),
-    ring_since: Moment.epoch(),
-  })
-
-  state.overrides.put(("valley", "earlier"), signed_by("olga"))
-  state.engines.put("pine-3", Engine { home: "pine", status: :returning })
-  state.engines.put("pine-6", Engine { home: "pine", status: sent("earlier", 5, to_crag()) })
-  state
+    posted_at: Moment.epoch() - 15m,
+    ring: :district,
+    ring_since: Moment.epoch() - 5m,
+  }
 }
 
 fn standing(area: Str, reported_by: Str) -> Engine {
@@ -217,6 +223,51 @@ test "an engine that's claimed for a fire can't be sent to a station" {
     dispatch_by_claim(edit state, "pine-1", 5)
     send_away(edit state, ["pine-1"], sent("c", 5, to_crag()))
   }).contains("the place that asked")
+}
+
+fn broken_by_editing_elk(edit_need: fn(edit Need)) -> Text {
+  broken_rule("olga", state => { _ = state.needs.update("elk", edit_need) })
+}
+
+test "a request can't be enlarged, loosened, moved or removed" {
+  for broken in [
+    broken_by_editing_elk(need => { need.wanted = 3 }),
+    broken_by_editing_elk(need => { need.max_travel_minutes = 31 }),
+    broken_by_editing_elk(need => { need.max_travel_minutes = none }),
+    broken_by_editing_elk(need => { need.station = "oak" }),
+    broken_by_editing_elk(need => { need.purpose = :cover }),
+    broken_rule("olga", state => state.needs.remove("elk")),
+  ] {
+    expect broken.contains("terms never change")
+  }
+}
+
+test "a request can be closed, but not opened again" {
+  expect broken_by_editing_elk(need => { need.is_closed = true }) == ""
+  expect broken_rule("olga", state => {
+    _ = state.needs.update("ash", need => { need.is_closed = false })
+  }).contains("stays closed")
+}
+
+test "a request can't narrow, or have its clock put back" {
+  for (ring, ring_since, is_allowed) in [
+    (Ring.neighbors, Moment.epoch(), true),
+    (Ring.everywhere, Moment.epoch() - 1m, true),
+    (Ring.area, Moment.epoch() - 5m, false),
+    (Ring.district, Moment.epoch(), false),
+    (Ring.district, Moment.epoch() - 10m, false),
+    (Ring.neighbors, Moment.epoch() + 1ms, false),
+  ] {
+    broken = broken_by_editing_elk(need => {
+      need.ring = ring
+      need.ring_since = ring_since
+    })
+
+    expect if is_allowed { broken == "" } else { broken.contains("never narrows") }
+  }
+
+  late = Need { ..elk_fire(), ring_since: Moment.epoch() + 1ms }
+  expect broken_rule("olga", state => state.needs.put("new", late)).contains("put off")
 }
 
 test "an area can't be left short without a cover job" {

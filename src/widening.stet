@@ -10,11 +10,20 @@ import ./state { State }
 
 // The step that runs when a need's `widens_at` has come.
 pub fn on_time(edit state: State, edit tx: Tx, id: Str) {
+  claim if succeeds {
+    (old state).needs.row(id) is some(was)
+      and state.needs.row(id) is some(need)
+      and need.ring.rank > was.ring.rank
+      and need.ring_since == was.ring_since + 10m
+      and need.ring_since <= tx.now
+  }
+
   var need = needs.stored(state, id)
 
   // The next ring's time counts from when this one was due, so that a need catches up after the
   // server has been down.
   need.ring_since = need.widens_at() else panic("the need is due")
+  if need.ring_since > tx.now { panic("a step doesn't run before its time") }
   need.ring = need.ring.wider else panic("a need that's due has a wider ring")
   need.ring = ring_with_help(state, need, tx.now)
   state.needs.put(id, need)
