@@ -11,7 +11,7 @@ import ./engines { Dispatch, Post }
 import ./needs
 import ./overrides { Consent }
 import ./places { Name }
-import ./reach { Distance, Distances }
+import ./reach { Distance, Distances, rings_apart }
 import ./state { State }
 import ./widening
 
@@ -101,12 +101,24 @@ pub fn withdraw(edit state: State, id: Str) {
 
 // Ends the waiting claims that the need no longer has room for.
 pub fn lapse_excess(edit state: State, need_id: Str) {
+  claim have_only_lapsed(old state, state)
+
   room = needs.stored(state, need_id).unfilled()
   for id in state.claims.all_with_key(it => it.waiting_for, need_id).keys() {
     offer = stored(state, id)
     if offer.outcome is :waiting and offer.engines.size > room {
       state.claims.put(id, Claim { ..offer, outcome: :lapsed })
     }
+  }
+}
+
+// Each claim is as it was, unless it was waiting and has lapsed.
+pub spec fn have_only_lapsed(before: State, after: State) -> Bool {
+  every id: Text {
+    identical(after.claims.row(id), before.claims.row(id))
+      or (before.claims.row(id) is some(was)
+        and was.outcome is :waiting
+        and identical(after.claims.row(id), some(Claim { ..was, outcome: :lapsed })))
   }
 }
 
@@ -127,6 +139,8 @@ fn find_waiting(state: State, id: Str) -> Claim {
 fn check(state: State, offer: Claim, now: Moment) -> Distance {
   claim if succeeds {
     state.needs.row(offer.need) is some(need)
+      and not need.is_closed
+      and rings_apart(state, offer.station, need.station) <= need.ring.rank
       and offer.engines.size <= need.unfilled()
       and every name in offer.engines {
         state.engines.row(name) is some(engine)

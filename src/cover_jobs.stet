@@ -1,6 +1,7 @@
 // Jobs to move an engine into an area that's below its minimum. Each is a need for one engine at
 // one station, which widens and is claimed like any other.
 import server/saved_state { Tx }
+import ./claims
 import ./cover
 import ./engines { Engine }
 import ./needs { Need }
@@ -13,6 +14,8 @@ import ./widening
 // that has taken a job stands in for that job. One that's merely on its way home doesn't, since it
 // may be hours away.
 pub fn review(edit state: State, edit tx: Tx, area: Str) {
+  claim claims.have_only_lapsed(old state, state)
+
   lacking = max(cover.shortfall(state, area) - cover.heading_for(state, area), 0)
   stations = if lacking > 0 { stations_to_fill(state, area) } else { List<Text>() }
   while unwanted_job(state, area, stations, lacking) is some(id) { needs.close(edit state, id) }

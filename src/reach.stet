@@ -14,6 +14,29 @@ pub table Ring | rank: Int | wider: Ring? {
 
 pub Ring is Json
 
+// The rank of the first ring that takes in both stations.
+pub spec fn rings_apart(state: State, one: Str, other: Str) -> Int {
+  (here, there) = (district_at(state, one), district_at(state, other))
+  if state.stations.row(one)?.area == state.stations.row(other)?.area { return 0 }
+  if here == there { return 1 }
+  if are_neighbors(state, here, there) { 2 } else { 3 }
+}
+
+spec fn district_at(state: State, station: Str) -> Text? {
+  state.areas.row((try state.stations.row(station)).area)?.district
+}
+
+spec fn are_neighbors(state: State, one: Text?, other: Text?) -> Bool {
+  any ends: (Text, Text) {
+    state.roads.row(ends) is not none and joins(state, ends, one, other)
+  }
+}
+
+spec fn joins(state: State, ends: (Text, Text), one: Text?, other: Text?) -> Bool {
+  (first, second) = (district_at(state, ends.0), district_at(state, ends.1))
+  (first == one and second == other) or (first == other and second == one)
+}
+
 // `minutes` is none if no open road leads there.
 pub data Distance { ring: Ring, minutes: Int? }
 
@@ -21,6 +44,10 @@ pub data Distance { ring: Ring, minutes: Int? }
 pub type Distances { pub readonly to_station: Map<Text, Distance> }
 
 pub fn Distances.new(state: State, origin: Str) -> Distances {
+  claim every station, distance in result.to_station {
+    distance.ring.rank == rings_apart(state, origin, station)
+  }
+
   locations = locate_stations(state)
   here = location_of(locations, origin)
   neighbors = neighbors_of(state, locations, here.district)
@@ -43,7 +70,17 @@ pub fn Distances.to(self, station: Str) -> Distance {
 
 data Location { area: Text, district: Text }
 
+spec fn are_located(state: State, locations: Map<Text, Location>) -> Bool {
+  every station, location in locations {
+    state.stations.row(station) is some(row)
+      and row.area == location.area
+      and district_at(state, station) == some(location.district)
+  }
+}
+
 fn locate_stations(state: State) -> Map<Text, Location> {
+  claim are_located(state, result)
+
   var locations = Map<Text, Location>()
   for row in state.stations.all() {
     area = row.value().area
@@ -58,8 +95,16 @@ fn location_of(locations: Map<Text, Location>, station: Str) -> read Location {
 }
 
 fn neighbors_of(state: State, locations: Map<Text, Location>, district: Str) -> Set<Text> {
+  proved require are_located(state, locations)
+  claim every other: Text { result.has(other) == are_neighbors(state, district, other) }
+
   var neighbors = Set<Text>()
-  for (one_end, other_end) in state.roads.all().keys() {
+  all_ends = state.roads.all().keys()
+  for done, (one_end, other_end) in all_ends {
+    invariant every near: Text {
+      neighbors.has(near) == any i in 0..done { joins(state, all_ends[i], district, near) }
+    }
+
     one = location_of(locations, one_end).district
     other = location_of(locations, other_end).district
     if one == district { neighbors.add(other) }

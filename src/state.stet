@@ -12,6 +12,7 @@ import ./roads { RoadMinutes }
 import ./rules/claim_rules
 import ./rules/cover_rules
 import ./rules/crew_rules
+import ./rules/reach_rules
 import ./rules/request_rules
 
 pub type State {
@@ -119,6 +120,12 @@ pub State is saved_state.Stored {
       request_rules.keeps_widening(before, after, tx.now),
     )
     proved require keeps_widening
+
+    claimed_in_reach = tx.keeps_rule(
+      "a claim comes only from a station that an open request has reached",
+      reach_rules.claimed_in_reach(before, after),
+    )
+    proved require claimed_in_reach
 
     tx.guard_rule(
       "an area has a cover job for each engine that it lacks",

@@ -77,7 +77,10 @@ fn signed_by(officer: Str) -> Override {
 
 // The name of the rule that stops `user_id` from making this edit, or "" if none does.
 fn broken_rule(user_id: Str, make_edit: fn(edit State)) -> Text {
-  before = valley()
+  broken_from(valley(), user_id, make_edit)
+}
+
+fn broken_from(before: State, user_id: Str, make_edit: fn(edit State)) -> Text {
   var after = copy before, tx = saved_state.fake_tx(user_id, Moment.epoch())
   make_edit(edit after)
   saved_state.run_rules(before, after, edit tx)
@@ -268,6 +271,41 @@ test "a request can't narrow, or have its clock put back" {
 
   late = Need { ..elk_fire(), ring_since: Moment.epoch() + 1ms }
   expect broken_rule("olga", state => state.needs.put("new", late)).contains("put off")
+}
+
+// The valley, with a district that a road joins to its own, and one beyond that.
+fn wide_map() -> State {
+  var state = valley()
+  for (station, area, district) in [("bay", "lake", "east"), ("surf", "dunes", "coast")] {
+    state.areas.put(area, Area { district, minimum_cover: 0 })
+    state.stations.put(station, Station { area })
+  }
+
+  for ends in [("bay", "crag"), ("bay", "surf")] { state.roads.put(ends, 10) }
+  state
+}
+
+test "a claim is neither made nor accepted until its request has reached its station" {
+  (station, rank) = each(("oak", 0), ("crag", 1), ("bay", 2), ("surf", 3))
+  ring = each(Ring.all)
+  var before = wide_map()
+  before.needs.put("elk", Need { ..elk_fire(), ring })
+  before.people.put("chief", Person { name: "chief", role: :chief(station) })
+  area = places.area_of(before, station)
+  offer = Claim { ..accepted_claim("pine-1"), station, area, chief: "chief", engines: [] }
+  waiting = Claim { ..offer, outcome: :waiting }
+
+  when_made = broken_from(before, "chief", state => state.claims.put("c", waiting))
+  expect if rank <= ring.rank { when_made == "" } else { when_made.contains("has reached") }
+
+  before.claims.put("c", waiting)
+  when_accepted = broken_from(before, "olga", state => state.claims.put("c", offer))
+  expect when_accepted.contains("has reached") == (rank > ring.rank)
+}
+
+test "a closed request takes no claim" {
+  offer = Claim { ..accepted_claim("pine-1"), need: "ash", outcome: :waiting }
+  expect broken_rule("pat", state => state.claims.put("c", offer)).contains("an open request")
 }
 
 test "an area can't be left short without a cover job" {
