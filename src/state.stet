@@ -127,6 +127,18 @@ pub State is saved_state.Stored {
     )
     proved require claimed_in_reach
 
+    claimed_by_their_station = tx.keeps_rule(
+      "engines are claimed by the chief of the station where they stand",
+      claim_rules.claimed_by_their_station(before, after, tx),
+    )
+    proved require claimed_by_their_station
+
+    claims_stand = tx.keeps_rule(
+      "a claim is decided once, and gives up only an engine that leaves its job",
+      claim_rules.claims_stand(before, after),
+    )
+    proved require claims_stand
+
     tx.guard_rule(
       "an area has a cover job for each engine that it lacks",
       cover_rules.gaps_have_jobs(before, after),

@@ -308,6 +308,61 @@ test "a closed request takes no claim" {
   expect broken_rule("pat", state => state.claims.put("c", offer)).contains("an open request")
 }
 
+test "a claim is made by its station's chief, in their own name" {
+  offer = Claim { ..accepted_claim("pine-1"), outcome: :waiting }
+  expect broken_rule("pat", state => state.claims.put("c", offer)) == ""
+  for (user_id, forged) in [
+    ("olga", Claim { ..offer, chief: "olga" }),
+    ("pat", Claim { ..offer, chief: "olga" }),
+    ("pat", Claim { ..offer, station: "oak" }),
+  ] {
+    expect broken_rule(user_id, state => state.claims.put("c", forged)).contains("by the chief")
+  }
+}
+
+test "a claim can't take an engine from another station" {
+  var before = valley()
+  before.engines.put("pine-1", Engine {
+    home: "pine",
+    status: :at_station(forged_arrival("oak", "valley", "pat", Moment.epoch())),
+  })
+
+  expect broken_from(before, "pat", state => dispatch_by_claim(edit state, "pine-1", 0))
+    .contains("where they stand")
+}
+
+// The rule that stops pine-1's claim from being edited so, as its place in the request reopens.
+fn broken_by_giving_up(status: Status, edit_claim: fn(edit Claim)) -> Text {
+  var before = valley()
+  dispatch_by_claim(edit before, "pine-1", 5)
+  broken_from(before, "pat", state => {
+    _ = state.claims.update("c", edit_claim)
+    state.needs.put("elk", elk_fire())
+    send_away(edit state, ["pine-1"], status)
+  })
+}
+
+test "a claim can't make room in its request while its engine is still on the job" {
+  expect broken_by_giving_up(:returning, offer => offer.engines.clear()) == ""
+  expect broken_by_giving_up(sent("c", 5), offer => offer.engines.clear()).contains("gives up only")
+  expect broken_by_giving_up(sent("c", 5), offer => { offer.outcome = :withdrawn })
+    .contains("decided once")
+}
+
+test "a claim can't be rewritten while it waits, brought back or removed" {
+  var before = valley()
+  offer = Claim { ..accepted_claim("pine-1"), outcome: :waiting }
+  before.claims.put("c", offer)
+  before.claims.put("refused", Claim { ..offer, outcome: :refused })
+  for broken in [
+    broken_from(before, "pat", state => state.claims.put("c", Claim { ..offer, engines: [] })),
+    broken_from(before, "pat", state => state.claims.put("refused", offer)),
+    broken_from(before, "pat", state => state.claims.remove("c")),
+  ] {
+    expect broken.contains("decided once")
+  }
+}
+
 test "an area can't be left short without a cover job" {
   expect broken_rule("olga", state => state.areas.put("valley", Area {
     district: "north",

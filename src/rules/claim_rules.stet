@@ -1,4 +1,6 @@
 // The rules on claims, and on the engines that they send.
+import server/saved_state { Tx }
+import ../claims { Claim }
 import ../state { State }
 
 // Need's own `where` keeps `filled` within what was asked for.
@@ -32,4 +34,49 @@ pub fn sent_from_a_station(before: State, after: State) -> Bool {
     dispatch = new_engine?.dispatch() else return true
     old_engine?.dispatch() == some(dispatch) or old_engine?.status is some(:at_station(_))
   })
+}
+
+// The rules on reach and travel time go by a claim's station, so that has to be where its engines
+// really set out from.
+pub fn claimed_by_their_station(before: State, after: State, tx: Tx) -> Bool {
+  after.claims.all_changes(before.claims, (_, old_claim, new_claim) => {
+    offer = new_claim else return true
+    (old_claim is not none or is_own_claim(before, tx.user_id, offer))
+      and (not is_newly_accepted(old_claim, offer) or offer.engines.all(name => {
+        before.engines.get(name)?.status is some(:at_station(arrival))
+          and arrival.station == offer.station
+      }))
+  })
+}
+
+fn is_own_claim(state: State, user_id: Str, offer: Claim) -> Bool {
+  state.people.get(user_id) is some(person)
+    and person.role == :chief(offer.station)
+    and person.name == offer.chief
+}
+
+pub fn is_newly_accepted(old_claim: Claim?, offer: Claim) -> Bool {
+  offer.outcome is :accepted and old_claim?.outcome is not some(:accepted)
+}
+
+// If a claim could give up an engine that's still on the job, another would be sent in its place,
+// and the request would get more than it asked for.
+pub fn claims_stand(before: State, after: State) -> Bool {
+  after.claims.all_changes(before.claims, (id, old_claim, new_claim) => {
+    was = old_claim else return true
+    offer = new_claim else return false
+    match was.outcome {
+      :waiting => offer == Claim { ..was, outcome: offer.outcome }
+      :accepted => offer == Claim { ..was, engines: offer.engines }
+        and offer.engines.size <= was.engines.size
+        and was.engines.all(name => offer.engines.has(name) or has_left(before, after, name, id))
+      :refused | :withdrawn | :lapsed => offer == was
+    }
+  })
+}
+
+fn has_left(before: State, after: State, name: Str, claim_id: Str) -> Bool {
+  before.engines.get(name)?.dispatch() is some(dispatch)
+    and dispatch.claim_id == claim_id
+    and after.engines.get(name)?.status is some(:returning | :out_of_service)
 }

@@ -2,12 +2,12 @@
 // rings in the plainest way, apart from reach.stet, so that one slip can't change both.
 import ../reach { Ring, rings_apart }
 import ../state { State }
+import ./claim_rules { is_newly_accepted }
 
 pub fn claimed_in_reach(before: State, after: State) -> Bool {
   after.claims.all_changes(before.claims, (_, old_claim, new_claim) => {
     offer = new_claim else return true
-    is_accepted_now = offer.outcome is :accepted and old_claim?.outcome is not some(:accepted)
-    if old_claim is not none and not is_accepted_now { return true }
+    if old_claim is not none and not is_newly_accepted(old_claim, offer) { return true }
     need = before.needs.get(offer.need) else return false
     not need.is_closed and is_within(before, offer.station, need.station, need.ring)
   })
