@@ -87,8 +87,8 @@ fn has_waiting_claim(state: State, need_id: Str, station: Str) -> Bool {
 pub fn override(edit state: State, edit tx: Tx, id: Str, consent: Consent) {
   offer = find_waiting(state, id)
   distance = check(state, offer, tx.now)
-  overrides.record(edit state, edit tx, offer.area, offer.engines, Text(id), consent)
   accept(edit state, edit tx, id, offer, distance)
+  overrides.record(edit state, edit tx, offer.area, offer.engines, Text(id), consent)
 }
 
 pub fn refuse(edit state: State, id: Str) {
@@ -204,6 +204,10 @@ fn send(edit state: State, offer: Claim, dispatch: Dispatch) {
     identical(state.engines.row(name), (old state).engines.row(name))
       or (offer.engines.any(listed => listed == name)
         and state.engines.row(name)?.status == some(:dispatched(dispatch)))
+  }
+
+  claim every name in offer.engines {
+    state.engines.row(name)?.status == some(:dispatched(dispatch))
   }
 
   for name in offer.engines {

@@ -9,7 +9,8 @@ import ./needs { Remark }
 import ./places { Name }
 import ./state { State }
 
-// `officer` is a person's name. `cover_left` is the area's cover once the engines had gone.
+// `officer` is a person's name. `cover_left` is the area's cover once the engines had gone, and
+// `agreed_cover` is the least that the officer agreed to. Only an older record lacks that.
 pub data Override {
   officer: Text,
   reason: Remark,
@@ -18,6 +19,7 @@ pub data Override {
   engines: List<Name>,
   cover_left: Int,
   minimum_cover: Int,
+  agreed_cover: Size? = none,
 }
 
 pub data OverrideIndexes { at: store.Index<Moment> }
@@ -31,7 +33,7 @@ pub OverrideIndexes is store.Indexes<(Text, Text), Override> {
 pub data Consent { reason: Remark, cover_left: Size }
 pub Consent is Json
 
-// Call this just before the engines leave the area.
+// Call this once the engines have left the area. If it fails, the whole change is undone.
 pub fn record(
   edit state: State,
   edit tx: Tx,
@@ -40,8 +42,17 @@ pub fn record(
   claim_id: Text?,
   consent: Consent,
 ) {
+  claim if succeeds {
+    any id: Text {
+      (old state).overrides.row((area, id)) is none
+        and state.overrides.row((area, id)) is some(added)
+        and added.agreed_cover == some(consent.cover_left)
+        and added.reason == consent.reason
+    }
+  }
+
   access.require_officer(state, tx.user_id)
-  cover_left = cover.in_area(state, area) - engines.size
+  cover_left = cover.in_area(state, area)
   if cover_left < consent.cover_left {
     fail error.conflict("The area's cover would fall to {cover_left}.", code: "cover_changed")
   }
@@ -54,5 +65,6 @@ pub fn record(
     engines: copy engines,
     cover_left,
     minimum_cover: cover.minimum(state, area),
+    agreed_cover: consent.cover_left,
   })
 }

@@ -16,12 +16,12 @@ pub fn release(edit state: State, edit tx: Tx, name: Name, consent: Consent?) {
     fail error.conflict("The engine has no job to be released from.", code: "not_assigned")
   }
 
-  if engine.covered_area() is some(area) and not cover.can_spare(state, area, 1) {
+  state.engines.put(name, Engine { ..engine, status: :returning })
+  if engine.covered_area() is some(area) and cover.shortfall(state, area) > 0 {
     given = consent
       else fail error.conflict("That would leave the area below its minimum.", code: "cover_needed")
     overrides.record(edit state, edit tx, area, [name], none, given)
   }
 
-  state.engines.put(name, Engine { ..engine, status: :returning })
   cover_jobs.review_without(edit state, edit tx, engine)
 }

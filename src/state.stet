@@ -12,6 +12,7 @@ import ./roads { RoadMinutes }
 import ./rules/claim_rules
 import ./rules/cover_rules
 import ./rules/crew_rules
+import ./rules/override_rules
 import ./rules/reach_rules
 import ./rules/request_rules
 
@@ -93,15 +94,21 @@ pub State is saved_state.Stored {
 
     minimum_is_kept = tx.keeps_rule(
       "an area is left below its minimum only by an override",
-      cover_rules.minimum_is_kept(before, after),
+      override_rules.minimum_is_kept(before, after),
     )
     proved require minimum_is_kept
 
     overrides_are_signed = tx.keeps_rule(
       "an override is signed by a duty officer, and never altered",
-      cover_rules.overrides_are_signed(before, after, tx),
+      override_rules.overrides_are_signed(before, after, tx),
     )
     proved require overrides_are_signed
+
+    overrides_are_true = tx.keeps_rule(
+      "an override names its claim, the engines that left and the cover that was agreed to",
+      override_rules.overrides_are_true(before, after),
+    )
+    proved require overrides_are_true
 
     sent_from_a_station = tx.keeps_rule(
       "no engine is promised to two places at once",

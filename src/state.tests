@@ -69,9 +69,10 @@ fn signed_by(officer: Str) -> Override {
     reason: "lives at risk",
     at: Moment.epoch(),
     claim_id: none,
-    engines: [],
+    engines: ["pine-1", "pine-2"],
     cover_left: 0,
     minimum_cover: 1,
+    agreed_cover: 0,
   }
 }
 
@@ -190,11 +191,50 @@ test "an override can't be forged, altered or removed" {
       .contains("signed by")
   }
 
+  backdated = Override { ..signed_by("olga"), at: Moment.epoch() - 1ms }
+  expect broken_rule("olga", state => state.overrides.put(("valley", "new"), backdated))
+    .contains("signed by")
+
   altered = Override { ..signed_by("olga"), reason: "another reason" }
   expect broken_rule("olga", state => state.overrides.put(("valley", "earlier"), altered))
     .contains("never altered")
   expect broken_rule("olga", state => state.overrides.remove(("valley", "earlier")))
     .contains("never altered")
+}
+
+test "an override has to say which engines left, and what cover that leaves" {
+  right = signed_by("olga")
+  for wrong in [
+    Override { ..right, engines: ["pine-1"] },
+    Override { ..right, engines: ["pine-1", "pine-2", "pine-3"] },
+    Override { ..right, cover_left: 1 },
+    Override { ..right, minimum_cover: 0 },
+    Override { ..right, agreed_cover: 1 },
+    Override { ..right, agreed_cover: none },
+    Override { ..right, claim_id: "c" },
+  ] {
+    expect broken_rule("olga", state => {
+      send_away(edit state, ["pine-1", "pine-2"])
+      state.overrides.put(("valley", "new"), wrong)
+    }).contains("an override names")
+  }
+}
+
+test "an override for a claim has to name that claim" {
+  var before = valley()
+  before.areas.put("valley", Area { district: "north", minimum_cover: 2 })
+  for id in ["c", "other"] {
+    before.claims.put(id, Claim { ..accepted_claim("pine-1"), outcome: :waiting })
+  }
+
+  record = Override { ..signed_by("olga"), engines: ["pine-1"], cover_left: 1, minimum_cover: 2 }
+  claim_id: Text? = each(some("c"), some("other"), none)
+  broken = broken_from(before, "olga", state => {
+    dispatch_by_claim(edit state, "pine-1", 0)
+    state.overrides.put(("valley", "new"), Override { ..record, claim_id })
+  })
+
+  expect if claim_id == some("c") { broken == "" } else { broken.contains("names its claim") }
 }
 
 fn dispatch_by_claim(edit state: State, name: Name, travel_minutes: Int) {

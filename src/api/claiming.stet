@@ -70,6 +70,11 @@ fn make(caller: SignedIn<Text>, request: Request, id: Str, new: NewClaim) -> Res
 }
 
 fn override(caller: SignedIn<Text>, request: Request, id: Str, consent: Consent) -> Response {
+  // What's recorded is the claim in the path, and the consent in the body.
+  claim before overrides.record(_, _, _, _, claim_id, given) {
+    claim_id is some(recorded) and recorded == id and given == consent
+  }
+
   database.write(request, caller, (state, tx) => {
     access.require_officer(state, tx.user_id)
     claims.override(edit state, edit tx, id, consent)
@@ -111,7 +116,7 @@ fn list_overrides(_: SignedIn<Text>, request: Request, paging: Paging) -> Page<O
   database.read(request, state => {
     rows = state.overrides.all_by(it => it.at).reversed()
     Page(rows.page(paging.from, paging.limit, ((area, _), record) => {
-      Override { officer, reason, at, claim_id, engines, cover_left, minimum_cover } = record
+      Override { officer, reason, at, claim_id, engines, cover_left, minimum_cover, .. } = record
       OverrideView { area, officer, reason, at, claim_id, engines, cover_left, minimum_cover }
     }))
   })

@@ -134,6 +134,11 @@ fn release_by_override(
   name: Name,
   consent: Consent,
 ) -> Response {
+  // What's recorded is the engine in the path, and the consent in the body.
+  claim before overrides.record(_, _, _, engines, _, given) {
+    engines == [name] and given == consent
+  }
+
   database.write(request, caller, (state, tx) => {
     access.require_officer(state, tx.user_id)
     releases.release(edit state, edit tx, name, consent)

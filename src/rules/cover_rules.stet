@@ -1,4 +1,4 @@
-// The rules on where engines count as cover, and on leaving an area short of it.
+// The rules on where engines count as cover, and on the jobs that make up a lack of it.
 import server/saved_state { Tx }
 import ../access
 import ../engines { Dispatch, Engine }
@@ -44,26 +44,6 @@ pub fn bound_for_its_request(before: State, after: State) -> Bool {
       :cover(post) =>
         need.purpose is :cover and post.station == need.station and post.area == need.area
     }
-  })
-}
-
-// This looks at the engines and not at the claims, so it covers every way of sending one.
-pub fn minimum_is_kept(before: State, after: State) -> Bool {
-  after.engines.all_changes(before.engines, (_, old_engine, new_engine) => {
-    area = old_engine?.covered_area() else return true
-    new_engine?.covered_area() == some(area)
-      or new_engine?.status is some(:out_of_service)
-      or (after.areas.get(area) is some(left)
-        and after.engines.count_by(it => it.covers, area) >= left.minimum_cover)
-      or after.overrides.count_under(area) > before.overrides.count_under(area)
-  })
-}
-
-pub fn overrides_are_signed(before: State, after: State, tx: Tx) -> Bool {
-  after.overrides.all_changes(before.overrides, (_, old_record, new_record) => {
-    old_record is none
-      and access.is_officer(before, tx.user_id)
-      and new_record?.officer == before.people.get(tx.user_id)?.name
   })
 }
 
