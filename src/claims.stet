@@ -201,19 +201,16 @@ fn send(edit state: State, offer: Claim, dispatch: Dispatch) {
   claim state.engines.count_by(it => it.covers, offer.area)
     >= (old state).engines.count_by(it => it.covers, offer.area) - offer.engines.size
   claim every name: Text {
-    identical(state.engines.row(name), (old state).engines.row(name))
-      or (offer.engines.any(listed => listed == name)
-        and state.engines.row(name)?.status == some(:dispatched(dispatch)))
-  }
-
-  claim every name in offer.engines {
-    state.engines.row(name)?.status == some(:dispatched(dispatch))
+    if offer.engines.any(listed => listed == name) {
+      (old state).engines.row(name) is some(was)
+        and identical(state.engines.row(name), some(was.setting_out(dispatch)))
+    } else {
+      identical(state.engines.row(name), (old state).engines.row(name))
+    }
   }
 
   for name in offer.engines {
-    var engine = engines.stored(state, name)
-    engine.status = :dispatched(dispatch)
-    if dispatch.destination is :fire { engine.left_for_fire = dispatch.left_at }
+    engine = engines.stored(state, name).setting_out(dispatch)
 
     // Each engine takes at most one from the area's cover.
     spec covering = state.engines.rows_with(it => it.covers, offer.area).size()

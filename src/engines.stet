@@ -68,6 +68,16 @@ pub fn Engine.dispatch(self) -> Dispatch? {
   }
 }
 
+pub fn Engine.setting_out(self, dispatch: Dispatch) -> Engine {
+  left_for_fire = if dispatch.destination is :fire {
+    some(dispatch.left_at)
+  } else {
+    @left_for_fire
+  }
+
+  Engine { ..self, status: :dispatched(dispatch), left_for_fire }
+}
+
 pub data EngineIndexes {
   covers: store.Index<Text>,
   stands_at: store.Index<Text>,

@@ -36,7 +36,9 @@ pub fn arrive_at_station(edit state: State, edit tx: Tx, name: Str, station: Str
   if not is_expected_at(engine, station) { fail not_expected() }
 
   if engine.left_for_fire is some(left_at) {
-    engine.rests_until = tx.now + rest.owed_after(tx.now - left_at)
+    // An earlier rest can end later, if the machine's clock has been set back.
+    end = tx.now + rest.owed_after(tx.now - left_at)
+    engine.rests_until = max(end, engine.rests_until else end)
     engine.left_for_fire = none
   }
 

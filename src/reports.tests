@@ -1,4 +1,23 @@
+import server/saved_state
+import ./places { Area, Station }
+
 // For the tests that break a rule on purpose. The program itself can't do this.
 pub fn forged_arrival(station: Str, area: Str, reported_by: Str, at: Moment) -> Arrival {
   Arrival { station, area, reported_by, at }
+}
+
+test "an arrival doesn't cut a rest short when the clock has been set back" {
+  rested_at = Moment.epoch() + 1h
+  var state = State {}, tx = saved_state.fake_tx("crew", Moment.epoch())
+  state.areas.insert("valley", Area { district: "north", minimum_cover: 0 })
+  state.stations.insert("pine", Station { area: "valley" })
+  state.engines.insert("pine-1", Engine {
+    home: "pine",
+    status: :returning,
+    left_for_fire: rested_at,
+    rests_until: rested_at,
+  })
+
+  arrive_at_station(edit state, edit tx, "pine-1", "pine")
+  expect state.engines.get("pine-1")?.rests_until == some(rested_at)
 }

@@ -8,6 +8,7 @@ pub const longest_rest = 8h
 pub fn owed_after(time_away: Duration) -> Duration {
   claim 0s <= result <= longest_rest
   claim if time_away >= 16h { result == 8h }
+  claim if 0s <= time_away <= 16h { result == time_away / 2 }
 
   // The time away is negative if the machine's clock was set back.
   min(max(time_away, 0s) / 2, longest_rest)

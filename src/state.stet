@@ -122,6 +122,18 @@ pub State is saved_state.Stored {
     )
     proved require fit_to_go
 
+    rest_is_given = tx.keeps_rule(
+      "a crew that's back from a fire is given its rest",
+      crew_rules.rest_is_given(before, after, tx.now),
+    )
+    proved require rest_is_given
+
+    rest_is_kept = tx.keeps_rule(
+      "only its own chief shortens a crew's rest",
+      crew_rules.rest_is_kept(before, after, tx),
+    )
+    proved require rest_is_kept
+
     keeps_widening = tx.keeps_rule(
       "a request never narrows, and its next ring is never put off",
       request_rules.keeps_widening(before, after, tx.now),

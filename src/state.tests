@@ -164,7 +164,14 @@ test "a claim is counted toward its request" {
 }
 
 fn send_away(edit state: State, names: [Text], status: Status = :returning) {
-  for name in names { state.engines.put(name, Engine { home: "pine", status }) }
+  left_for_fire: Moment? = if status is :dispatched(_) { Moment.epoch() } else { none }
+  for name in names {
+    _ = state.engines.update(name, engine => {
+      engine.status = status
+      engine.left_for_fire = engine.left_for_fire else left_for_fire
+    })
+  }
+
   var tx = saved_state.fake_tx("", Moment.epoch())
   cover_jobs.review(edit state, edit tx, "valley")
 }
@@ -401,6 +408,47 @@ test "a claim can't be rewritten while it waits, brought back or removed" {
   ] {
     expect broken.contains("decided once")
   }
+}
+
+test "an engine can't leave for a fire without starting its crew's time away" {
+  left_for_fire: Moment? = each(none, some(Moment.epoch() + 1h))
+  expect broken_rule("pat", state => {
+    dispatch_by_claim(edit state, "pine-1", 0)
+    _ = state.engines.update("pine-1", engine => { engine.left_for_fire = left_for_fire })
+  }).contains("given its rest")
+}
+
+// The rule that stops pine-3 from becoming `engine`, when it has been at a fire for `time_away`.
+fn broken_after_fire(time_away: Duration, engine: Engine) -> Text {
+  var before = valley()
+  _ = before.engines.update("pine-3", away => { away.left_for_fire = Moment.epoch() - time_away })
+  broken_from(before, "pat", state => state.engines.put("pine-3", engine))
+}
+
+test "a crew that's back from a fire gets all of its rest, even if its chief reports for it" {
+  (time_away, rest) = each((3h, 90m), (40h, 8h))
+  home = standing("valley", "pat")
+  expect broken_after_fire(time_away, Engine { ..home, rests_until: Moment.epoch() + rest }) == ""
+  for engine in [
+    home,
+    Engine { ..home, rests_until: Moment.epoch() + rest - 1ms },
+    Engine { home: "pine", status: :out_of_service },
+  ] {
+    expect broken_after_fire(time_away, engine).contains("given its rest")
+  }
+}
+
+test "a rest can be cut short by the crew's own chief, and by nobody else" {
+  var before = valley()
+  before.people.put("otto", Person { name: "otto", role: :chief("oak") })
+  before.people.put("crew", Person { name: "crew", role: :crew("pine-5") })
+  user_id = each("pat", "olga", "otto", "crew", "")
+  rests_until: Moment? = each(none, some(Moment.epoch()))
+  broken = broken_from(before, user_id, state => {
+    _ = state.engines.update("pine-5", engine => { engine.rests_until = rests_until })
+  })
+
+  expect if user_id == "pat" { broken == "" } else { broken.contains("shortens") }
 }
 
 test "an area can't be left short without a cover job" {

@@ -1,6 +1,9 @@
 // The rules on crew rest and travel time.
+import server/saved_state { Tx }
+import ../engines { Engine }
 import ../state { State }
 
+// This goes by the recorded rest and travel time. The rules below see that those are right.
 pub fn fit_to_go(before: State, after: State, now: Moment) -> Bool {
   after.engines.all_changes(before.engines, (_, old_engine, new_engine) => {
     dispatch = new_engine?.dispatch() else return true
@@ -10,4 +13,36 @@ pub fn fit_to_go(before: State, after: State, now: Moment) -> Bool {
     (engine.rests_until else now) <= now
       and dispatch.travel_minutes <= (need.max_travel_minutes else dispatch.travel_minutes)
   })
+}
+
+// An engine carries the time that it left for a fire until it's next at a station, however it gets
+// there. Its crew's rest starts then.
+pub fn rest_is_given(before: State, after: State, now: Moment) -> Bool {
+  after.engines.all_changes(before.engines, (_, old_engine, new_engine) => {
+    (some(was), some(engine)) = (old_engine, new_engine) else return true
+    if engine.dispatch() is some(dispatch)
+        and dispatch.destination is :fire
+        and was.dispatch() != some(dispatch) {
+      return dispatch.left_at == now and engine.left_for_fire == some(now)
+    }
+
+    left_at = was.left_for_fire else return true
+    if engine.status is :at_station(_) and engine.status != was.status {
+      engine.rests_until is some(end) and end - now >= min((now - left_at) / 2, 8h)
+    } else {
+      engine.left_for_fire == some(left_at)
+    }
+  })
+}
+
+pub fn rest_is_kept(before: State, after: State, tx: Tx) -> Bool {
+  after.engines.all_changes(before.engines, (_, old_engine, new_engine) => {
+    (some(was), some(engine)) = (old_engine, new_engine) else return true
+    rest_left(engine, tx.now) >= rest_left(was, tx.now)
+      or before.people.get(tx.user_id)?.role == some(:chief(was.home))
+  })
+}
+
+fn rest_left(engine: Engine, now: Moment) -> Duration {
+  max((engine.rests_until else now) - now, 0s)
 }
