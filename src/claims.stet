@@ -12,6 +12,7 @@ import ./needs
 import ./overrides { Consent }
 import ./places { Name }
 import ./reach { Distance, Distances, rings_apart }
+import ./roads
 import ./state { State }
 import ./widening
 
@@ -101,7 +102,7 @@ pub fn withdraw(edit state: State, id: Str) {
 
 // Ends the waiting claims that the need no longer has room for.
 pub fn lapse_excess(edit state: State, need_id: Str) {
-  claim have_only_lapsed(old state, state)
+  claim every id: Text { has_only_lapsed(old state, state, id) }
 
   room = needs.stored(state, need_id).unfilled()
   for id in state.claims.all_with_key(it => it.waiting_for, need_id).keys() {
@@ -112,14 +113,12 @@ pub fn lapse_excess(edit state: State, need_id: Str) {
   }
 }
 
-// Each claim is as it was, unless it was waiting and has lapsed.
-pub spec fn have_only_lapsed(before: State, after: State) -> Bool {
-  every id: Text {
-    identical(after.claims.row(id), before.claims.row(id))
-      or (before.claims.row(id) is some(was)
-        and was.outcome is :waiting
-        and identical(after.claims.row(id), some(Claim { ..was, outcome: :lapsed })))
-  }
+// The claim is as it was, unless it was waiting and has lapsed.
+pub spec fn has_only_lapsed(before: State, after: State, id: Str) -> Bool {
+  identical(after.claims.row(id), before.claims.row(id))
+    or (before.claims.row(id) is some(was)
+      and was.outcome is :waiting
+      and identical(after.claims.row(id), some(Claim { ..was, outcome: :lapsed })))
 }
 
 fn stored(state: State, id: Str) -> Claim {
@@ -141,6 +140,7 @@ fn check(state: State, offer: Claim, now: Moment) -> Distance {
     state.needs.row(offer.need) is some(need)
       and not need.is_closed
       and rings_apart(state, offer.station, need.station) <= need.ring.rank
+      and result.minutes == roads.minutes_from(state, offer.station).get(need.station)
       and offer.engines.size <= need.unfilled()
       and every name in offer.engines {
         state.engines.row(name) is some(engine)
@@ -175,6 +175,12 @@ fn check(state: State, offer: Claim, now: Moment) -> Distance {
 fn accept(edit state: State, edit tx: Tx, id: Str, offer: Claim, distance: Distance) {
   proved require state.needs.row(offer.need) is some(row)
     and row.filled + offer.engines.size <= row.wanted
+  claim identical(state.claims.row(id), some(Claim { ..offer, outcome: :accepted }))
+  claim every other: Text { other == id or has_only_lapsed(old state, state, other) }
+  claim every name in offer.engines {
+    state.engines.row(name)?.status is some(:dispatched(sent))
+      and some(sent.travel_minutes) == distance.minutes
+  }
 
   var need = needs.stored(state, offer.need)
   dispatch = Dispatch {

@@ -14,7 +14,7 @@ import ./widening
 // that has taken a job stands in for that job. One that's merely on its way home doesn't, since it
 // may be hours away.
 pub fn review(edit state: State, edit tx: Tx, area: Str) {
-  claim claims.have_only_lapsed(old state, state)
+  claim every id: Text { claims.has_only_lapsed(old state, state, id) }
 
   lacking = max(cover.shortfall(state, area) - cover.heading_for(state, area), 0)
   stations = if lacking > 0 { stations_to_fill(state, area) } else { List<Text>() }

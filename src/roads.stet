@@ -49,7 +49,7 @@ fn review_ends(edit state: State, edit tx: Tx, ends: (Text, Text)) {
   cover_jobs.review(edit state, edit tx, places.area_of(state, ends.1))
 }
 
-// The map as a graph. Build it once to ask about several stations.
+// The map as a graph.
 pub type RoadMap { numbers: Map<Text, Size>, network: graph.Network, minutes: List<u32> }
 
 pub fn RoadMap.new(state: State) -> RoadMap {
@@ -73,10 +73,11 @@ fn number_of(numbers: Map<Text, Size>, station: Str) -> Size {
 
 // The minutes by the quickest route between `origin` and each station. A station that no open road
 // leads to is left out.
-pub fn RoadMap.minutes_from(self, origin: Str) -> Map<Text, Int> {
-  paths = @network.shortest_paths([number_of(@numbers, origin)], @minutes)
+pub fn minutes_from(state: State, origin: Str) -> Map<Text, Int> {
+  map = RoadMap(state)
+  paths = map.network.shortest_paths([number_of(map.numbers, origin)], map.minutes)
   var minutes = Map<Text, Int>()
-  for station, number in @numbers {
+  for station, number in map.numbers {
     if paths.cost(number) is some(cost) { minutes[station] = cost }
   }
 

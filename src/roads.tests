@@ -27,7 +27,7 @@ test "travel times agree with trying every stop on the way" (roads: List<Road>) 
   }
 
   for from in 0..5 {
-    minutes = RoadMap(state).minutes_from("s{from}")
+    minutes = minutes_from(state, "s{from}")
     for to in 0..5 {
       expect (minutes.get("s{to}") else no_route) == best[from][to]
     }

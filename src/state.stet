@@ -158,6 +158,12 @@ pub State is saved_state.Stored {
     )
     proved require claims_stand
 
+    travel_time_is_true = tx.keeps_rule(
+      "an engine's travel time is that of the quickest open route",
+      crew_rules.travel_time_is_true(before, after),
+    )
+    proved require travel_time_is_true
+
     tx.guard_rule(
       "an area has a cover job for each engine that it lacks",
       cover_rules.gaps_have_jobs(before, after),

@@ -16,6 +16,7 @@ fn valley() -> State {
   state.areas.put("ridge", Area { district: "north", minimum_cover: 0 })
   for name in ["pine", "oak"] { state.stations.put(name, Station { area: "valley" }) }
   state.stations.put("crag", Station { area: "ridge" })
+  state.roads.put(("oak", "pine"), 30)
   for name in ["pine-1", "pine-2"] { state.engines.put(name, standing("valley", "pat")) }
   state.engines.put("pine-4", Engine { ..standing("valley", "pat"), status: sent("earlier", 5) })
   state.engines.put("pine-5", Engine {
@@ -34,7 +35,7 @@ fn valley() -> State {
 fn elk_fire() -> Need {
   Need {
     purpose: :fire(Fire { incident: "Elk", commander: "cora" }),
-    station: "pine",
+    station: "oak",
     area: "valley",
     wanted: 2,
     max_travel_minutes: 30,
@@ -237,7 +238,7 @@ test "an override for a claim has to name that claim" {
   record = Override { ..signed_by("olga"), engines: ["pine-1"], cover_left: 1, minimum_cover: 2 }
   claim_id: Text? = each(some("c"), some("other"), none)
   broken = broken_from(before, "olga", state => {
-    dispatch_by_claim(edit state, "pine-1", 0)
+    dispatch_by_claim(edit state, "pine-1", 30)
     state.overrides.put(("valley", "new"), Override { ..record, claim_id })
   })
 
@@ -257,6 +258,16 @@ test "only a rested engine at a station sets out, and only if it's near enough" 
   expect broken_rule("pat", state => dispatch_by_claim(edit state, "pine-5", 5)).contains("rested")
   expect broken_rule("pat", state => dispatch_by_claim(edit state, each("pine-3", "pine-4"), 5))
     .contains("two places")
+}
+
+test "a travel time can't be made up, or taken from a road that's closed" {
+  expect broken_rule("pat", state => dispatch_by_claim(edit state, "pine-1", 29))
+    .contains("quickest open route")
+
+  var before = valley()
+  before.roads.remove(("oak", "pine"))
+  expect broken_from(before, "pat", state => dispatch_by_claim(edit state, "pine-1", 30))
+    .contains("quickest open route")
 }
 
 test "an engine can't set out with no claim, or on another engine's" {
@@ -284,7 +295,7 @@ test "a request can't be enlarged, loosened, moved or removed" {
     broken_by_editing_elk(need => { need.wanted = 3 }),
     broken_by_editing_elk(need => { need.max_travel_minutes = 31 }),
     broken_by_editing_elk(need => { need.max_travel_minutes = none }),
-    broken_by_editing_elk(need => { need.station = "oak" }),
+    broken_by_editing_elk(need => { need.station = "pine" }),
     broken_by_editing_elk(need => { need.purpose = :cover }),
     broken_rule("olga", state => state.needs.remove("elk")),
   ] {
@@ -333,7 +344,7 @@ fn wide_map() -> State {
 }
 
 test "a claim is neither made nor accepted until its request has reached its station" {
-  (station, rank) = each(("oak", 0), ("crag", 1), ("bay", 2), ("surf", 3))
+  (station, rank) = each(("pine", 0), ("crag", 1), ("bay", 2), ("surf", 3))
   ring = each(Ring.all)
   var before = wide_map()
   before.needs.put("elk", Need { ..elk_fire(), ring })
@@ -374,7 +385,7 @@ test "a claim can't take an engine from another station" {
     status: :at_station(forged_arrival("oak", "valley", "pat", Moment.epoch())),
   })
 
-  expect broken_from(before, "pat", state => dispatch_by_claim(edit state, "pine-1", 0))
+  expect broken_from(before, "pat", state => dispatch_by_claim(edit state, "pine-1", 30))
     .contains("where they stand")
 }
 
@@ -413,7 +424,7 @@ test "a claim can't be rewritten while it waits, brought back or removed" {
 test "an engine can't leave for a fire without starting its crew's time away" {
   left_for_fire: Moment? = each(none, some(Moment.epoch() + 1h))
   expect broken_rule("pat", state => {
-    dispatch_by_claim(edit state, "pine-1", 0)
+    dispatch_by_claim(edit state, "pine-1", 30)
     _ = state.engines.update("pine-1", engine => { engine.left_for_fire = left_for_fire })
   }).contains("given its rest")
 }

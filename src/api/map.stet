@@ -6,7 +6,7 @@ import server/verbs { Verbs }
 import ../access
 import ../cover
 import ../places { Area, MinimumCover, Name, Station }
-import ../roads { RoadMap, RoadMinutes }
+import ../roads { RoadMinutes }
 import ../state { State, database }
 import ./paging { Page, Paging }
 
@@ -81,7 +81,7 @@ data TravelTimes is Json { minutes: Map<Text, Int> }
 fn show_travel_times(_: SignedIn<Text>, request: Request, name: Name) -> TravelTimes {
   database.read(request, state => {
     _ = error.found(state.stations.get(name))
-    TravelTimes { minutes: RoadMap(state).minutes_from(name) }
+    TravelTimes { minutes: roads.minutes_from(state, name) }
   })
 }
 

@@ -1,7 +1,9 @@
 // The rules on crew rest and travel time.
 import server/saved_state { Tx }
 import ../engines { Engine }
+import ../roads
 import ../state { State }
+import ./claim_rules { is_newly_accepted }
 
 // This goes by the recorded rest and travel time. The rules below see that those are right.
 pub fn fit_to_go(before: State, after: State, now: Moment) -> Bool {
@@ -12,6 +14,17 @@ pub fn fit_to_go(before: State, after: State, now: Moment) -> Bool {
     need = after.needs.get(dispatch.need) else return false
     (engine.rests_until else now) <= now
       and dispatch.travel_minutes <= (need.max_travel_minutes else dispatch.travel_minutes)
+  })
+}
+
+// This looks at claims, and not at engines, so as to find each route once.
+pub fn travel_time_is_true(before: State, after: State) -> Bool {
+  after.claims.all_changes(before.claims, (_, old_claim, new_claim) => {
+    offer = new_claim else return true
+    if not is_newly_accepted(old_claim, offer) { return true }
+    need = before.needs.get(offer.need) else return false
+    minutes = roads.minutes_from(before, offer.station).get(need.station) else return false
+    offer.engines.all(name => after.engines.get(name)?.dispatch()?.travel_minutes == some(minutes))
   })
 }
 
