@@ -1,284 +1,282 @@
-// Plays long random days on the board, beside a plain model that's written from the rules in
-// NOTES.md. The model keeps only where each engine is and what was claimed, and counts the rest.
-import error
-import random
-import server/saved_state { Tx }
-import ./claims { EngineNames }
-import ./cover
-import ./engines
-import ./needs { Order }
-import ./overrides { Consent }
-import ./people { Person }
-import ./places { Area, Name, Station }
-import ./release_order
-import ./releases
-import ./reports
-import ./roads
-import ./state { State }
-import ./widening
+// A slow and plain model of the board, written from the rules in NOTES.md. It calls none of the
+// program and reads nothing from it. Things are known by their numbers, in the order they were
+// made.
 
-// Station s is in area s / 2, and has engines 2s and 2s + 1. The stations are along one road, ten
-// minutes apart. Areas 0 and 1 make a district, and each of the others is one by itself.
-const station_count = 8
-const area_count = 4
+pub const area_of = [0, 0, 0, 1, 1, 2, 2, 3]                          // by station
+pub const home_of = [0, 0, 1, 1, 1, 2, 3, 3, 4, 4, 5, 6, 6, 6, 7, 7]  // by engine
+pub const area_count = 4
 
-fn district_of(area: Int) -> Int { max(area - 1, 0) }
+pub fn numbers(count: Int) -> List<Int> { List.filled_by(count, n => n) }
 
-fn ring_between(one: Int, other: Int) -> Int {
-  if one / 2 == other / 2 {
-    0
-  } else {
-    min(1 + (district_of(one / 2) - district_of(other / 2)).abs(), 3)
-  }
-}
+// `standing` has a station, and `driving` a claim.
+pub type Place = standing(Int) | driving(Int) | homeward | broken
 
-type Place = standing(Int) | sent(Text) | homeward | broken
-
-data ModelEngine {
+pub data Engine {
   place: Place = :homeward,
   left_for_fire: Moment? = none,
   rested_at: Moment = Moment.epoch(),
 }
 
-type Day {
-  state: State = State {},
+pub data Request {
+  is_cover: Bool,
+  station: Int,
+  wanted: Int,
+  travel_limit: Int?,
+  ring: Int = 0,
+  ring_since: Moment,
+  declined_by: List<Int> = [],
+  is_closed: Bool = false,
+}
+
+pub type Outcome = waiting | accepted | lapsed
+pub data Claim { request: Int, station: Int, engines: List<Int>, outcome: Outcome }
+pub data Override { area: Int, engines: List<Int>, cover_left: Int, minimum: Int }
+
+pub type Step =
+  | set_area(area: Int, district: Int, minimum: Int)
+  | ask(station: Int, wanted: Int, travel_limit: Int?)
+  | close(request: Int)
+  | decline(request: Int, station: Int)
+  | make_claim(request: Int, station: Int, engines: List<Int>)
+  | override(offer: Int, least_cover: Int)
+  | arrive(engine: Int, station: Int)
+  | break_down(engine: Int)
+  | release(engine: Int)
+
+// The stations are along one road, ten minutes apart.
+pub data Board {
   now: Moment = Moment.epoch(),
-  engines: List<ModelEngine> = List.filled(2 * station_count, ModelEngine {}),
+  districts: List<Int> = [0, 0, 1, 2],
   minimums: List<Int> = List.filled(area_count, 0),
-  filled: Map<Text, Int> = Map(),
-  override_count: Int = 0,
+  engines: List<Engine> = List.filled(home_of.size, Engine {}),
+  requests: List<Request> = [],
+  claims: List<Claim> = [],
+  overrides: List<Override> = [],
 }
 
-fn number_in(name: Str) -> Int {
-  name[1..].to_int() else panic("a name is a letter and a number")
-}
+// Returns false if the step is refused.
+pub fn Board.apply(edit self, step: Step) -> Bool {
+  if not @allows(step) { return false }
+  @carry_out(step)
+  for area in 0..area_count { @settle_jobs(area) }
+  for c in 0..@claims.size {
+    if @claims[c].outcome is :waiting and @claims[c].engines.size > @room(@claims[c].request) {
+      @claims[c].outcome = :lapsed
+    }
+  }
 
-// Makes a change as the store would. Returns false if it was refused.
-fn Day.change(
-  edit self,
-  user_id: Str,
-  make_edit: fn(edit State, edit Tx) fails error.Error,
-) -> Bool {
-  var after = copy @state, tx = saved_state.fake_tx(user_id, @now)
-  make_edit(edit after, edit tx) catch _ { return false }
-  saved_state.run_rules(@state, after, edit tx)
-  expect tx.broken_rule is none
-  @state = after
   true
 }
 
-fn Day.new() -> Day {
-  var day = Day {}
-  day.state.people.put("officer", Person { name: "officer", role: :duty_officer })
-  for s in 0..station_count {
-    day.state.people.put("s{s}", Person { name: "s{s}", role: :chief("s{s}") })
-    day.set_minimum(s / 2, 0)
-    expect day.change("officer", (state, tx) => {
-      places.add_station(edit state, edit tx, "s{s}", Station { area: "a{s / 2}" })
-      if s > 0 { roads.put_road(edit state, edit tx, "s{s - 1}", "s{s}", 10) }
-      for e in [2 * s, 2 * s + 1] { engines.register(edit state, "e{e}", "s{s}") }
-    })
+fn Board.allows(self, step: Step) -> Bool {
+  match step {
+    :set_area(_, _, _) | :ask(_, _, _) | :break_down(_) => true
+    :close(r) => not @requests[r].is_cover
+    :decline(r, s) => @room(r) > 0 and @has_reached(r, s)
+    :make_claim(r, s, engines) => @may_send(r, s, engines)
+      and (@spare(area_of[s]) >= engines.size
+        or not @claims.any(c => c.request == r and c.station == s and c.outcome is :waiting))
+    :override(c, least_cover) => {
+      Claim { request, station, engines, outcome } = @claims[c]
+      outcome is :waiting
+        and @may_send(request, station, engines)
+        and @cover(area_of[station]) - engines.size >= least_cover
+    }
+    :arrive(e, s) => @goal(e) == some(s)
+    :release(e) => match @engines[e].place {
+      :driving(_) => true
+      :standing(s) => s != home_of[e] and @spare(area_of[s]) > 0
+      :homeward | :broken => false
+    }
+  }
+}
 
-    for e in [2 * s, 2 * s + 1] { day.arrive(e, s) }
+fn Board.carry_out(edit self, step: Step) {
+  match step {
+    :set_area(area, district, minimum) => {
+      @districts[area] = district
+      @minimums[area] = minimum
+    }
+    :ask(station, wanted, travel_limit) =>
+      @post(Request { is_cover: false, station, wanted, travel_limit, ring_since: @now })
+    :close(r) => @requests[r].is_closed = true
+    :decline(r, s) => {
+      @requests[r].declined_by.push_unique(s)
+      @look_for_help(r)
+    }
+    :make_claim(request, station, engines) => {
+      @claims.push(Claim { request, station, engines, outcome: :waiting })
+      if @spare(area_of[station]) >= engines.size { @accept(@claims.size - 1) }
+    }
+    :override(c, _) => {
+      @accept(c)
+      @record(area_of[@claims[c].station], @claims[c].engines)
+    }
+    :arrive(e, s) => {
+      left = @engines[e].left_for_fire
+      if left is some(then) { @engines[e].rested_at = @now + min((@now - then) / 2, 8h) }
+      @engines[e].left_for_fire = none
+      @engines[e].place = :standing(s)
+    }
+    :break_down(e) => @drop_out(e, :broken)
+    :release(e) => @engines[e].place = :homeward
+  }
+}
+
+// The map
+
+fn Board.minutes(self, one: Int, other: Int) -> Int? { 10 * (one - other).abs() }
+
+fn Board.ring_between(self, one: Int, other: Int) -> Int {
+  (here, there) = (@districts[area_of[one]], @districts[area_of[other]])
+  if area_of[one] == area_of[other] { return 0 }
+  if here == there { return 1 }
+  is_joined = numbers(area_of.size - 1).any(s => {
+    ends = (@districts[area_of[s]], @districts[area_of[s + 1]])
+    ends == (here, there) or ends == (there, here)
+  })
+
+  if is_joined { 2 } else { 3 }
+}
+
+// Engines and claims
+
+pub fn Board.cover(self, area: Int) -> Int {
+  @engines.count(engine => engine.place is :standing(s) and area_of[s] == area)
+}
+
+fn Board.spare(self, area: Int) -> Int { @cover(area) - @minimums[area] }
+
+// The station that an engine may report arriving at, if any.
+pub fn Board.goal(self, e: Int) -> Int? {
+  if @engines[e].place is (:homeward | :broken) { home_of[e] } else { @post_of(@engines[e]) }
+}
+
+// The station that an engine is driving to on a cover job.
+fn Board.post_of(self, engine: Engine) -> Int? {
+  :driving(c) = engine.place else return none
+  request = @requests[@claims[c].request]
+  if request.is_cover { request.station } else { none }
+}
+
+pub fn Board.filled(self, r: Int) -> Int {
+  @claims.sum(c => if c.request == r and c.outcome is :accepted { c.engines.size } else { 0 })
+}
+
+pub fn Board.room(self, r: Int) -> Int {
+  if @requests[r].is_closed { 0 } else { @requests[r].wanted - @filled(r) }
+}
+
+fn Board.could_go(self, r: Int, s: Int, e: Int) -> Bool {
+  request = @requests[r]
+  @engines[e].place == :standing(s)
+    and @engines[e].rested_at <= @now
+    and not (request.is_cover and area_of[s] == area_of[request.station])
+    and @minutes(s, request.station) is some(minutes)
+    and minutes <= (request.travel_limit else minutes)
+}
+
+fn Board.may_send(self, r: Int, s: Int, engines: [Int]) -> Bool {
+  engines.size <= @room(r) and @has_reached(r, s) and engines.all(e => @could_go(r, s, e))
+}
+
+fn Board.accept(edit self, c: Int) {
+  Claim { request, engines, .. } = @claims[c]
+  @claims[c].outcome = :accepted
+  for e in engines {
+    @engines[e].place = :driving(c)
+    if not @requests[request].is_cover { @engines[e].left_for_fire = @now }
   }
 
-  day
+  @look_for_help(request)
 }
 
-fn Day.cover(self, area: Int) -> Int {
-  @engines.count(engine => engine.place is :standing(s) and s / 2 == area)
+fn Board.record(edit self, area: Int, engines: List<Int>) {
+  @overrides.push(Override { area, engines, cover_left: @cover(area), minimum: @minimums[area] })
 }
 
-fn Day.set_minimum(edit self, area: Int, minimum: Int) {
-  @minimums[area] = minimum
-  expect @change("officer", (state, tx) => {
-    places.put_area(edit state, edit tx, "a{area}", Area {
-      district: "d{district_of(area)}",
-      minimum_cover: minimum,
-    })
+fn Board.drop_out(edit self, e: Int, place: Place) {
+  :driving(c) = replace(edit @engines[e].place, place) else return
+  r = @claims[c].request
+  if @room(r) == 0 { @requests[r].ring_since = @now }
+  @claims[c].engines.retain(other => other != e)
+  @look_for_help(r)
+}
+
+// Widening
+
+fn Board.post(edit self, take request: Request) {
+  @requests.push(request)
+  @look_for_help(@requests.size - 1)
+}
+
+fn Board.has_reached(self, r: Int, s: Int) -> Bool {
+  @ring_between(s, @requests[r].station) <= @requests[r].ring
+}
+
+fn Board.is_worth_waiting(self, r: Int) -> Bool {
+  numbers(@engines.size).any(e => {
+    @engines[e].place is :standing(s)
+      and @has_reached(r, s)
+      and not @requests[r].declined_by.has(s)
+      and @spare(area_of[s]) > 0
+      and @could_go(r, s, e)
   })
 }
 
-// The station that an engine is driving to, if it is.
-fn Day.goal(self, e: Int) -> Int? {
-  match @engines[e].place {
-    :homeward | :broken => e / 2
-    :sent(id) if needs.stored(@state, id).purpose is :cover =>
-      number_in(needs.stored(@state, id).station)
-    :sent(_) | :standing(_) => none
+pub fn Board.widens_at(self, r: Int) -> Moment? {
+  if @requests[r].ring < 3 and @room(r) > 0 { @requests[r].ring_since + 10m } else { none }
+}
+
+fn Board.widen_past_the_unable(edit self, r: Int, since: Moment) {
+  while @widens_at(r) is not none and not @is_worth_waiting(r) {
+    @requests[r].ring += 1
+    @requests[r].ring_since = since
   }
 }
 
-fn Day.arrive(edit self, e: Int, s: Int) {
-  is_done = @change(
-    "s{e / 2}",
-    (state, tx) => reports.arrive_at_station(edit state, edit tx, "e{e}", "s{s}"),
-  )
-  expect is_done == (@goal(e) == some(s))
-  if not is_done { return }
-  if @engines[e].left_for_fire is some(left) {
-    @engines[e].rested_at = @now + min((@now - left) / 2, 8h)
-  }
+fn Board.look_for_help(edit self, r: Int) { @widen_past_the_unable(r, @now) }
 
-  @engines[e].left_for_fire = none
-  @engines[e].place = :standing(s)
-}
-
-fn Day.may_send(self, id: Str, s: Int, chosen: [Int]) -> Bool {
-  need = needs.stored(@state, id)
-  there = number_in(need.station)
-  not need.is_closed
-    and (@filled.get(id) else 0) + chosen.size <= need.wanted
-    and ring_between(s, there) <= need.ring.rank
-    and 10 * (s - there).abs() <= (need.max_travel_minutes else 1_000)
-    and not (need.purpose is :cover and s / 2 == there / 2)
-    and chosen.all(e => @engines[e].place == :standing(s) and @engines[e].rested_at <= @now)
-}
-
-fn Day.send(edit self, id: Str, chosen: [Int]) {
-  @filled.get_or_insert(id, 0) += chosen.size
-  for e in chosen {
-    @engines[e].place = :sent(id)
-    if needs.stored(@state, id).purpose is :fire(_) { @engines[e].left_for_fire = @now }
-  }
-}
-
-fn Day.make_claim(edit self, id: Str, s: Int, chosen: [Int]) {
-  names = EngineNames.of(chosen.map(e => Name("e{e}"))) else return
-  is_allowed = @may_send(id, s, chosen)
-  is_spare = @cover(s / 2) - chosen.size >= @minimums[s / 2]
-  is_second = @state.claims.all()
-    .values()
-    .any(other => other.need == id and other.station == "s{s}" and other.outcome is :waiting)
-  is_done =
-    @change("s{s}", (state, tx) => { _ = claims.make(edit state, edit tx, id, "s{s}", names) })
-  expect is_done == (is_allowed and (is_spare or not is_second))
-  if is_done and is_spare { @send(id, chosen) }
-}
-
-fn Day.override(edit self, claim_id: Str) {
-  offer = @state.claims.get(claim_id) else panic("it was listed")
-  chosen = offer.engines.map(name => number_in(name))
-  is_allowed = @may_send(offer.need, number_in(offer.station), chosen)
-  consent = Consent { reason: "test", cover_left: 0 }
-  expect is_allowed
-    == @change("officer", (state, tx) => claims.override(edit state, edit tx, claim_id, consent))
-  if is_allowed {
-    @send(offer.need, chosen)
-    @override_count += 1
-  }
-}
-
-fn Day.release(edit self, e: Int) {
-  is_allowed = match @engines[e].place {
-    :sent(_) => true
-    :standing(s) => s != e / 2 and @cover(s / 2) > @minimums[s / 2]
-    :homeward | :broken => false
-  }
-
-  expect is_allowed
-    == @change("officer", (state, tx) => releases.release(edit state, edit tx, "e{e}", none))
-  if is_allowed { @engines[e].place = :homeward }
-}
-
-fn Day.break_down(edit self, e: Int) {
-  expect @change(
-    "s{e / 2}",
-    (state, tx) => reports.take_out_of_service(edit state, edit tx, "e{e}"),
-  )
-  if @engines[e].place is :sent(id) { @filled.get_or_insert(id, 0) -= 1 }
-  @engines[e].place = :broken
-}
-
-fn Day.pass_time(edit self, time: Duration) {
+// The time passes all at once, as it does in an outage.
+pub fn Board.pass_time(edit self, time: Duration) {
   @now += time
-  for id in @state.needs.all().keys() {
-    while needs.stored(@state, id).widens_at() is some(due) and due <= @now {
-      expect @change("", (state, tx) => widening.on_time(edit state, edit tx, id))
-    }
-
-    need = needs.stored(@state, id)
-    if need.is_open() and time >= 30m { expect need.ring is :everywhere }
-  }
-}
-
-fn Day.take_step(edit self, edit rng: random.Rng) {
-  @now += 1ms  // Two fake transactions at the same moment would make the same ids.
-  e = rng.below(@engines.size)
-  s = if @engines[e].place is :standing(here) and rng.below(8) > 0 {
-    here
-  } else {
-    rng.below(station_count)
-  }
-
-  open = @state.needs.all_by(it => it.urgency).keys()
-  waiting = @state.claims.all_by(it => it.waiting_for).keys()
-  match rng.below(20) {
-    0 => @set_minimum(s / 2, rng.below(6))
-    1 => {
-      order = Order {
-        incident: "Elk",
-        near: "s{s}",
-        engines: 1 + rng.below(4),
-        max_travel_minutes: 10 * (1 + rng.below(7)),
-      }
-
-      expect @change("officer", (state, tx) => { _ = needs.post_fire(edit state, edit tx, order) })
-    }
-    2 => if rng.choice(open) is some(id) {
-      _ = @change("officer", (state, _) => needs.close_fire(edit state, id))
-    }
-    3 => if rng.choice(open) is some(id) {
-      _ = @change("s{s}", (state, tx) => widening.decline(edit state, tx.now, id, "s{s}"))
-    }
-    4 => @break_down(e)
-    5 => @pass_time(if rng.below(3) == 0 { 3h } else { 7m })
-    6 | 7 => @release(e)
-    8 | 9 => if rng.choice(waiting) is some(claim_id) { @override(claim_id) }
-    10 => @arrive(e, s)
-    11..=14 => @arrive(e, @goal(e) else s)
-    else => if rng.choice(open) is some(id) {
-      @make_claim(id, s, if rng.below(3) == 0 { [e, e ^ 1] } else { [e] })
+  for r in 0..@requests.size {
+    while @widens_at(r) is some(due) and due <= @now {
+      @requests[r].ring += 1
+      @requests[r].ring_since = due
+      @widen_past_the_unable(r, due)
     }
   }
 }
 
-fn Day.compare(self) {
-  all_needs = @state.needs.all().to_list()
-  for (id, need) in all_needs {
-    accepted =
-      @state.claims.all().values().filter(offer => offer.need == id and offer.outcome is :accepted)
-    total = accepted.sum(offer => offer.engines.size)
-    expect total == (@filled.get(id) else 0) and total == need.filled and total <= need.wanted
-  }
+// Cover jobs
 
-  for area in 0..area_count {
-    expect cover.in_area(@state, "a{area}") == @cover(area)
-    coming = List
-      .filled_by(@engines.size, e => e)
-      .count(e => @engines[e].place is :sent(_) and @goal(e) is some(s) and s / 2 == area)
-    jobs = all_needs.count(
-      ((_, need)) => need.purpose is :cover and need.area == "a{area}" and need.is_open()
-    )
-    expect jobs == max(@minimums[area] - @cover(area) - coming, 0)
-  }
-
-  expect @state.overrides.size() == @override_count
+fn Board.open_jobs(self, area: Int) -> List<Int> {
+  numbers(@requests.size).filter(r => {
+    @requests[r].is_cover and area_of[@requests[r].station] == area and @room(r) > 0
+  })
 }
 
-test "the board agrees with a plain model, and its release order can be followed" (seed: u32) {
-  set_time_limit(120s)
-  var day = Day(), rng = random.new(seed)
-  for _ in 0..200 {
-    day.take_step(edit rng)
-    day.compare()
+// What the area will lack once the engines that have taken its jobs have arrived.
+fn Board.lacking(self, area: Int) -> Int {
+  coming = @engines.count(engine => @post_of(engine) is some(s) and area_of[s] == area)
+  max(-@spare(area) - coming, 0)
+}
+
+fn Board.planned_at(self, s: Int) -> Int {
+  @engines.count(engine => engine.place == :standing(s) or @post_of(engine) == some(s))
+    + @open_jobs(area_of[s]).count(r => @requests[r].station == s)
+}
+
+fn Board.settle_jobs(edit self, area: Int) {
+  stations = numbers(area_of.size).filter(s => area_of[s] == area)
+  while @open_jobs(area).size > @lacking(area) {
+    fullest_first = @open_jobs(area).sorted_by(r => (-@planned_at(@requests[r].station), -r))
+    @requests[fullest_first[0]].is_closed = true
   }
 
-  for suggestion in release_order.suggest(day.state, day.now) {
-    e = number_in(suggestion.name)
-    day.release(e)
-    expect day.engines[e].place is :homeward
+  while @open_jobs(area).size < @lacking(area) {
+    station = stations.sorted_by(s => (@planned_at(s), -home_of.count(home => home == s), s))[0]
+    @post(Request { is_cover: true, station, wanted: 1, travel_limit: none, ring_since: @now })
   }
-
-  day.compare()
 }

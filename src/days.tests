@@ -1,0 +1,231 @@
+// Plays long random days on the board and on the model in model.tests, and compares the two after
+// each step. The steps are chosen by looking at the model alone.
+import error
+import random
+import server/saved_state { Tx }
+import ./claims { EngineNames }
+import ./cover
+import ./engines
+import ./model { Board, Step, area_count, area_of, home_of, numbers }
+import ./needs { Order, TravelLimit }
+import ./overrides { Consent }
+import ./people { Person }
+import ./places { Area, Name, Station }
+import ./release_order
+import ./releases
+import ./reports
+import ./roads
+import ./state { State }
+import ./widening
+
+type Day { state: State = State {}, model: Board = Board {} }
+
+// Names sort as their numbers do. A station's chief has its name.
+fn engine_name(e: Int) -> Name { "e{e.zero_pad(2)}" }
+
+fn number_in(name: Str) -> Int {
+  name[1..].to_int() else panic("a name is a letter and a number")
+}
+
+fn request_id(state: State, r: Int) -> Text { state.needs.all().keys()[r] }
+fn claim_id(state: State, c: Int) -> Text { state.claims.all().keys()[c] }
+
+fn author(step: Step) -> Text {
+  match step {
+    :decline(_, s) | :make_claim(_, s, _) => "s{s}"
+    :arrive(e, _) | :break_down(e) => "s{home_of[e]}"
+    else => "officer"
+  }
+}
+
+// Does what the step's route would.
+fn perform(edit state: State, edit tx: Tx, step: Step) {
+  match step {
+    :set_area(area, district, minimum_cover) => places.put_area(
+      edit state,
+      edit tx,
+      "a{area}",
+      Area { district: "d{district}", minimum_cover },
+    )
+    :ask(s, engines, limit) => {
+      max_travel_minutes = limit.map(minutes => TravelLimit(minutes))
+      order = Order { incident: "Elk", near: "s{s}", engines, max_travel_minutes }
+      _ = needs.post_fire(edit state, edit tx, order)
+    }
+    :close(r) => needs.close_fire(edit state, request_id(state, r))
+    :decline(r, s) => widening.decline(edit state, tx.now, request_id(state, r), "s{s}")
+    :make_claim(r, s, chosen) => {
+      names = EngineNames(chosen.map(engine_name))
+      _ = claims.make(edit state, edit tx, request_id(state, r), "s{s}", names)
+    }
+    :override(c, cover_left) => claims.override(edit state, edit tx, claim_id(state, c), Consent {
+      reason: "test",
+      cover_left,
+    })
+    :arrive(e, s) => reports.arrive_at_station(edit state, edit tx, engine_name(e), "s{s}")
+    :break_down(e) => reports.take_out_of_service(edit state, edit tx, engine_name(e))
+    :release(e) => releases.release(edit state, edit tx, engine_name(e), none)
+  }
+}
+
+// Makes a change as the store would. Returns false if it was refused.
+fn Day.change(
+  edit self,
+  user_id: Str,
+  make_edit: fn(edit State, edit Tx) fails error.Error,
+) -> Bool {
+  var after = copy @state, tx = saved_state.fake_tx(user_id, @model.now)
+  make_edit(edit after, edit tx) catch _ { return false }
+  saved_state.run_rules(@state, after, edit tx)
+  expect tx.broken_rule is none
+  @state = after
+  true
+}
+
+// Returns false if both refused the step.
+fn Day.play(edit self, step: Step) -> Bool {
+  @pass_time(1ms)  // Two fake transactions at the same moment would make the same ids.
+  is_done = @change(author(step), (state, tx) => perform(edit state, edit tx, step))
+  expect (step, is_done) == (step, @model.apply(step))
+  is_done
+}
+
+// Does what the background job would.
+fn Day.pass_time(edit self, time: Duration) {
+  @model.pass_time(time)
+  while @state.needs.all_by(it => it.widens.index).through(@model.now).keys() is [id, ..] {
+    expect @change("", (state, tx) => widening.on_time(edit state, edit tx, id))
+  }
+}
+
+fn Day.new() -> Day {
+  var day = Day {}
+  day.state.people.put("officer", Person { name: "officer", role: :duty_officer })
+  for area in 0..area_count {
+    expect day.play(:set_area(area, day.model.districts[area], 0))
+  }
+
+  for s, area in area_of {
+    day.state.people.put("s{s}", Person { name: "s{s}", role: :chief("s{s}") })
+    expect day.change("officer", (state, tx) => {
+      places.add_station(edit state, edit tx, "s{s}", Station { area: "a{area}" })
+      if s > 0 { roads.put_road(edit state, edit tx, "s{s - 1}", "s{s}", 10) }
+    })
+  }
+
+  for e, s in home_of {
+    expect day.change("officer", (state, _) => engines.register(edit state, engine_name(e), "s{s}"))
+    expect day.play(:arrive(e, s))
+  }
+
+  day
+}
+
+// Usually one of the numbers below `count` that `suits`, and sometimes any of them.
+fn pick(edit rng: random.Rng, count: Int, suits: fn(Int) -> Bool) -> Int? {
+  rng.choice(if rng.below(8) > 0 { numbers(count).filter(suits) } else { numbers(count) })
+}
+
+fn random_step(model: Board, edit rng: random.Rng) -> Step? {
+  e = rng.below(home_of.size)
+  s = if model.engines[e].place is :standing(here) and rng.below(8) > 0 {
+    here
+  } else {
+    rng.below(area_of.size)
+  }
+
+  request = pick(edit rng, model.requests.size, r => model.room(r) > 0)
+  offer = pick(edit rng, model.claims.size, c => model.claims[c].outcome is :waiting)
+  match rng.below(20) {
+    0 => :set_area(area_of[s], model.districts[area_of[s]], rng.below(7))
+    1 => :ask(s, 1 + rng.below(4), 10 * (1 + rng.below(7)))
+    2 => :ask(s, 1 + rng.below(4), none)
+    3 => :close(try request)
+    4 => :decline(try request, s)
+    5 => :break_down(e)
+    6 | 7 => :release(e)
+    8 | 9 => :override(try offer, rng.below(3))
+    10 => :arrive(e, s)
+    11..=14 => :arrive(e, model.goal(e) else s)
+    else => :make_claim(try request, s, if rng.below(3) == 0 { [e, e ^ 1] } else { [e] })
+  }
+}
+
+// Often this stops just short of a deadline, so that the next step is taken right at it.
+fn random_wait(model: Board, edit rng: random.Rng) -> Duration {
+  deadlines = numbers(model.requests.size).filter_map(r => model.widens_at(r))
+    + model.engines.map(engine => engine.rested_at)
+  waits = deadlines.map(time => time - model.now - 1ms).filter(wait => wait > 0s)
+  rng.choice(waits + [7m, 3h]) else panic("there are two at least")
+}
+
+fn Day.compare(self) {
+  @compare_engines()
+  @compare_requests()
+  @compare_records()
+  for area in 0..area_count {
+    expect cover.in_area(@state, "a{area}") == @model.cover(area)
+  }
+}
+
+fn Day.compare_engines(self) {
+  for e, expected in @model.engines {
+    engine = engines.stored(@state, engine_name(e))
+    expect match (engine.status, expected.place) {
+      (:at_station(arrival), :standing(s)) => arrival.station == "s{s}"
+      (:dispatched(dispatch), :driving(c)) => dispatch.claim_id == claim_id(@state, c)
+      (:returning, :homeward) | (:out_of_service, :broken) => true
+      else => false
+    }
+
+    expect max(engine.rests_until else @model.now, @model.now)
+      == max(expected.rested_at, @model.now)
+  }
+}
+
+fn Day.compare_requests(self) {
+  expect @state.needs.size() == @model.requests.size
+  for r, need in @state.needs.all().values() {
+    expected = @model.requests[r]
+    expect (need.purpose is :cover) == expected.is_cover
+    expect number_in(need.station) == expected.station
+    expect need.filled == @model.filled(r) and need.filled <= expected.wanted
+    expect need.unfilled() == @model.room(r)
+    expect need.ring.rank == expected.ring and need.widens_at() == @model.widens_at(r)
+  }
+}
+
+fn Day.compare_records(self) {
+  expect @state.claims.all().values().map(offer => (offer.outcome.name, offer.engines))
+    == @model.claims.map(offer => (offer.outcome.name, offer.engines.map(engine_name)))
+  records = @state.overrides.all_by(it => it.at).to_list().map((((area, _), record)) => {
+    model.Override {
+      area: number_in(area),
+      engines: record.engines.map(name => number_in(name)),
+      cover_left: record.cover_left,
+      minimum: record.minimum_cover,
+    }
+  })
+
+  expect records == @model.overrides
+}
+
+test "the board agrees with a plain model, and its release order can be followed" (seed: u32) {
+  set_time_limit(120s)
+  var day = Day(), rng = random.new(seed)
+  for _ in 0..200 {
+    if rng.below(16) == 0 {
+      day.pass_time(random_wait(day.model, edit rng))
+    } else if random_step(day.model, edit rng) is some(step) {
+      _ = day.play(step)
+    }
+
+    day.compare()
+  }
+
+  for suggestion in release_order.suggest(day.state, day.model.now) {
+    expect day.play(:release(number_in(suggestion.name)))
+  }
+
+  day.compare()
+}
