@@ -14,6 +14,7 @@ import ./places { Area, Name, Station }
 import ./release_order
 import ./releases
 import ./reports
+import ./rest
 import ./roads
 import ./state { State }
 import ./widening
@@ -33,7 +34,8 @@ fn claim_id(state: State, c: Int) -> Text { state.claims.all().keys()[c] }
 fn author(step: Step) -> Text {
   match step {
     :decline(_, s) | :make_claim(_, s, _) => "s{s}"
-    :arrive(e, _) | :break_down(e) => "s{home_of[e]}"
+    :arrive(e, _) | :arrive_at_fire(e, _) | :turn_back(e) | :break_down(e) | :set_rest(e, _) =>
+      "s{home_of[e]}"
     else => "officer"
   }
 }
@@ -47,6 +49,9 @@ fn perform(edit state: State, edit tx: Tx, step: Step) {
       "a{area}",
       Area { district: "d{district}", minimum_cover },
     )
+    :set_road(one, other, some(minutes)) =>
+      roads.put_road(edit state, edit tx, "s{one}", "s{other}", minutes)
+    :set_road(one, other, none) => roads.close_road(edit state, edit tx, "s{one}", "s{other}")
     :ask(s, engines, limit) => {
       max_travel_minutes = limit.map(minutes => TravelLimit(minutes))
       order = Order { incident: "Elk", near: "s{s}", engines, max_travel_minutes }
@@ -64,7 +69,16 @@ fn perform(edit state: State, edit tx: Tx, step: Step) {
     })
     :arrive(e, s) => reports.arrive_at_station(edit state, edit tx, engine_name(e), "s{s}")
     :break_down(e) => reports.take_out_of_service(edit state, edit tx, engine_name(e))
-    :release(e) => releases.release(edit state, edit tx, engine_name(e), none)
+    :refuse(c) => claims.refuse(edit state, claim_id(state, c))
+    :withdraw(c) => claims.withdraw(edit state, claim_id(state, c))
+    :arrive_at_fire(e, r) =>
+      reports.arrive_at_fire(edit state, engine_name(e), request_id(state, r))
+    :turn_back(e) => reports.turn_back(edit state, edit tx, engine_name(e))
+    :set_rest(e, minutes) => rest.set(edit state, tx.now, engine_name(e), minutes)
+    :release(e, least_cover) => {
+      consent = least_cover.map(cover_left => Consent { reason: "test", cover_left })
+      releases.release(edit state, edit tx, engine_name(e), consent)
+    }
   }
 }
 
@@ -98,6 +112,7 @@ fn Day.pass_time(edit self, time: Duration) {
   }
 }
 
+// The day starts with the stations along one road, and every engine at home.
 fn Day.new() -> Day {
   var day = Day {}
   day.state.people.put("officer", Person { name: "officer", role: :duty_officer })
@@ -109,8 +124,9 @@ fn Day.new() -> Day {
     day.state.people.put("s{s}", Person { name: "s{s}", role: :chief("s{s}") })
     expect day.change("officer", (state, tx) => {
       places.add_station(edit state, edit tx, "s{s}", Station { area: "a{area}" })
-      if s > 0 { roads.put_road(edit state, edit tx, "s{s - 1}", "s{s}", 10) }
     })
+
+    if s > 0 { expect day.play(:set_road(s - 1, s, 10)) }
   }
 
   for e, s in home_of {
@@ -136,17 +152,36 @@ fn random_step(model: Board, edit rng: random.Rng) -> Step? {
 
   request = pick(edit rng, model.requests.size, r => model.room(r) > 0)
   offer = pick(edit rng, model.claims.size, c => model.claims[c].outcome is :waiting)
-  match rng.below(20) {
-    0 => :set_area(area_of[s], model.districts[area_of[s]], rng.below(7))
-    1 => :ask(s, 1 + rng.below(4), 10 * (1 + rng.below(7)))
-    2 => :ask(s, 1 + rng.below(4), none)
-    3 => :close(try request)
-    4 => :decline(try request, s)
-    5 => :break_down(e)
-    6 | 7 => :release(e)
-    8 | 9 => :override(try offer, rng.below(3))
-    10 => :arrive(e, s)
-    11..=14 => :arrive(e, model.goal(e) else s)
+  driver = pick(edit rng, home_of.size, n => model.engines[n].place is :driving(_))
+  match rng.below(40) {
+    0 | 1 => :set_area(area_of[s], model.districts[area_of[s]], rng.below(7))
+    2 => :set_area(area_of[s], rng.below(4), model.minimums[area_of[s]])
+    3 | 4 => :set_road(s, rng.below(area_of.size), 10 * (1 + rng.below(4)))
+    5 => {
+      road = try rng.choice(model.roads)
+      :set_road(road.other, road.one, none)
+    }
+    6 | 7 => :ask(s, 1 + rng.below(4), 10 * (1 + rng.below(7)))
+    8 => :ask(s, 1 + rng.below(4), none)
+    9 => :close(try request)
+    10 | 11 => :decline(try request, s)
+    12 => if rng.below(2) == 0 { :refuse(try offer) } else { :withdraw(try offer) }
+    13..=15 => :override(try offer, rng.below(3))
+    16 => :arrive(e, s)
+    17..=22 => {
+      traveler = try pick(edit rng, home_of.size, n => model.goal(n) is not none)
+      :arrive(traveler, model.goal(traveler) else s)
+    }
+    23 | 24 => if model.engines[try driver].place is :driving(c) and rng.below(4) > 0 {
+      :arrive_at_fire(try driver, model.claims[c].request)
+    } else {
+      :arrive_at_fire(try driver, try request)
+    }
+    25 => :turn_back(try driver)
+    26 => :break_down(e)
+    27 => :set_rest(e, 30 * rng.below(3))
+    28 | 29 => :release(e, none)
+    30 => :release(e, rng.below(4))
     else => :make_claim(try request, s, if rng.below(3) == 0 { [e, e ^ 1] } else { [e] })
   }
 }
@@ -173,7 +208,9 @@ fn Day.compare_engines(self) {
     engine = engines.stored(@state, engine_name(e))
     expect match (engine.status, expected.place) {
       (:at_station(arrival), :standing(s)) => arrival.station == "s{s}"
-      (:dispatched(dispatch), :driving(c)) => dispatch.claim_id == claim_id(@state, c)
+      (:dispatched(dispatch), :driving(c)) | (:at_fire(dispatch), :at_fire(c)) => dispatch.claim_id
+          == claim_id(@state, c)
+        and some(dispatch.travel_minutes) == expected.travel_minutes
       (:returning, :homeward) | (:out_of_service, :broken) => true
       else => false
     }
@@ -213,7 +250,7 @@ fn Day.compare_records(self) {
 test "the board agrees with a plain model, and its release order can be followed" (seed: u32) {
   set_time_limit(120s)
   var day = Day(), rng = random.new(seed)
-  for _ in 0..200 {
+  for _ in 0..400 {
     if rng.below(16) == 0 {
       day.pass_time(random_wait(day.model, edit rng))
     } else if random_step(day.model, edit rng) is some(step) {
@@ -224,7 +261,7 @@ test "the board agrees with a plain model, and its release order can be followed
   }
 
   for suggestion in release_order.suggest(day.state, day.model.now) {
-    expect day.play(:release(number_in(suggestion.name)))
+    expect day.play(:release(number_in(suggestion.name), none))
   }
 
   day.compare()

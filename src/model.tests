@@ -8,11 +8,12 @@ pub const area_count = 4
 
 pub fn numbers(count: Int) -> List<Int> { List.filled_by(count, n => n) }
 
-// `standing` has a station, and `driving` a claim.
-pub type Place = standing(Int) | driving(Int) | homeward | broken
+// `standing` has a station, and `driving` and `at_fire` have a claim.
+pub type Place = standing(Int) | driving(Int) | at_fire(Int) | homeward | broken
 
 pub data Engine {
   place: Place = :homeward,
+  travel_minutes: Int? = none,
   left_for_fire: Moment? = none,
   rested_at: Moment = Moment.epoch(),
 }
@@ -28,26 +29,35 @@ pub data Request {
   is_closed: Bool = false,
 }
 
-pub type Outcome = waiting | accepted | lapsed
+pub data Road { one: Int, other: Int, minutes: Int }
+
+pub type Outcome = waiting | accepted | refused | withdrawn | lapsed
 pub data Claim { request: Int, station: Int, engines: List<Int>, outcome: Outcome }
 pub data Override { area: Int, engines: List<Int>, cover_left: Int, minimum: Int }
 
 pub type Step =
   | set_area(area: Int, district: Int, minimum: Int)
+  | set_road(one: Int, other: Int, minutes: Int?)
   | ask(station: Int, wanted: Int, travel_limit: Int?)
   | close(request: Int)
   | decline(request: Int, station: Int)
   | make_claim(request: Int, station: Int, engines: List<Int>)
   | override(offer: Int, least_cover: Int)
+  | refuse(offer: Int)
+  | withdraw(offer: Int)
   | arrive(engine: Int, station: Int)
+  | arrive_at_fire(engine: Int, request: Int)
+  | turn_back(engine: Int)
   | break_down(engine: Int)
-  | release(engine: Int)
+  | set_rest(engine: Int, minutes: Int)
+  | release(engine: Int, least_cover: Int?)
 
-// The stations are along one road, ten minutes apart.
 pub data Board {
   now: Moment = Moment.epoch(),
   districts: List<Int> = [0, 0, 1, 2],
   minimums: List<Int> = List.filled(area_count, 0),
+  roads: List<Road> = [],
+  quickest: List<List<Int?>> = quickest_routes([]),
   engines: List<Engine> = List.filled(home_of.size, Engine {}),
   requests: List<Request> = [],
   claims: List<Claim> = [],
@@ -71,6 +81,8 @@ pub fn Board.apply(edit self, step: Step) -> Bool {
 fn Board.allows(self, step: Step) -> Bool {
   match step {
     :set_area(_, _, _) | :ask(_, _, _) | :break_down(_) => true
+    :set_road(one, other, minutes) =>
+      one != other and (minutes is not none or @roads.any(road => road.joins(one, other)))
     :close(r) => not @requests[r].is_cover
     :decline(r, s) => @room(r) > 0 and @has_reached(r, s)
     :make_claim(r, s, engines) => @may_send(r, s, engines)
@@ -83,9 +95,15 @@ fn Board.allows(self, step: Step) -> Bool {
         and @cover(area_of[station]) - engines.size >= least_cover
     }
     :arrive(e, s) => @goal(e) == some(s)
-    :release(e) => match @engines[e].place {
-      :driving(_) => true
-      :standing(s) => s != home_of[e] and @spare(area_of[s]) > 0
+    :refuse(c) | :withdraw(c) => @claims[c].outcome is :waiting
+    :arrive_at_fire(e, r) =>
+      @engines[e].place is :driving(c) and @claims[c].request == r and not @requests[r].is_cover
+    :turn_back(e) => @engines[e].place is :driving(_)
+    :set_rest(e, _) => @engines[e].place is :standing(_)
+    :release(e, least_cover) => match @engines[e].place {
+      :driving(_) | :at_fire(_) => true
+      :standing(s) => s != home_of[e]
+        and (@spare(area_of[s]) > 0 or (least_cover is some(least) and @cover(area_of[s]) > least))
       :homeward | :broken => false
     }
   }
@@ -96,6 +114,11 @@ fn Board.carry_out(edit self, step: Step) {
     :set_area(area, district, minimum) => {
       @districts[area] = district
       @minimums[area] = minimum
+    }
+    :set_road(one, other, given) => {
+      @roads.retain(road => not road.joins(one, other))
+      if given is some(minutes) { @roads.push(Road { one, other, minutes }) }
+      @quickest = quickest_routes(@roads)
     }
     :ask(station, wanted, travel_limit) =>
       @post(Request { is_cover: false, station, wanted, travel_limit, ring_since: @now })
@@ -119,20 +142,48 @@ fn Board.carry_out(edit self, step: Step) {
       @engines[e].place = :standing(s)
     }
     :break_down(e) => @drop_out(e, :broken)
-    :release(e) => @engines[e].place = :homeward
+    :refuse(c) => @claims[c].outcome = :refused
+    :withdraw(c) => @claims[c].outcome = :withdrawn
+    :arrive_at_fire(e, _) => if @engines[e].place is :driving(c) { @engines[e].place = :at_fire(c) }
+    :turn_back(e) => @drop_out(e, :homeward)
+    :set_rest(e, minutes) => @engines[e].rested_at = @now + 1m * minutes
+    :release(e, _) => {
+      place = replace(edit @engines[e].place, :homeward)
+      if place is :standing(s) and @spare(area_of[s]) < 0 { @record(area_of[s], [e]) }
+    }
   }
 }
 
 // The map
 
-fn Board.minutes(self, one: Int, other: Int) -> Int? { 10 * (one - other).abs() }
+fn Road.joins(self, one: Int, other: Int) -> Bool {
+  (@one, @other) == (one, other) or (@one, @other) == (other, one)
+}
+
+// The minutes between each two stations. No route has more roads than there are stations.
+fn quickest_routes(roads: [Road]) -> List<List<Int?>> {
+  numbers(area_of.size).map(origin => {
+    var best = List<Int?>.filled(area_of.size, none)
+    best[origin] = 0
+    for _ in 0..area_of.size {
+      for road in roads {
+        for (from, to) in [(road.one, road.other), (road.other, road.one)] {
+          minutes = (best[from] else continue) + road.minutes
+          best[to] = min(minutes, best[to] else minutes)
+        }
+      }
+    }
+
+    best
+  })
+}
 
 fn Board.ring_between(self, one: Int, other: Int) -> Int {
   (here, there) = (@districts[area_of[one]], @districts[area_of[other]])
   if area_of[one] == area_of[other] { return 0 }
   if here == there { return 1 }
-  is_joined = numbers(area_of.size - 1).any(s => {
-    ends = (@districts[area_of[s]], @districts[area_of[s + 1]])
+  is_joined = @roads.any(road => {
+    ends = (@districts[area_of[road.one]], @districts[area_of[road.other]])
     ends == (here, there) or ends == (there, here)
   })
 
@@ -172,7 +223,7 @@ fn Board.could_go(self, r: Int, s: Int, e: Int) -> Bool {
   @engines[e].place == :standing(s)
     and @engines[e].rested_at <= @now
     and not (request.is_cover and area_of[s] == area_of[request.station])
-    and @minutes(s, request.station) is some(minutes)
+    and @quickest[s][request.station] is some(minutes)
     and minutes <= (request.travel_limit else minutes)
 }
 
@@ -181,10 +232,11 @@ fn Board.may_send(self, r: Int, s: Int, engines: [Int]) -> Bool {
 }
 
 fn Board.accept(edit self, c: Int) {
-  Claim { request, engines, .. } = @claims[c]
+  Claim { request, station, engines, .. } = @claims[c]
   @claims[c].outcome = :accepted
   for e in engines {
     @engines[e].place = :driving(c)
+    @engines[e].travel_minutes = @quickest[station][@requests[request].station]
     if not @requests[request].is_cover { @engines[e].left_for_fire = @now }
   }
 
@@ -196,7 +248,7 @@ fn Board.record(edit self, area: Int, engines: List<Int>) {
 }
 
 fn Board.drop_out(edit self, e: Int, place: Place) {
-  :driving(c) = replace(edit @engines[e].place, place) else return
+  (:driving(c) | :at_fire(c)) = replace(edit @engines[e].place, place) else return
   r = @claims[c].request
   if @room(r) == 0 { @requests[r].ring_since = @now }
   @claims[c].engines.retain(other => other != e)
@@ -269,7 +321,16 @@ fn Board.planned_at(self, s: Int) -> Int {
 }
 
 fn Board.settle_jobs(edit self, area: Int) {
-  stations = numbers(area_of.size).filter(s => area_of[s] == area)
+  all = numbers(area_of.size).filter(s => area_of[s] == area)
+  joined = all.filter(s => {
+    numbers(area_of.size).any(other => area_of[other] != area and @quickest[s][other] is not none)
+  })
+
+  stations = if joined.is_empty() { all } else { joined }
+  for r in @open_jobs(area) {
+    if not stations.has(@requests[r].station) { @requests[r].is_closed = true }
+  }
+
   while @open_jobs(area).size > @lacking(area) {
     fullest_first = @open_jobs(area).sorted_by(r => (-@planned_at(@requests[r].station), -r))
     @requests[fullest_first[0]].is_closed = true
