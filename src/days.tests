@@ -190,6 +190,10 @@ fn random_step(model: Board, edit rng: random.Rng) -> Step? {
 fn random_wait(model: Board, edit rng: random.Rng) -> Duration {
   deadlines = numbers(model.requests.size).filter_map(r => model.widens_at(r))
     + model.engines.map(engine => engine.rested_at)
+    + model.engines
+      .filter_map(engine => engine.left_for_fire.map(left => left + 16h))
+      .sorted()
+      .first_items(1)
   waits = deadlines.map(time => time - model.now - 1ms).filter(wait => wait > 0s)
   rng.choice(waits + [7m, 3h]) else panic("there are two at least")
 }
@@ -198,6 +202,8 @@ fn Day.compare(self) {
   @compare_engines()
   @compare_requests()
   @compare_records()
+  suggested = release_order.suggest(@state, @model.now)
+  expect suggested.map(it => (number_in(it.name), Text(it.reason.name))) == @model.release_order()
   for area in 0..area_count {
     expect cover.in_area(@state, "a{area}") == @model.cover(area)
   }

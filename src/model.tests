@@ -13,6 +13,7 @@ pub type Place = standing(Int) | driving(Int) | at_fire(Int) | homeward | broken
 
 pub data Engine {
   place: Place = :homeward,
+  away_since: Moment = Moment.epoch(),  // when it last set out, or arrived at a station
   travel_minutes: Int? = none,
   left_for_fire: Moment? = none,
   rested_at: Moment = Moment.epoch(),
@@ -140,6 +141,7 @@ fn Board.carry_out(edit self, step: Step) {
       if left is some(then) { @engines[e].rested_at = @now + min((@now - then) / 2, 8h) }
       @engines[e].left_for_fire = none
       @engines[e].place = :standing(s)
+      @engines[e].away_since = @now
     }
     :break_down(e) => @drop_out(e, :broken)
     :refuse(c) => @claims[c].outcome = :refused
@@ -236,6 +238,7 @@ fn Board.accept(edit self, c: Int) {
   @claims[c].outcome = :accepted
   for e in engines {
     @engines[e].place = :driving(c)
+    @engines[e].away_since = @now
     @engines[e].travel_minutes = @quickest[station][@requests[request].station]
     if not @requests[request].is_cover { @engines[e].left_for_fire = @now }
   }
@@ -340,4 +343,45 @@ fn Board.settle_jobs(edit self, area: Int) {
     station = stations.sorted_by(s => (@planned_at(s), -home_of.count(home => home == s), s))[0]
     @post(Request { is_cover: true, station, wanted: 1, travel_limit: none, ring_since: @now })
   }
+}
+
+// The release order
+
+// Each engine comes with its reason, as the board words it.
+pub fn Board.release_order(self) -> List<(Int, Text)> {
+  longest_away = numbers(@engines.size).sorted_by(e => @engines[e].away_since)
+  at_fires = longest_away.filter(e => {
+    @engines[e].place is (:driving(_) | :at_fire(_)) and @post_of(@engines[e]) is none
+  })
+
+  var order = List<(Int, Text)>()
+  for e in at_fires {
+    if @now - @engines[e].away_since >= 16h { order.push((e, "shift_over")) }
+  }
+
+  var spare = numbers(area_count).map(area => @spare(area))
+  for e in longest_away {
+    if @engines[e].place is :standing(s) and s != home_of[e] and spare[area_of[s]] > 0 {
+      spare[area_of[s]] -= 1
+      order.push((e, "cover_not_needed"))
+    }
+  }
+
+  var others = List<(Int, Text)>()
+  for e in at_fires {
+    if order.any(listed => listed.0 == e) { continue }
+    area = area_of[home_of[e]]
+    coming_home = numbers(@engines.size).count(other => {
+      area_of[home_of[other]] == area
+        and (@engines[other].place is :homeward or order.any(listed => listed.0 == other))
+    })
+
+    if coming_home < @lacking(area) {
+      order.push((e, "home_is_thin"))
+    } else {
+      others.push((e, "longest_away"))
+    }
+  }
+
+  order + others
 }
