@@ -1,12 +1,11 @@
 // The stored data, and the rules that every change to it has to follow. rules/ spells those out.
 import server/saved_state { Tx }
 import server/store
-import ./access
 import ./claims { Claim, ClaimIndexes }
 import ./engines { Engine, EngineIndexes }
 import ./needs { Need, NeedIndexes }
 import ./overrides { Override, OverrideIndexes }
-import ./people { Person, administrator_rank }
+import ./people { Person }
 import ./places { Area, Name, Station, StationIndexes }
 import ./roads { RoadMinutes }
 import ./rules/claim_rules
@@ -15,6 +14,7 @@ import ./rules/crew_rules
 import ./rules/override_rules
 import ./rules/reach_rules
 import ./rules/request_rules
+import ./rules/role_rules
 
 pub type State {
   pub people: store.Table<Text, Person> = store.Table(),  // by member id
@@ -39,22 +39,40 @@ pub State is saved_state.Stored {
 
   fn rules(before: State, after: State, edit tx: Tx) {
     // A new table won't compile until it's listed here.
-    State { people, areas, stations, roads: _, engines: _, needs: _, claims: _, overrides: _ } =
-      after
+    State {
+      people: _,
+      areas: _,
+      stations: _,
+      roads: _,
+      engines: _,
+      needs: _,
+      claims: _,
+      overrides: _,
+    } = after
 
-    is_administrator = tx.role >= administrator_rank
-    tx.guard_rule(
+    roles_are_given = tx.keeps_rule(
       "only the administrator gives out roles",
-      people.all_changes(before.people, (_, _, _) => is_administrator),
+      role_rules.roles_are_given(before, after, tx),
     )
+    proved require roles_are_given
 
-    is_officer = access.is_officer(before, tx.user_id)
-    tx.guard_rule(
-      "only a duty officer sets an area's minimum cover",
-      areas.all_changes(before.areas, (_, _, area) => is_officer and area is not none),
+    stations_stay = tx.keeps_rule(
+      "a station stays in its area",
+      after.stations.all_old_rows(before.stations, _ => false),
     )
+    proved require stations_stay
 
-    tx.guard_rule("a station stays in its area", stations.all_old_rows(before.stations, _ => false))
+    officers_keep_the_map = tx.keeps_rule(
+      "only a duty officer sets an area's minimum cover, or changes the map",
+      role_rules.officers_keep_the_map(before, after, tx),
+    )
+    proved require officers_keep_the_map
+
+    breakdowns_are_reported = tx.keeps_rule(
+      "only its crew or its own chief takes an engine out of service",
+      role_rules.breakdowns_are_reported(before, after, tx),
+    )
+    proved require breakdowns_are_reported
 
     cover_is_reported = tx.keeps_rule(
       "an engine is cover only where it has reported arriving",

@@ -104,6 +104,21 @@ test "a chief can't promote themselves, lower a minimum or move a station" {
     .contains("stays in its area")
 }
 
+test "a chief can't add a station, or shorten or close a road" {
+  for broken in [
+    broken_rule("pat", state => state.stations.put("elm", Station { area: "valley" })),
+    broken_rule("pat", state => state.roads.put(("oak", "pine"), 1)),
+    broken_rule("pat", state => state.roads.remove(("oak", "pine"))),
+  ] {
+    expect broken.contains("changes the map")
+  }
+}
+
+test "a duty officer can't get round an override by calling it a breakdown" {
+  expect broken_rule("olga", state => send_away(edit state, ["pine-1", "pine-2"], :out_of_service))
+    .contains("out of service")
+}
+
 test "cover comes only from a report, for the station's own area" {
   expect broken_rule("pat", state => state.engines.put("pine-3", standing("valley", "pat"))) == ""
   for (user_id, area, reported_by) in [

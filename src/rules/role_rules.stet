@@ -1,0 +1,26 @@
+// The rules on who may change the things that the other rules go by.
+import server/saved_state { Tx }
+import ../access
+import ../people { administrator_rank }
+import ../state { State }
+
+pub fn roles_are_given(before: State, after: State, tx: Tx) -> Bool {
+  after.people.all_changes(before.people, (_, _, _) => tx.role >= administrator_rank)
+}
+
+// The map decides each area's minimum, who's in reach, and how long they'd take.
+pub fn officers_keep_the_map(before: State, after: State, tx: Tx) -> Bool {
+  is_officer = access.is_officer(before, tx.user_id)
+  after.areas.all_changes(before.areas, (_, _, area) => is_officer and area is not none)
+    and after.stations.all_changes(before.stations, (_, _, _) => is_officer)
+    and after.roads.all_changes(before.roads, (_, _, _) => is_officer)
+}
+
+// A breakdown is the one way to leave an area short with no override.
+pub fn breakdowns_are_reported(before: State, after: State, tx: Tx) -> Bool {
+  after.engines.all_changes(before.engines, (name, old_engine, new_engine) => {
+    new_engine?.status is not some(:out_of_service)
+      or old_engine?.status is some(:out_of_service)
+      or access.speaks_for(before, tx.user_id, name)
+  })
+}
