@@ -95,6 +95,14 @@ pub EngineIndexes is store.Indexes<Text, Engine> {
           or (engine.status is :at_station(report) and report.area == area))
     }
 
+    // The rule on cover jobs counts this key.
+    claim every area: Text {
+      @heads_for_area.has(area)
+        == ((old @heads_for_area).has(area)
+          or (engine.status is :dispatched(Dispatch { destination: :cover(post), .. })
+            and post.area == area))
+    }
+
     if engine.status is :at_station(arrival) {
       @covers.add(arrival.area)
       @stands_at.add(arrival.station)

@@ -79,6 +79,16 @@ pub NeedIndexes is store.Indexes<Text, Need> {
       @widens.index.has(time) == ((old @widens).index.has(time) or need.widens_at() == some(time))
     }
 
+    // The rule on cover jobs counts this key.
+    claim every area: Text {
+      @cover_area.has(area)
+        == ((old @cover_area).has(area)
+          or (need.purpose is :cover
+            and need.area == area
+            and not need.is_closed
+            and need.filled < need.wanted))
+    }
+
     if not need.is_open() { return }
     @urgency.add((if need.purpose is :fire(_) { 0 } else { 1 }, need.posted_at))
     @widens.add(need.widens_at())
@@ -110,6 +120,14 @@ pub Order is Json
 
 // Returns the new need's id.
 pub fn post_fire(edit state: State, edit tx: Tx, order: Order) -> Text {
+  claim if succeeds {
+    state.needs.row(result) is some(need)
+      and need.station == order.near
+      and need.wanted == order.engines
+      and need.max_travel_minutes == order.max_travel_minutes
+      and need.filled == 0
+  }
+
   area = places.known_station(state, order.near).area
   if state.needs.count_by(it => it.open_for, tx.user_id) >= max_open_per_commander {
     fail error.conflict("You have too many open requests.", code: "too_many")

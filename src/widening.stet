@@ -51,6 +51,13 @@ pub fn if_nobody_can_help(edit state: State, now: Moment, id: Str) {
 fn ring_with_help(state: State, need: Need, now: Moment) -> Ring {
   claim result.rank >= need.ring.rank
 
+  // It doesn't go past a station that could help.
+  claim every station, distance in Distances(state, need.station).to_station {
+    if could_help(state, station, need, distance, now) {
+      result.rank <= max(distance.ring.rank, need.ring.rank)
+    }
+  }
+
   var nearest = Ring.everywhere
   for station, distance in Distances(state, need.station).to_station {
     if distance.ring.rank < nearest.rank and could_help(state, station, need, distance, now) {

@@ -73,6 +73,8 @@ fn list(_: SignedIn<Text>, request: Request, paging: Paging) -> Page<NeedView> {
 fn show(_: SignedIn<Text>, id: Str) -> NeedView { find_view(database.state(), id) }
 
 fn post(caller: SignedIn<Text>, request: Request, order: Order) -> Response {
+  claim before needs.post_fire(_, _, posted) { posted == order }
+
   database.write(request, caller, (state, tx) => {
     access.require_may_order(state, tx.user_id)
     id = needs.post_fire(edit state, edit tx, order)
