@@ -12,7 +12,7 @@ import ./needs
 import ./overrides { Consent }
 import ./places { Name }
 import ./reach { Distance, Distances, rings_apart }
-import ./roads
+import ./road_map
 import ./state { State }
 import ./widening
 
@@ -140,7 +140,7 @@ fn check(state: State, offer: Claim, now: Moment) -> Distance {
     state.needs.row(offer.need) is some(need)
       and not need.is_closed
       and rings_apart(state, offer.station, need.station) <= need.ring.rank
-      and result.minutes == roads.minutes_from(state, offer.station).get(need.station)
+      and result.minutes == road_map.minutes_from(state, offer.station).get(need.station)
       and offer.engines.size <= need.unfilled()
       and every name in offer.engines {
         state.engines.row(name) is some(engine)

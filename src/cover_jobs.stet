@@ -6,7 +6,7 @@ import ./cover
 import ./engines { Engine }
 import ./needs { Need }
 import ./places { Name }
-import ./roads { RoadMap }
+import ./road_map { RoadMap }
 import ./state { State }
 import ./widening
 

@@ -1,7 +1,7 @@
 // How far apart two stations are, in rings and in minutes. Both are the same in either direction.
 import json { Json }
 import ./places
-import ./roads
+import ./road_map
 import ./state { State }
 
 // A request opens to one ring after another. Two districts are neighbors if a road joins them.
@@ -46,13 +46,13 @@ pub type Distances { pub readonly to_station: Map<Text, Distance> }
 pub fn Distances.new(state: State, origin: Str) -> Distances {
   claim every station, distance in result.to_station {
     distance.ring.rank == rings_apart(state, origin, station)
-      and distance.minutes == roads.minutes_from(state, origin).get(station)
+      and distance.minutes == road_map.minutes_from(state, origin).get(station)
   }
 
   locations = locate_stations(state)
   here = location_of(locations, origin)
   neighbors = neighbors_of(state, locations, here.district)
-  minutes = roads.minutes_from(state, origin)
+  minutes = road_map.minutes_from(state, origin)
 
   var to_station = Map<Text, Distance>()
   for station, there in locations {

@@ -1,6 +1,5 @@
-// Roads between stations, and the travel times that follow from them.
+// Roads between stations. road_map.stet has the travel times that follow from them.
 import error
-import graph
 import server/saved_state { Tx }
 import ./cover_jobs
 import ./places { Name }
@@ -47,48 +46,4 @@ pub fn close_road(edit state: State, edit tx: Tx, one_end: Str, other_end: Str) 
 fn review_ends(edit state: State, edit tx: Tx, ends: (Text, Text)) {
   cover_jobs.review(edit state, edit tx, places.area_of(state, ends.0))
   cover_jobs.review(edit state, edit tx, places.area_of(state, ends.1))
-}
-
-// The map as a graph.
-pub type RoadMap { numbers: Map<Text, Size>, network: graph.Network, minutes: List<u32> }
-
-pub fn RoadMap.new(state: State) -> RoadMap {
-  var numbers = Map<Text, Size>()
-  for number, name in state.stations.all().keys() { numbers[name] = number }
-
-  var ends = List<(Int, Int)>(), minutes = List<u32>()
-  for road in state.roads.all() {
-    (one_end, other_end) = road.key()
-    ends.push((number_of(numbers, one_end), number_of(numbers, other_end)))
-    minutes.push(u32(road.value()))
-  }
-
-  network = graph.Network.undirected(numbers.size, ends) else panic("every end has a number")
-  RoadMap { numbers, network, minutes }
-}
-
-fn number_of(numbers: Map<Text, Size>, station: Str) -> Size {
-  numbers.get(station) else panic("stations are never removed")
-}
-
-// The minutes by the quickest route between `origin` and each station. A station that no open road
-// leads to is left out.
-pub fn minutes_from(state: State, origin: Str) -> Map<Text, Int> {
-  map = RoadMap(state)
-  paths = map.network.shortest_paths([number_of(map.numbers, origin)], map.minutes)
-  var minutes = Map<Text, Int>()
-  for station, number in map.numbers {
-    if paths.cost(number) is some(cost) { minutes[station] = cost }
-  }
-
-  minutes
-}
-
-// Those of these stations that open roads join to some station that isn't among them.
-pub fn RoadMap.joined_to_others(self, stations: [Text]) -> List<Text> {
-  inside = Set.of(stations)
-  others =
-    @numbers.filter_map((name, number) => if inside.has(name) { none } else { some(Int(number)) })
-  is_reached = @network.graph.reached(others)
-  stations.filter(station => is_reached[number_of(@numbers, station)])
 }

@@ -1,4 +1,5 @@
 import ./places { Area, Station }
+import ./road_map { minutes_from }
 
 type End = Int where 0 <= it < 5
 data Road { one_end: End, other_end: End, minutes: RoadMinutes }

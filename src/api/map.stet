@@ -6,6 +6,7 @@ import server/verbs { Verbs }
 import ../access
 import ../cover
 import ../places { Area, MinimumCover, Name, Station }
+import ../road_map
 import ../roads { RoadMinutes }
 import ../state { State, database }
 import ./paging { Page, Paging }
@@ -81,7 +82,7 @@ data TravelTimes is Json { minutes: Map<Text, Int> }
 fn show_travel_times(_: SignedIn<Text>, request: Request, name: Name) -> TravelTimes {
   database.read(request, state => {
     _ = error.found(state.stations.get(name))
-    TravelTimes { minutes: roads.minutes_from(state, name) }
+    TravelTimes { minutes: road_map.minutes_from(state, name) }
   })
 }
 

@@ -1,7 +1,7 @@
 // The rules on crew rest and travel time.
 import server/saved_state { Tx }
 import ../engines { Engine }
-import ../roads
+import ../road_map
 import ../state { State }
 import ./claim_rules { is_newly_accepted }
 
@@ -23,7 +23,7 @@ pub fn travel_time_is_true(before: State, after: State) -> Bool {
     offer = new_claim else return true
     if not is_newly_accepted(old_claim, offer) { return true }
     need = before.needs.get(offer.need) else return false
-    minutes = roads.minutes_from(before, offer.station).get(need.station) else return false
+    minutes = road_map.minutes_from(before, offer.station).get(need.station) else return false
     offer.engines.all(name => after.engines.get(name)?.dispatch()?.travel_minutes == some(minutes))
   })
 }
