@@ -50,6 +50,19 @@ test "an engine that's claimed for two fires at the same time goes to one" {
   })
 }
 
+test "two overrides at the same time can't take an area below what each agreed to" {
+  with_region(region => {
+    region.set_minimum("valley", 4)
+    id = ask(region.commander, "pine", 2)
+    waiting = ["pine", "oak"].map(at => region.send(at, id, ["{at}-1"]).text_at("id"))
+    replies =
+      simulate(only: [], () => tasks.map_index(2, i => approve(region.officer, waiting[i], 3)))
+    expect replies.map(reply => reply.status()).sorted() == [200, 409]
+    expect cover_in(region.officer, "valley") == 3
+    expect region.officer.get("/overrides").int_at("items.size") == 1
+  })
+}
+
 test "whatever fails, an acknowledged claim is kept and a retry doesn't count twice" {
   set_time_limit(5m)
   with_region(region => {
@@ -100,6 +113,10 @@ fn set_up_district(name: Str) -> Customer {
   _ = officer.put("/roads/{home}/{next}", `{"minutes":5}`)
   (chief, neighbor) =
     (enroll(admin, home, "\{'chief':'{home}'}"), enroll(admin, next, "\{'chief':'{next}'}"))
+  _ = enroll(admin, "{name}-leaver", "'commander'")
+  expect admin.delete("/people/{name}-leaver").status() == 204
+  login = object("'name':'{home}','password':'{home} password'")
+  expect chief.post("/login", login).status() == 200
   crew = enroll(admin, "{name}-crew", "\{'crew':'{home}1'}")
   for n in 1..=2 {
     _ = arrive(chief, "{home}{n}", home)
