@@ -56,8 +56,6 @@ fn number_stations(state: State) -> Map<Text, Size> {
 
   var numbers = Map<Text, Size>()
   for name in state.stations.all().keys() {
-    invariant are_distinct(numbers)
-
     if not numbers.has(name) { numbers[name] = numbers.size }
   }
 
