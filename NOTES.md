@@ -18,9 +18,11 @@ SPEC.md doesn't settle these. Each line says what the board does until the owner
 2. An engine counts as cover only where it has reported arriving.
 3. Accepted claims never add up to more engines than I asked for.
 4. No engine is promised to two places at once.
-5. Nobody is sent a crew that's still resting, or an engine that can't get there in time.
+5. Nobody is sent a crew that's still resting, or an engine that can't get there in time. A crew
+   that's back from a fire gets its rest, and only its own chief can shorten it.
 6. An area that's short of cover has a cover job, open or under way, for each engine that it lacks.
-7. A request that isn't filled keeps widening, until every station has been asked.
+7. A request that isn't filled keeps widening, until every station has been asked. A claim comes only
+   from a station that it has reached.
 
 ## Other rules
 **Claims**
@@ -31,14 +33,19 @@ SPEC.md doesn't settle these. Each line says what the board does until the owner
 - An engine stops being cover when its claim is accepted. It isn't cover at a fire, even in its own area.
 - An engine that turns back or goes out of service leaves its claim, and its place in the request
   reopens. One that's released still counts, so its place doesn't.
-- Closing a request stops new claims. Its engines stay until they're released.
+- A request's size, place and travel limit can't be changed. To get more engines, post another.
+- Closing a request is final, and stops new claims. Its engines stay until they're released.
 
 **Widening**
-- A request never narrows, and its clock stops while it's filled. It catches up after an outage.
+- A request never narrows. Its clock stops while it's filled, and starts again from nothing if a place
+  reopens. It catches up after an outage.
+- Which stations a ring takes in follows the map as it is now. So closing a road between districts, or
+  moving an area to another district, can put a station out of reach again.
 - A chief who has claimed part is still waited for, until they decline or have nothing to spare. One
   who has declined may still claim.
-- Whether anyone can help is looked at when a request is posted, claimed, declined, reopened or due.
-  If a station loses its spare engines in another way, the request waits out its ten minutes.
+- Whether anyone can help is looked at when a request is posted, declined or due, when a claim on it
+  is accepted, and when one of its engines drops out. If a station loses its spare engines in another
+  way, the request waits out its ten minutes.
 
 **Cover**
 - A new engine, or one that was out of service, is cover once it reports arriving at home. A report
@@ -46,6 +53,9 @@ SPEC.md doesn't settle these. Each line says what the board does until the owner
 - Going out of service and raising a minimum need no override, and post cover jobs.
 - A cover job is for one engine from another area, has no travel limit, and costs the crew no rest.
   It closes by itself when it's no longer needed, and can't be closed by hand.
+- A job goes to the station with the fewest engines, counting those that are coming or asked for. A
+  tie goes to the one that's home to the most, and then by name. The first job to close is the one for
+  the fullest station, and of several the newest.
 - A job avoids a station that closed roads have cut off, unless all of the area's stations are.
 - An engine on its way home doesn't close a job until it arrives.
 - Only a duty officer releases an engine that's on a cover job or standing in.
