@@ -123,6 +123,23 @@ test "an engine that stands in goes home once it can be spared, or by an overrid
   })
 }
 
+test "an officer who sends cover home gets no less than they agreed to, even above the minimum" {
+  with_region(region => {
+    (officer, path) = (region.officer, "/engines/crag-1/release/override")
+    _ = region.send("crag", empty_pine(region), ["crag-1"])
+    _ = arrive(region.chief("crag"), "crag-1", "pine")
+
+    // The officer sees three engines. Then the minimum is lowered, and one of them leaves.
+    region.set_minimum("valley", 1)
+    expect region.send("oak", ask(region.commander, "oak", 1), ["oak-1"]).status() == 201
+    refusal = officer.post(path, `{"reason":"needed at home","cover_left":2}`)
+    expect is_refused(refusal, 409, "cover_changed") and cover_in(officer, "valley") == 2
+
+    expect officer.post(path, `{"reason":"needed at home","cover_left":1}`).status() == 200
+    expect officer.get("/overrides").text_at("items.0.reason") == "needed at home"
+  })
+}
+
 test "a job moves off a station that's cut off, while its area has another" {
   with_region(region => {
     _ = empty_pine(region)
