@@ -86,6 +86,11 @@ fn has_waiting_claim(state: State, need_id: Str, station: Str) -> Bool {
 
 // A duty officer accepts a waiting claim. It has held nothing meanwhile, so it's checked again.
 pub fn override(edit state: State, edit tx: Tx, id: Str, consent: Consent) {
+  // The area that the engines leave keeps the cover that the officer agreed to.
+  claim if succeeds {
+    (old state).claims.row(id) is some(was) and cover.in_area(state, was.area) >= consent.cover_left
+  }
+
   offer = find_waiting(state, id)
   distance = check(state, offer, tx.now)
   accept(edit state, edit tx, id, offer, distance)

@@ -11,6 +11,12 @@ import ./state { State }
 // The engine's claim still counts, so its place in a fire's request doesn't reopen. If it's
 // standing in for an area that can't spare it, this takes a duty officer's consent.
 pub fn release(edit state: State, edit tx: Tx, name: Name, consent: Consent?) {
+  // The area that the engine leaves keeps the cover that the officer agreed to.
+  claim if succeeds and consent is some(given) {
+    (old state).engines.row(name) is some(was)
+      and if was.covered_area() is some(area) { cover.in_area(state, area) >= given.cover_left }
+  }
+
   engine = error.found(state.engines.get(name))
   if engine.dispatch() is none and not engine.is_standing_in() {
     fail error.conflict("The engine has no job to be released from.", code: "not_assigned")

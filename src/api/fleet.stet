@@ -139,6 +139,8 @@ fn release_by_override(
     engines == [name] and given == consent
   }
 
+  claim before releases.release(_, _, engine, given) { engine == name and given == some(consent) }
+
   database.write(request, caller, (state, tx) => {
     access.require_officer(state, tx.user_id)
     releases.release(edit state, edit tx, name, consent)
