@@ -59,6 +59,7 @@ SPEC.md doesn't settle these. Each line says what the board does until the owner
 - A job avoids a station that closed roads have cut off, unless all of the area's stations are.
 - An engine on its way home doesn't close a job until it arrives.
 - Only a duty officer releases an engine that's on a cover job or standing in.
+- An override that takes an engine from an area is recorded, even if the area keeps its minimum.
 
 **Release order**
 - First come crews that have been away for 16 hours, then engines standing in that can be spared, then

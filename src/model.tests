@@ -103,8 +103,8 @@ fn Board.allows(self, step: Step) -> Bool {
     :set_rest(e, _) => @engines[e].place is :standing(_)
     :release(e, least_cover) => match @engines[e].place {
       :driving(_) | :at_fire(_) => true
-      :standing(s) => s != home_of[e]
-        and (@spare(area_of[s]) > 0 or (least_cover is some(least) and @cover(area_of[s]) > least))
+      :standing(s) =>
+        s != home_of[e] and @cover(area_of[s]) > (least_cover else @minimums[area_of[s]])
       :homeward | :broken => false
     }
   }
@@ -149,9 +149,9 @@ fn Board.carry_out(edit self, step: Step) {
     :arrive_at_fire(e, _) => if @engines[e].place is :driving(c) { @engines[e].place = :at_fire(c) }
     :turn_back(e) => @drop_out(e, :homeward)
     :set_rest(e, minutes) => @engines[e].rested_at = @now + 1m * minutes
-    :release(e, _) => {
+    :release(e, least_cover) => {
       place = replace(edit @engines[e].place, :homeward)
-      if place is :standing(s) and @spare(area_of[s]) < 0 { @record(area_of[s], [e]) }
+      if place is :standing(s) and least_cover is not none { @record(area_of[s], [e]) }
     }
   }
 }

@@ -23,10 +23,12 @@ pub fn release(edit state: State, edit tx: Tx, name: Name, consent: Consent?) {
   }
 
   state.engines.put(name, Engine { ..engine, status: :returning })
-  if engine.covered_area() is some(area) and cover.shortfall(state, area) > 0 {
-    given = consent
-      else fail error.conflict("That would leave the area below its minimum.", code: "cover_needed")
-    overrides.record(edit state, edit tx, area, [name], none, given)
+  if engine.covered_area() is some(area) {
+    if consent is some(given) {
+      overrides.record(edit state, edit tx, area, [name], none, given)
+    } else if cover.shortfall(state, area) > 0 {
+      fail error.conflict("That would leave the area below its minimum.", code: "cover_needed")
+    }
   }
 
   cover_jobs.review_without(edit state, edit tx, engine)
