@@ -69,3 +69,24 @@ test "nobody waits for stations that are at their minimum, or whose crews are re
     expect region.need(ask(region.commander, "pine", 5)).text_at("open_to") == "neighbors"
   })
 }
+
+test "a station that has been asked can still send its engines after the map changes" {
+  with_region(region => {
+    officer = region.officer
+    _ = officer.put("/roads/pine/surf", `{"minutes":30}`)
+    region.set_minimum("lake", 2)
+    id = ask(region.commander, "pine", 5)
+    wait(21m)
+    waiting = region.send("bay", id, ["bay-1"]).text_at("id")
+
+    // The fire closes the direct road, and bay's engines can go round by surf.
+    expect officer.delete("/roads/crag/bay").status() == 204
+    expect stations_asked(region, id) == "pine oak crag bay surf"
+    expect scenes.approve(officer, waiting, 1).status() == 200
+
+    later = ask(region.commander, "pine", 5)
+    wait(11m)
+    _ = officer.put("/areas/ridge", `{"district":"east","minimum_cover":0}`)
+    expect region.send("crag", later, ["crag-1"]).status() == 201
+  })
+}
