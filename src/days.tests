@@ -11,6 +11,7 @@ import ./needs { Order, TravelLimit }
 import ./overrides { Consent }
 import ./people { Person }
 import ./places { Area, Name, Station }
+import ./reach { Distances }
 import ./release_order
 import ./releases
 import ./reports
@@ -92,8 +93,26 @@ fn Day.change(
   make_edit(edit after, edit tx) catch _ { return false }
   saved_state.run_rules(@state, after, edit tx)
   expect tx.broken_rule is none
+  expect no_longer_asked(@state, after) == []
   @state = after
   true
+}
+
+// Each request that's still open, with a station that it had reached and has lost.
+fn no_longer_asked(before: State, after: State) -> List<(Text, Text)> {
+  var lost = List<(Text, Text)>()
+  for (id, was) in before.needs.all_by(it => it.urgency).to_list() {
+    need = needs.stored(after, id)
+    if not need.is_open() or need.ring is :everywhere { continue }
+    distances = Distances(after, need.station)
+    for station, distance in Distances(before, was.station).to_station {
+      if was.has_reached(distance) and not need.has_reached(distances.to(station)) {
+        lost.push((id, station))
+      }
+    }
+  }
+
+  lost
 }
 
 // Returns false if both refused the step.
