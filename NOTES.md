@@ -22,7 +22,7 @@ SPEC.md doesn't settle these. Each line says what the board does until the owner
    that's back from a fire gets its rest, and only its own chief can shorten it.
 6. An area that's short of cover has a cover job, open or under way, for each engine that it lacks.
 7. A request that isn't filled keeps widening, until every station has been asked. A claim comes only
-   from a station that it has reached.
+   from a station that it has reached, and while it's open, that station stays in reach.
 
 ## Other rules
 **Claims**
@@ -39,8 +39,10 @@ SPEC.md doesn't settle these. Each line says what the board does until the owner
 **Widening**
 - A request never narrows. Its clock stops while it's filled, and starts again from nothing if a place
   reopens. It catches up after an outage.
-- Which stations a ring takes in follows the map as it is now. So closing a road between districts, or
-  moving an area to another district, can put a station out of reach again.
+- Which stations a ring takes in follows the map as it is now. When the last road between two
+  districts closes, their open requests that had reached their neighbors open to everywhere. When an
+  area moves to another district, so do those that had reached it and had widened at all. A request
+  that's filled at the time keeps its ring.
 - A chief who has claimed part is still waited for, until they decline or have nothing to spare. One
   who has declined may still claim.
 - Whether anyone can help is looked at when a request is posted, declined or due, when a claim on it

@@ -113,6 +113,7 @@ fn Board.allows(self, step: Step) -> Bool {
 fn Board.carry_out(edit self, step: Step) {
   match step {
     :set_area(area, district, minimum) => {
+      if district != @districts[area] { @widen_before_moving(area) }
       @districts[area] = district
       @minimums[area] = minimum
     }
@@ -120,6 +121,7 @@ fn Board.carry_out(edit self, step: Step) {
       @roads.retain(road => not road.joins(one, other))
       if given is some(minutes) { @roads.push(Road { one, other, minutes }) }
       @quickest = quickest_routes(@roads)
+      if @ring_between(one, other) == 3 { @widen_after_parting(one, other) }
     }
     :ask(station, wanted, travel_limit) =>
       @post(Request { is_cover: false, station, wanted, travel_limit, ring_since: @now })
@@ -291,6 +293,20 @@ fn Board.widen_past_the_unable(edit self, r: Int, since: Moment) {
 }
 
 fn Board.look_for_help(edit self, r: Int) { @widen_past_the_unable(r, @now) }
+
+fn Board.widen_before_moving(edit self, area: Int) {
+  for r in 0..@requests.size {
+    has_asked = numbers(area_of.size).any(s => area_of[s] == area and @has_reached(r, s))
+    if @room(r) > 0 and @requests[r].ring > 0 and has_asked { @requests[r].ring = 3 }
+  }
+}
+
+fn Board.widen_after_parting(edit self, one: Int, other: Int) {
+  for r in 0..@requests.size {
+    is_parted = [one, other].any(s => @ring_between(s, @requests[r].station) <= 1)
+    if @room(r) > 0 and @requests[r].ring == 2 and is_parted { @requests[r].ring = 3 }
+  }
+}
 
 // The time passes all at once, as it does in an outage.
 pub fn Board.pass_time(edit self, time: Duration) {

@@ -4,6 +4,7 @@ import server/saved_state { Tx }
 import server/store
 import ./cover_jobs
 import ./state { State }
+import ./widening
 
 const name_bytes = ascii_set_where(c => c is 'a'..='z' | '0'..='9' | '-')
 
@@ -29,6 +30,10 @@ pub const max_stations = 1_000
 pub fn put_area(edit state: State, edit tx: Tx, name: Name, take area: Area) {
   if not state.areas.has(name) and state.areas.size() >= max_areas {
     fail error.conflict("The map has too many areas.", code: "too_many")
+  }
+
+  if state.areas.get(name) is some(was) and was.district != area.district {
+    widening.before_moving_area(edit state, name)
   }
 
   state.areas.put(name, area)

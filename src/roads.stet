@@ -4,6 +4,7 @@ import server/saved_state { Tx }
 import ./cover_jobs
 import ./places { Name }
 import ./state { State }
+import ./widening
 
 pub type RoadMinutes = Int where 1 <= it <= 1_440
 
@@ -39,6 +40,7 @@ pub fn close_road(edit state: State, edit tx: Tx, one_end: Str, other_end: Str) 
   key = road_key(one_end, other_end)
   _ = error.found(state.roads.get(key))
   state.roads.remove(key)
+  widening.after_closing_road(edit state, key)
   review_ends(edit state, edit tx, key)
 }
 
