@@ -152,3 +152,24 @@ test "a job moves off a station that's cut off, while its area has another" {
     expect region.send("crag", open_jobs(region)[0].0, ["crag-1"]).status() == 201
   })
 }
+
+test "a job moves off a station whose only roads lead to areas with no engine to send" {
+  with_region(region => {
+    officer = region.officer
+    _ = empty_pine(region)
+    _ = officer.put("/areas/cape", `{"district":"north","minimum_cover":0}`)
+    _ = officer.post("/stations", `{"name":"tip","area":"cape"}`)
+    _ = officer.put("/roads/pine/tip", `{"minutes":5}`)
+    _ = officer.delete("/roads/pine/oak")
+    expect job_stations(region) == "oak"
+
+    // From here on, no change touches the valley or its roads. Only pine can be reached from surf.
+    _ = officer.delete("/roads/bay/surf")
+    _ = officer.put("/roads/surf/tip", `{"minutes":5}`)
+    region.set_minimum("ridge", 2)
+    expect job_stations(region) == "oak"
+    expect region.send("bay", ask(region.commander, "bay", 2), ["bay-1", "bay-2"]).status() == 201
+    expect job_stations(region) == "pine"
+    expect region.send("surf", open_jobs(region)[0].0, ["surf-1"]).status() == 201
+  })
+}
