@@ -16,6 +16,7 @@ import ./release_order
 import ./releases
 import ./reports
 import ./rest
+import ./road_map
 import ./roads
 import ./state { State }
 import ./widening
@@ -94,6 +95,7 @@ fn Day.change(
   saved_state.run_rules(@state, after, edit tx)
   expect tx.broken_rule is none
   expect no_longer_asked(@state, after) == []
+  expect stranded_jobs(after) == []
   @state = after
   true
 }
@@ -113,6 +115,32 @@ fn no_longer_asked(before: State, after: State) -> List<(Text, Text)> {
   }
 
   lost
+}
+
+// The station of each open cover job that no spare engine could drive to, though one could drive to
+// its area. The same goes for engines that would need an override.
+fn stranded_jobs(state: State) -> List<Text> {
+  var stranded = List<Text>()
+  for job in state.needs.all_by(it => it.cover_area).values() {
+    stations = state.stations.all_with_key(it => it.area, job.area).keys()
+    for least_spare in [0, 1] {
+      if not could_be_covered(state, job.station, least_spare)
+          and stations.any(station => could_be_covered(state, station, least_spare)) {
+        stranded.push(job.station)
+      }
+    }
+  }
+
+  stranded
+}
+
+fn could_be_covered(state: State, station: Str, least_spare: Int) -> Bool {
+  road_map.minutes_from(state, station).any((origin, _) => {
+    area = places.area_of(state, origin)
+    area != places.area_of(state, station)
+      and cover.spare(state, area) >= least_spare
+      and not cover.engines_at(state, origin).is_empty()
+  })
 }
 
 // Returns false if both refused the step.
@@ -272,11 +300,12 @@ fn Day.compare_records(self) {
   expect records == @model.overrides
 }
 
-test "the board agrees with a plain model, and its release order can be followed" (seed: u32) {
-  set_time_limit(120s)
+fn play_day(seed: u32, max_roads: Int) {
   var day = Day(), rng = random.new(seed)
   for _ in 0..400 {
-    if rng.below(16) == 0 {
+    if day.model.roads.size > max_roads and rng.choice(day.model.roads) is some(road) {
+      expect day.play(:set_road(road.one, road.other, none))
+    } else if rng.below(16) == 0 {
       day.pass_time(random_wait(day.model, edit rng))
     } else if random_step(day.model, edit rng) is some(step) {
       _ = day.play(step)
@@ -290,4 +319,14 @@ test "the board agrees with a plain model, and its release order can be followed
   }
 
   day.compare()
+}
+
+test "the board agrees with a plain model, and its release order can be followed" (seed: u32) {
+  set_time_limit(120s)
+  play_day(seed, max_roads: Int.max_value())
+}
+
+test "the board agrees with a plain model when closed roads keep the map in pieces" (seed: u32) {
+  set_time_limit(120s)
+  play_day(seed, max_roads: 5)
 }
