@@ -58,7 +58,9 @@ SPEC.md doesn't settle these. Each line says what the board does until the owner
 - A job goes to the station with the fewest engines, counting those that are coming or asked for. A
   tie goes to the one that's home to the most, and then by name. The first job to close is the one for
   the fullest station, and of several the newest.
-- A job avoids a station that closed roads have cut off, unless all of the area's stations are.
+- If closed roads divide an area, its jobs go to the stations that a spare engine could drive to, or
+  failing that, any engine of another area, resting or not. When that changes, a job is closed and
+  posted again. One change posts at most 100 jobs, and later changes move any that are left.
 - An engine on its way home doesn't close a job until it arrives.
 - Only a duty officer releases an engine that's on a cover job or standing in.
 - An override that takes an engine from an area is recorded, even if the area keeps its minimum.

@@ -6,23 +6,58 @@ import ./cover
 import ./engines { Engine }
 import ./needs { Need }
 import ./places { Name }
-import ./road_map { RoadMap }
 import ./state { State }
+import ./supply
 import ./widening
 
-// Posts or closes jobs, until the area has an open one for each engine that it lacks. An engine
-// that has taken a job stands in for that job. One that's merely on its way home doesn't, since it
-// may be hours away.
-pub fn review(edit state: State, edit tx: Tx, area: Str) {
+// Call this after any change to an area's engines, stations or minimum, or with none for a road.
+// Such a change can also cut off another area's jobs from the engines that could take them.
+pub fn review(edit state: State, edit tx: Tx, changed: Str?) {
   claim every id: Text { claims.has_only_lapsed(old state, state, id) }
 
-  lacking = max(cover.shortfall(state, area) - cover.heading_for(state, area), 0)
-  stations = if lacking > 0 { stations_to_fill(state, area) } else { List<Text>() }
-  while unwanted_job(state, area, stations, lacking) is some(id) { needs.close(edit state, id) }
-  for _ in state.needs.count_by(it => it.cover_area, area)..lacking {
+  has_jobs = not state.needs.all_by(it => it.cover_area).limit(1).keys().is_empty()
+  if not has_jobs and not (changed is some(area) and lacking(state, area) > 0) { return }
+
+  best_placed = supply.best_placed(state)
+  for name in areas_to_settle(state, changed, best_placed) {
     // An area that has no station yet gets its jobs along with the first.
-    station = emptiest(state, stations) else return
-    post(edit state, edit tx, station)
+    settle(edit state, edit tx, name, best_placed.get(name) else continue)
+  }
+}
+
+// An engine that has taken a job stands in for that job. One that's merely on its way home doesn't,
+// since it may be hours away.
+fn lacking(state: State, area: Str) -> Int {
+  max(cover.shortfall(state, area) - cover.heading_for(state, area), 0)
+}
+
+// Other writers wait while a change posts its jobs. This is enough for any two areas, and jobs that
+// don't fit are moved by later reviews.
+const max_jobs_per_change = 100
+
+// The area that has changed, and those that have a job at a station that isn't among their best.
+fn areas_to_settle(state: State, changed: Str?, best_placed: Map<Text, List<Text>>) -> List<Text> {
+  var areas = List<Text>()
+  if changed is some(area) { areas.push(area) }
+  for area, stations in best_placed {
+    well_placed = stations.sum(station => state.needs.count_by(it => it.cover_station, station))
+    if well_placed == state.needs.count_by(it => it.cover_area, area) { continue }
+    if areas.sum(other => lacking(state, other)) + lacking(state, area) <= max_jobs_per_change {
+      areas.push_unique(area)
+    }
+  }
+
+  areas.sorted()
+}
+
+// Posts or closes jobs, until the area has an open one at `stations` for each engine that it lacks.
+fn settle(edit state: State, edit tx: Tx, area: Str, stations: [Text]) {
+  claim every id: Text { claims.has_only_lapsed(old state, state, id) }
+
+  wanted = lacking(state, area)
+  while unwanted_job(state, area, stations, wanted) is some(id) { needs.close(edit state, id) }
+  for _ in state.needs.count_by(it => it.cover_area, area)..wanted {
+    post(edit state, edit tx, emptiest(state, stations))
   }
 }
 
@@ -46,26 +81,21 @@ fn post(edit state: State, edit tx: Tx, station: Name) {
   widening.if_nobody_can_help(edit state, tx.now, id)
 }
 
-// Nobody could take a job at a station that's cut off, so it gets one only if they all are.
-fn stations_to_fill(state: State, area: Str) -> List<Text> {
-  stations = state.stations.all_with_key(it => it.area, area).keys()
-  reachable = RoadMap(state).joined_to_others(stations)
-  if reachable.is_empty() { stations } else { reachable }
-}
-
 // Of stations that are equally empty, this is the one that usually has the most engines.
-fn emptiest(state: State, stations: [Text]) -> Name? {
-  Name.of(try stations.min_by(station => {
-    (planned_at(state, station), -state.engines.count_by(it => it.home, station))
-  }))
+fn emptiest(state: State, stations: [Text]) -> Name {
+  Name(
+    stations.min_by(station => {
+      (planned_at(state, station), -state.engines.count_by(it => it.home, station))
+    }) else panic("one of an area's stations is its best placed")
+  )
 }
 
 // A job that isn't for one of `stations`, or else, if there are too many, the one for the fullest
 // station. Of several it's the newest, since older ones have widened more.
-fn unwanted_job(state: State, area: Str, stations: [Text], lacking: Int) -> Text? {
+fn unwanted_job(state: State, area: Str, stations: [Text], wanted: Int) -> Text? {
   jobs = state.needs.all_with_key(it => it.cover_area, area).reversed().to_list()
   if jobs.first_where(((_, job)) => not stations.has(job.station)) is some((id, _)) { return id }
-  if jobs.size <= lacking { return none }
+  if jobs.size <= wanted { return none }
   (try jobs.min_by(((_, job)) => -planned_at(state, job.station))).0
 }
 

@@ -173,3 +173,31 @@ test "a job moves off a station whose only roads lead to areas with no engine to
     expect region.send("surf", open_jobs(region)[0].0, ["surf-1"]).status() == 201
   })
 }
+
+test "more jobs than one change can post are moved by the next" {
+  with_region(region => {
+    officer = region.officer
+    for area in ["a", "b", "c"] {
+      _ = officer.put("/areas/{area}", `{"district":"west","minimum_cover":50}`)
+      for end in ["far", "near"] {
+        _ = officer.post("/stations", scenes.object("'name':'{area}-{end}','area':'{area}'"))
+      }
+    }
+
+    for ends in ["a-near/b-near", "b-near/c-near", "c-near/pine"] {
+      _ = officer.put("/roads/{ends}", `{"minutes":5}`)
+    }
+
+    expect far_jobs(region) == 50
+    region.set_minimum("ridge", 1)
+    expect far_jobs(region) == 0
+    expect officer.get("/board/unfilled?limit=200").int_at("items.size") == 150
+  })
+}
+
+fn far_jobs(region: Region) -> Int {
+  listed = region.officer.get("/board/unfilled?limit=200")
+  List
+    .filled_by(listed.int_at("items.size"), i => listed.text_at("items.{i}.station"))
+    .count(station => station.ends_with("-far"))
+}

@@ -339,13 +339,22 @@ fn Board.planned_at(self, s: Int) -> Int {
     + @open_jobs(area_of[s]).count(r => @requests[r].station == s)
 }
 
-fn Board.settle_jobs(edit self, area: Int) {
-  all = numbers(area_of.size).filter(s => area_of[s] == area)
-  joined = all.filter(s => {
-    numbers(area_of.size).any(other => area_of[other] != area and @quickest[s][other] is not none)
+// The area's stations that an engine could drive to, from an area that `may_send`.
+fn Board.served_by(self, area: Int, may_send: fn(Int) -> Bool) -> List<Int> {
+  numbers(area_of.size).filter(s => {
+    area_of[s] == area and @engines.any(engine => {
+      engine.place is :standing(from) and may_send(area_of[from]) and @quickest[from][s] is not none
+    })
   })
+}
 
-  stations = if joined.is_empty() { all } else { joined }
+fn Board.settle_jobs(edit self, area: Int) {
+  var stations = @served_by(area, other => @spare(other) > 0)
+  if stations.is_empty() { stations = @served_by(area, other => other != area) }
+  if stations.is_empty() {
+    stations = numbers(area_of.size).filter(s => area_of[s] == area)
+  }
+
   for r in @open_jobs(area) {
     if not stations.has(@requests[r].station) { @requests[r].is_closed = true }
   }

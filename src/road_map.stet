@@ -162,11 +162,8 @@ spec fn is_last_leg(times: Map<Text, Int>, from: Text, to: Text, minutes: Int) -
   times.get(from) is some(start) and times.get(to) is some(end) and end == start + minutes
 }
 
-// Those of these stations that open roads join to some station that isn't among them.
-pub fn RoadMap.joined_to_others(self, stations: [Text]) -> List<Text> {
-  inside = Set.of(stations)
-  others =
-    @numbers.filter_map((name, number) => if inside.has(name) { none } else { some(Int(number)) })
-  is_reached = @network.graph.reached(others)
-  stations.filter(station => is_reached[number_of(@numbers, station)])
+// A number for each station, in order of name. Two have the same one if open roads join them.
+pub fn RoadMap.pieces(self) -> Map<Text, Int> {
+  labels = @network.graph.connected_components().labels
+  Map.of_pairs(@numbers.map((name, number) => (name, Int(labels[number]))))
 }

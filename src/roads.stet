@@ -33,7 +33,7 @@ pub fn put_road(
   }
 
   state.roads.put(key, minutes)
-  review_ends(edit state, edit tx, key)
+  cover_jobs.review(edit state, edit tx, none)
 }
 
 pub fn close_road(edit state: State, edit tx: Tx, one_end: Str, other_end: Str) {
@@ -41,11 +41,5 @@ pub fn close_road(edit state: State, edit tx: Tx, one_end: Str, other_end: Str) 
   _ = error.found(state.roads.get(key))
   state.roads.remove(key)
   widening.after_closing_road(edit state, key)
-  review_ends(edit state, edit tx, key)
-}
-
-// A road can cut a station off or join it up again, which changes where its area's cover jobs go.
-fn review_ends(edit state: State, edit tx: Tx, ends: (Text, Text)) {
-  cover_jobs.review(edit state, edit tx, places.area_of(state, ends.0))
-  cover_jobs.review(edit state, edit tx, places.area_of(state, ends.1))
+  cover_jobs.review(edit state, edit tx, none)
 }

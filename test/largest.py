@@ -57,6 +57,11 @@ def set_minimum(admin, area, minimum):
     call(admin, "PUT", f"/areas/a{area}", {"district": f"d{area // 10}", "minimum_cover": minimum})
 
 
+def road_ends(r):
+    start = r % STATIONS
+    return start, (start + 1 + 7 * (r // STATIONS)) % STATIONS
+
+
 def draw_largest_map(admin):
     """Area 0 has half of the stations, and station 0 has half of the engines."""
 
@@ -64,8 +69,7 @@ def draw_largest_map(admin):
         call(admin, "POST", "/stations", {"name": f"s{s}", "area": f"a{s * (s % 2)}"}, 201)
 
     def add_road(r):
-        start = r % STATIONS
-        end = (start + 1 + 7 * (r // STATIONS)) % STATIONS
+        start, end = road_ends(r)
         call(admin, "PUT", f"/roads/s{start}/s{end}", {"minutes": 5 + r % 30})
 
     def add_engine(e):
@@ -111,6 +115,15 @@ def work_the_board(admin):
     assert call(admin, "GET", "/board/thin-areas")["items"][0]["open_jobs"] == 50
     set_minimum(admin, 0, 0)
     set_minimum(admin, 0, 50)
+
+    # Station 1 has the only spare engines. Once it's joined to station 2 alone, every job moves there.
+    for one, other in {tuple(sorted(road_ends(r))) for r in range(ROADS)}:
+        if {one, other} & {1, 2}:
+            call(admin, "DELETE", f"/roads/s{one}/s{other}", status=204)
+    call(admin, "PUT", "/roads/s1/s2", {"minutes": 5})
+    jobs = call(admin, "GET", "/board/unfilled?limit=200")["items"]
+    assert [job["station"] for job in jobs if job["area"] == "a0"] == ["s2"] * 50
+    call(admin, "PUT", "/roads/s0/s1", {"minutes": 5})
 
     for _ in range(100):
         last = ask()
