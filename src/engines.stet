@@ -1,8 +1,8 @@
 // Engines, and where each one is.
 import error
 import server/store
+import ./arrivals { Arrival }
 import ./places { Name }
-import ./reports { Arrival }
 import ./state { State }
 
 pub data Post { station: Text, area: Text }

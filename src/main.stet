@@ -17,12 +17,14 @@ import ./api/fleet
 import ./api/inbox
 import ./api/map
 import ./api/requests
+import ./arrivals { Arrival }
 import ./people { Person, administrator_rank }
 import ./reports
 import ./state { database }
 import ./widening
 
 // Only the route for arrivals can make an engine count as cover.
+claim never uses Arrival.new except [reports.arrive_at_station]
 claim never uses reports.arrive_at_station except [fleet.report_arrival]
 
 fn add_routes(edit router: http.Router<Text>) {

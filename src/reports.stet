@@ -1,24 +1,13 @@
 // What crews report about their engines.
 import error
 import server/saved_state { Tx }
-import server/store
+import ./arrivals { Arrival }
 import ./claims
 import ./cover_jobs
 import ./engines { Engine, Status }
 import ./places
 import ./rest
 import ./state { State }
-
-// A report that an engine has reached a station. Nothing else makes an engine count as cover, and
-// no other module can make one.
-pub type Arrival {
-  pub readonly station: Text,
-  pub readonly area: Text,
-  pub readonly reported_by: Text,
-  pub readonly at: Moment,
-}
-
-pub Arrival is store.Row
 
 // A report names the place, so that one that's late or repeated can't be taken for the end of a
 // later trip.
@@ -42,7 +31,7 @@ pub fn arrive_at_station(edit state: State, edit tx: Tx, name: Str, station: Str
     engine.left_for_fire = none
   }
 
-  engine.status = :at_station(Arrival { station, area, reported_by: tx.user_id, at: tx.now })
+  engine.status = :at_station(Arrival(station, area, tx.user_id, tx.now))
   state.engines.put(name, engine)
   cover_jobs.review(edit state, edit tx, area)
 }

@@ -1,11 +1,6 @@
 import server/saved_state
 import ./places { Area, Station }
 
-// For the tests that break a rule on purpose. The program itself can't do this.
-pub fn forged_arrival(station: Str, area: Str, reported_by: Str, at: Moment) -> Arrival {
-  Arrival { station, area, reported_by, at }
-}
-
 test "an arrival doesn't cut a rest short when the clock has been set back" {
   rested_at = Moment.epoch() + 1h
   var state = State {}, tx = saved_state.fake_tx("crew", Moment.epoch())

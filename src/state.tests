@@ -1,10 +1,10 @@
 // These tests break each rule in `State.rules` on purpose. The routes never do, so nothing else
 // would notice if a rule were weakened or removed.
+import ./arrivals { Arrival }
 import ./cover_jobs
 import ./engines { Destination, Dispatch, Post, Status }
 import ./needs { Fire }
 import ./reach { Ring }
-import ./reports { forged_arrival }
 
 // The valley needs one engine, and has pine-1 and pine-2. pine-3 is on its way home, pine-4 is on
 // its way to the Elk fire, pine-5 is resting in the ridge, and pine-6 is on its way to cover crag.
@@ -46,10 +46,7 @@ fn elk_fire() -> Need {
 }
 
 fn standing(area: Str, reported_by: Str) -> Engine {
-  Engine {
-    home: "pine",
-    status: :at_station(forged_arrival("pine", area, reported_by, Moment.epoch())),
-  }
+  Engine { home: "pine", status: :at_station(Arrival("pine", area, reported_by, Moment.epoch())) }
 }
 
 fn to_crag() -> Destination { :cover(Post { station: "crag", area: "ridge" }) }
@@ -135,7 +132,7 @@ test "cover comes only from a report, for the station's own area" {
 fn broken_by_arrival(name: Str, station: Str, at: Moment = Moment.epoch()) -> Text {
   broken_rule("pat", state => state.engines.put(name, Engine {
     home: "pine",
-    status: :at_station(forged_arrival(station, places.area_of(state, station), "pat", at)),
+    status: :at_station(Arrival(station, places.area_of(state, station), "pat", at)),
   }))
 }
 
@@ -397,7 +394,7 @@ test "a claim can't take an engine from another station" {
   var before = valley()
   before.engines.put("pine-1", Engine {
     home: "pine",
-    status: :at_station(forged_arrival("oak", "valley", "pat", Moment.epoch())),
+    status: :at_station(Arrival("oak", "valley", "pat", Moment.epoch())),
   })
 
   expect broken_from(before, "pat", state => dispatch_by_claim(edit state, "pine-1", 30))
