@@ -12,6 +12,19 @@ SPEC.md doesn't settle these. Each line says what the board does until the owner
 - **How fast does a request widen?** By one ring every 10 minutes.
 - **May a duty officer override crew rest or travel time?** No, only minimum cover. A chief can put a
   fresh crew on.
+- **Should a request widen at once when its last helper's engines go to another fire?** It waits out
+  its ten minutes, unless that chief declines. The alternative is to look at every open request
+  after each claim.
+- **Should a breakdown need an override, or be on record?** It needs none. So a chief can take back an
+  engine that's standing in, by reporting it out of service and then home, and leave its host short.
+- **What if an engine never arrives?** It holds its place in a request or a cover job until it's turned
+  back or out of service. Releasing it on its way to a fire leaves that request filled. The
+  alternative is to reopen the place, or to flag an engine that's overdue.
+- **Should a report say which trip it ends?** It names only the place. So a late copy of an earlier
+  report from home makes an engine cover again, unless it repeats an `Idempotency-Key` within a day.
+- **Does a waiting claim outlast its chief's role?** It does, since it's the station's.
+- **Who removes an administrator?** Nobody can. A new ADMIN_NAME adds another, and the first stays.
+- **How long is history kept?** For good, in memory, with no quota on closed requests or ended claims.
 
 ## Rules that must always hold
 1. No claim leaves my area below its minimum cover, unless a duty officer's override is on record.
@@ -46,8 +59,7 @@ SPEC.md doesn't settle these. Each line says what the board does until the owner
 - A chief who has claimed part is still waited for, until they decline or have nothing to spare. One
   who has declined may still claim.
 - Whether anyone can help is looked at when a request is posted, declined or due, when a claim on it
-  is accepted, and when one of its engines drops out. If a station loses its spare engines in another
-  way, the request waits out its ten minutes.
+  is accepted, and when one of its engines drops out.
 
 **Cover**
 - A new engine, or one that was out of service, is cover once it reports arriving at home. A report

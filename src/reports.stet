@@ -10,7 +10,7 @@ import ./rest
 import ./state { State }
 
 // A report names the place, so that one that's late or repeated can't be taken for the end of a
-// later trip.
+// later trip to somewhere else.
 pub fn arrive_at_station(edit state: State, edit tx: Tx, name: Str, station: Str) {
   claim if succeeds {
     state.engines.row(name)?.status is some(:at_station(arrival)) and arrival.station == station
