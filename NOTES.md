@@ -1,34 +1,12 @@
 # Notes
 
 ## Open questions
-SPEC.md doesn't settle these. Each line says what the board does until the owner decides.
-
-- **Does an engine whose crew is resting count as cover?** It does, since it's at its station. It
-  can't be claimed.
-- **Does an emptied station get a cover job if its area still has its minimum?** It doesn't. Filling
-  it could empty another station, and so on without end.
-- **What are the crew rest limits?** After a fire, a crew rests for half of the time that it was away,
-  and for 8 hours at most. After 16 hours away, it's first in the release order.
-- **How fast does a request widen?** By one ring every 10 minutes.
-- **May a duty officer override crew rest or travel time?** No, only minimum cover. A chief can put a
-  fresh crew on.
-- **Should a request widen at once when its last helper's engines go to another fire?** It waits out
-  its ten minutes, unless that chief declines. The alternative is to look at every open request
-  after each claim.
-- **Should a breakdown need an override, or be on record?** It needs none. So a chief can take back an
-  engine that's standing in, by reporting it out of service and then home, and leave its host short.
-- **What if an engine never arrives?** It holds its place in a request or a cover job until it's turned
-  back or out of service. Releasing it on its way to a fire leaves that request filled. The
-  alternative is to reopen the place, or to flag an engine that's overdue.
-- **Should a report say which trip it ends?** It names only the place. So a late copy of an earlier
-  report from home makes an engine cover again, unless it repeats an `Idempotency-Key` within a day.
-- **Does a waiting claim outlast its chief's role?** It does, since it's the station's.
-- **Who removes an administrator?** Nobody can. A new ADMIN_NAME adds another, and the first stays.
-- **How long is history kept?** For good, in memory, with no quota on closed requests or ended claims.
+None.
 
 ## Rules that must always hold
 1. No claim leaves my area below its minimum cover, unless a duty officer's override is on record.
-2. An engine counts as cover only where it has reported arriving.
+2. An engine counts as cover only where it has reported arriving. One that's overdue or turned back is
+   cover nowhere until it does.
 3. Accepted claims never add up to more engines than I asked for.
 4. No engine is promised to two places at once.
 5. Nobody is sent a crew that's still resting, or an engine that can't get there in time. A crew
@@ -36,35 +14,57 @@ SPEC.md doesn't settle these. Each line says what the board does until the owner
 6. An area that's short of cover has a cover job, open or under way, for each engine that it lacks.
 7. A request that isn't filled keeps widening, until every station has been asked. A claim comes only
    from a station that it has reached, and while it's open, that station stays in reach.
+8. A fire doesn't wait in a ring where no station can help it. With more than 200 open, some may.
+9. Widening for lack of help never goes past a ring that has help.
 
 ## Other rules
 **Claims**
 - A claim is accepted whole or not at all. It's made by the chief of the station where the engines
   stand, so an engine that's standing in is its host's to send.
 - A waiting claim holds nothing, and is checked again at its override. It lapses when its request has
-  no room for it. A station may have one waiting for each request.
+  no room for it. A station may have one waiting for each request. It's the station's, so it
+  outlasts its chief's role.
+- Only minimum cover can be overridden, and never crew rest or travel time.
 - An engine stops being cover when its claim is accepted. It isn't cover at a fire, even in its own area.
 - An engine that turns back or goes out of service leaves its claim, and its place in the request
-  reopens. One that's released still counts, so its place doesn't.
+  reopens. One that's released still counts, even on its way to a fire, so its place doesn't.
 - A request's size, place and travel limit can't be changed. To get more engines, post another.
 - Closing a request is final, and stops new claims. Its engines stay until they're released.
 
+**Engines that haven't arrived**
+- An engine on its way to a fire or a cover job is overdue once it's more than 10 minutes past its
+  `expected_at`. Duty officers get a list of those, the earliest expected first and then by name.
+- An overdue engine keeps its place, and may still report arriving.
+- A duty officer may turn back any engine that's on its way, overdue or not, just as its crew would.
+  They can't report an arrival or a breakdown.
+
 **Widening**
-- A request never narrows. Its clock stops while it's filled, and starts again from nothing if a place
-  reopens. It catches up after an outage.
+- A request widens by one ring every 10 minutes, and never narrows. Its clock stops while it's filled,
+  and starts again from nothing if a place reopens. It catches up after an outage.
+- A station can help if it hasn't declined, its area has an engine to spare, and one of its engines
+  could set out now, within the travel limit.
+- A change that leaves an open fire with no such station in reach widens it, before the change is
+  answered. It goes to the nearest ring that has one, or else to everywhere, and its ten minutes start
+  again. One that still has help keeps its ring and its time.
+- Besides the request that it's about, a change looks at 200 fires at most, taking those that have been
+  in their rings longest. Cover jobs, and fires that are filled or open to everywhere, don't count.
 - Which stations a ring takes in follows the map as it is now. When the last road between two
   districts closes, their open requests that had reached their neighbors open to everywhere. When an
   area moves to another district, so do those that had reached it and had widened at all. A request
   that's filled at the time keeps its ring.
 - A chief who has claimed part is still waited for, until they decline or have nothing to spare. One
   who has declined may still claim.
-- Whether anyone can help is looked at when a request is posted, declined or due, when a claim on it
-  is accepted, and when one of its engines drops out.
+- A cover job widens for lack of help only when it's posted, declined or due, or its engine drops out.
 
 **Cover**
 - A new engine, or one that was out of service, is cover once it reports arriving at home. A report
   from anywhere but the engine's destination is refused.
-- Going out of service and raising a minimum need no override, and post cover jobs.
+- A report names only its place, and not its trip.
+- An engine whose crew is resting is cover, though it can't be claimed. After a fire, a crew rests for
+  half of the time that it was away, and for 8 hours at most.
+- Going out of service and raising a minimum need no override, and post cover jobs. The audit log is
+  the only record of a breakdown.
+- Only an area that's below its minimum gets cover jobs, even if another has an empty station.
 - A cover job is for one engine from another area, has no travel limit, and costs the crew no rest.
   It closes by itself when it's no longer needed, and can't be closed by hand.
 - A job goes to the station with the fewest engines, counting those that are coming or asked for. A
@@ -83,8 +83,9 @@ SPEC.md doesn't settle these. Each line says what the board does until the owner
 
 **Records and limits**
 - A place's or an engine's name has up to 40 lower-case letters, digits and hyphens.
-- Areas, stations, engines, requests, claims and overrides are never deleted. To retire an engine, take
-  it out of service.
+- Areas, stations, engines, requests, claims and overrides are never deleted, and history has no
+  quota. To retire an engine, take it out of service.
+- Nobody can remove an administrator. A new ADMIN_NAME adds another, and the first stays.
 - A removed person's name isn't used again. There's no password reset, so someone who forgets theirs
   gets a new account. The administrator chooses each first password, so people should change it.
 - The board holds 1,000 areas, 1,000 stations, 5,000 roads and 5,000 engines. A minimum is at most 50,
