@@ -43,6 +43,14 @@ pub fn require_speaks_for(state: State, user_id: Str, name: Str) {
   }
 }
 
+// A duty officer can call off a crew that has gone silent, but makes no other report for it.
+pub fn require_may_turn_back(state: State, user_id: Str, name: Str) {
+  _ = error.found(state.engines.get(name))
+  if not speaks_for(state, user_id, name) and not is_officer(state, user_id) {
+    fail error.forbidden("Only the engine's crew, its own chief or a duty officer may do that.")
+  }
+}
+
 pub fn require_may_order(state: State, user_id: Str) {
   if person(state, user_id).role is not (:commander | :duty_officer) {
     fail error.forbidden("Only a commander or a duty officer may ask for engines.")

@@ -69,8 +69,9 @@ test "a move that leaves its own area thin needs an override, and posts a job th
 test "a job is posted again if its engine will never arrive" {
   with_region(region => {
     _ = region.send("crag", empty_pine(region), ["crag-1"])
-    action = each("turn-back", "out-of-service", "release")
-    client = if action == "release" { region.officer } else { region.chief("crag") }
+    (action, by_officer) =
+      each(("turn-back", false), ("turn-back", true), ("out-of-service", false), ("release", true))
+    client = if by_officer { region.officer } else { region.chief("crag") }
     expect client.post("/engines/crag-1/{action}", "").status() == 200
     expect job_stations(region) == "pine"
   })

@@ -63,6 +63,24 @@ test "two overrides at the same time can't take an area below what each agreed t
   })
 }
 
+test "an engine that's turned back as it arrives either keeps its place or gives it up" {
+  with_region(region => {
+    id = ask(region.commander, "oak", 1)
+    _ = region.send("pine", id, ["pine-1"])
+    replies = simulate(only: [], () => tasks.map_index(3, i => match i {
+      0 => arrive_at_fire(region.chief("pine"), "pine-1", id)
+      1 => region.chief("pine").post("/engines/pine-1/turn-back", "")
+      else => region.officer.post("/engines/pine-1/turn-back", "")
+    }))
+
+    expect replies.map(reply => reply.status()).sorted() == [200, 409, 409]
+    expect (
+      region.officer.get("/engines/pine-1").text_at("status"),
+      region.need(id).int_at("filled"),
+    ) == if replies[0].status() == 200 { ("at_fire", 1) } else { ("returning", 0) }
+  })
+}
+
 test "whatever fails, an acknowledged claim is kept and a retry doesn't count twice" {
   set_time_limit(5m)
   with_region(region => {

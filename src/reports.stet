@@ -57,7 +57,8 @@ fn not_expected() -> error.Error {
   error.conflict("The engine isn't on its way there.", code: "not_expected")
 }
 
-// The engine can't get through. Once it's at a fire, it leaves only when it's released.
+// The engine can't get through, or a duty officer has given up on it. Once it's at a fire, it
+// leaves only when it's released.
 pub fn turn_back(edit state: State, edit tx: Tx, name: Str) {
   if error.found(state.engines.get(name)).status is not :dispatched(_) {
     fail error.conflict("The engine isn't on its way to a job.", code: "not_dispatched")

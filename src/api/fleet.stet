@@ -114,7 +114,7 @@ fn report_out_of_service(caller: SignedIn<Text>, request: Request, name: Name) -
 
 fn report_turning_back(caller: SignedIn<Text>, request: Request, name: Name) -> Response {
   database.write(request, caller, (state, tx) => {
-    access.require_speaks_for(state, tx.user_id, name)
+    access.require_may_turn_back(state, tx.user_id, name)
     reports.turn_back(edit state, edit tx, name)
     http.json_of(200, find_view(state, name))
   })

@@ -66,10 +66,30 @@ test "an engine that turns back reopens its place in the request" {
   with_region(region => {
     id = ask(region.commander, "oak", 2)
     claim_id = region.send("pine", id, ["pine-1", "pine-2"]).text_at("id")
-    expect region.chief("pine").post("/engines/pine-1/turn-back", "").text_at("status")
-      == "returning"
+    client = if each(true, false) { region.chief("pine") } else { region.officer }
+    expect client.post("/engines/pine-1/turn-back", "").text_at("status") == "returning"
     expect region.need(id).int_at("unfilled") == 1
     expect region.officer.get("/claims/{claim_id}").json_at("engines") == `["pine-2"]`
+  })
+}
+
+test "a duty officer may turn an engine back, and gains no other report" {
+  with_region(region => {
+    (id, officer) = (ask(region.commander, "oak", 1), region.officer)
+    _ = region.send("pine", id, ["pine-1"])
+    other_crew = enroll(officer, "crew", "\{'crew':'pine-2'}")
+    for stranger in [region.commander, region.chief("oak"), other_crew] {
+      expect stranger.post("/engines/pine-1/turn-back", "").status() == 403
+    }
+
+    expect arrive_at_fire(officer, "pine-1", id).status() == 403
+    expect officer.post("/engines/pine-1/out-of-service", "").status() == 403
+    expect officer.post("/engines/pine-9/turn-back", "").status() == 404
+    expect is_refused(officer.post("/engines/pine-2/turn-back", ""), 409, "not_dispatched")
+
+    expect enroll(officer, "olga", "'duty_officer'").post("/engines/pine-1/turn-back", "").status()
+      == 200
+    expect arrive(officer, "pine-1", "pine").status() == 403
   })
 }
 
