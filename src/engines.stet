@@ -17,6 +17,11 @@ pub data Dispatch {
   travel_minutes: Int,
 }
 
+pub fn Dispatch.expected_at(self) -> Moment { @left_at + 1m * @travel_minutes }
+
+// An engine that's still on its way is overdue once it's later than this.
+const overdue_after = 10m
+
 pub type Status =
   | at_station(Arrival)
   | dispatched(Dispatch)
@@ -84,6 +89,7 @@ pub data EngineIndexes {
   heads_for_area: store.Index<Text>,
   heads_for_station: store.Index<Text>,
   home: store.Index<Text>,
+  overdue_from: store.Index<Moment>,
 }
 
 pub EngineIndexes is store.Indexes<Text, Engine> {
@@ -111,6 +117,10 @@ pub EngineIndexes is store.Indexes<Text, Engine> {
     if engine.heading_for() is some(post) {
       @heads_for_area.add(post.area)
       @heads_for_station.add(post.station)
+    }
+
+    if engine.status is :dispatched(dispatch) {
+      @overdue_from.add(dispatch.expected_at() + overdue_after)
     }
 
     @home.add(engine.home)

@@ -17,6 +17,7 @@ pub fn add_routes(edit router: http.Router<Text>) {
   router.read("GET /board/unfilled", list_unfilled)
   router.read("GET /board/waiting-claims", list_waiting_claims)
   router.read("GET /board/thin-areas", list_thin_areas)
+  router.read("GET /board/overdue", list_overdue)
   router.read("GET /board/release-order", show_release_order)
 }
 
@@ -74,6 +75,16 @@ fn list_thin_areas(caller: SignedIn<Text>, request: Request, paging: Paging) -> 
         open_jobs: state.needs.count_by(it => it.cover_area, name),
       })
     }))
+  })
+}
+
+// The earliest expected come first, and ties go by name.
+fn list_overdue(caller: SignedIn<Text>, request: Request, paging: Paging) -> Page<EngineView> {
+  now = Clock.now()
+  database.read(request, state => {
+    access.require_officer(state, caller.id)
+    rows = state.engines.all_by(it => it.overdue_from).before(now)
+    Page(rows.page(paging.from, paging.limit, (name, engine) => engine_view(name, engine)))
   })
 }
 

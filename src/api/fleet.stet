@@ -45,7 +45,7 @@ pub fn engine_view(name: Str, engine: Engine) -> EngineView {
       ..view,
       status: "dispatched",
       request: dispatch.need,
-      expected_at: dispatch.left_at + 1m * dispatch.travel_minutes,
+      expected_at: dispatch.expected_at(),
     }
     :at_fire(dispatch) => EngineView { ..view, status: "at_fire", request: dispatch.need }
     :returning => EngineView { ..view, status: "returning" }

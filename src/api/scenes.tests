@@ -1,5 +1,6 @@
 // Helpers for the tests that run the real server on a simulated network, disk and clock.
 import json
+import time
 import server/scenarios { Reply, TestClient, anonymous, as_user }
 import ../main
 
@@ -73,6 +74,18 @@ pub fn Region.chief(self, station: Str) -> TestClient {
   @chiefs.get(station) else panic("draw_map has no such station")
 }
 
+// Gives a station that many engines, and returns its new chief.
+fn staff_station(admin: TestClient, station: Str, count: Int) -> TestClient {
+  chief = enroll(admin, station, "\{'chief':'{station}'}")
+  for n in 1..=count {
+    engine = "{station}-{n}"
+    expect admin.post("/engines", object("'name':'{engine}','home':'{station}'")).status() == 201
+    expect arrive(chief, engine, station).status() == 200
+  }
+
+  chief
+}
+
 // The map, with a commander, and at each station a chief and two engines, such as pine-1 and
 // pine-2. No area has a minimum yet.
 pub fn set_up_region() -> Region {
@@ -80,20 +93,43 @@ pub fn set_up_region() -> Region {
   draw_map(officer)
   var chiefs = Map<Text, TestClient>()
   for station in ["pine", "oak", "crag", "bay", "surf"] {
-    chief = enroll(officer, station, "\{'chief':'{station}'}")
-    for engine in ["{station}-1", "{station}-2"] {
-      expect officer.post("/engines", object("'name':'{engine}','home':'{station}'")).status()
-        == 201
-      expect arrive(chief, engine, station).status() == 200
-    }
-
-    chiefs[station] = chief
+    chiefs[station] = staff_station(officer, station, 2)
   }
 
   Region { officer, commander: enroll(officer, "cora", "'commander'"), chiefs }
 }
 
 pub fn with_region(scene: fn(Region)) { with_server(() => scene(set_up_region())) }
+
+// A board on which a fire at pine has little help to choose from. Each area has one station, and
+// each but the dunes has a minimum of 1.
+//
+//   north: valley (pine-1) -20- ridge (crag-1, crag-2) -40- east: lake (bay-1, bay-2)
+//     -90- coast: dunes (surf-1)
+pub fn with_lean_region(scene: fn(Region)) {
+  with_server(() => {
+    officer = signed_in("admin")
+    var chiefs = Map<Text, TestClient>()
+    for (district, area, station, count) in [
+      ("north", "valley", "pine", 1),
+      ("north", "ridge", "crag", 2),
+      ("east", "lake", "bay", 2),
+      ("coast", "dunes", "surf", 1),
+    ] {
+      _ = officer.put("/areas/{area}", object("'district':'{district}','minimum_cover':0"))
+      _ = officer.post("/stations", object("'name':'{station}','area':'{area}'"))
+      chiefs[station] = staff_station(officer, station, count)
+    }
+
+    for (ends, minutes) in [("pine/crag", 20), ("crag/bay", 40), ("bay/surf", 90)] {
+      expect officer.put("/roads/{ends}", object("'minutes':{minutes}")).status() == 200
+    }
+
+    region = Region { officer, commander: enroll(officer, "cora", "'commander'"), chiefs }
+    for area in ["valley", "ridge", "lake"] { region.set_minimum(area, 1) }
+    scene(region)
+  })
+}
 
 // Posts a request, and returns its id.
 pub fn ask(commander: TestClient, near: Str, engines: Int, more: Str = "") -> Text {
@@ -104,6 +140,10 @@ pub fn ask(commander: TestClient, near: Str, engines: Int, more: Str = "") -> Te
 }
 
 pub fn Region.need(self, id: Str) -> Reply { @officer.get("/requests/{id}") }
+
+pub fn moment_at(reply: Reply, path: Str) -> Moment {
+  time.parse(reply.text_at(path)) else panic("the field is a time")
+}
 
 // Has a station's chief claim these engines for a request.
 pub fn Region.send(self, station: Str, id: Str, engines: [Text]) -> Reply {
