@@ -92,6 +92,7 @@ fn Day.change(
 ) -> Bool {
   var after = copy @state, tx = saved_state.fake_tx(user_id, @model.now)
   make_edit(edit after, edit tx) catch _ { return false }
+  widening.after_change(@state, edit after, tx.now)
   saved_state.run_rules(@state, after, edit tx)
   expect tx.broken_rule is none
   expect no_longer_asked(@state, after) == []

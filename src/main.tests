@@ -63,6 +63,15 @@ test "two overrides at the same time can't take an area below what each agreed t
   })
 }
 
+test "a fire widens when two claims at the same time take the last help in its ring" {
+  with_region(region => {
+    region.set_minimum("valley", 2)
+    (id, other) = (ask(region.commander, "pine", 1), ask(region.commander, "oak", 4))
+    expect count_accepted(simulate(only: [], () => claim_together(region, other))) == 2
+    expect region.need(id).text_at("open_to") == "district"
+  })
+}
+
 test "an engine that's turned back as it arrives either keeps its place or gives it up" {
   with_region(region => {
     id = ask(region.commander, "oak", 1)

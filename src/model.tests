@@ -70,6 +70,10 @@ pub fn Board.apply(edit self, step: Step) -> Bool {
   if not @allows(step) { return false }
   @carry_out(step)
   for area in 0..area_count { @settle_jobs(area) }
+  for r in 0..@requests.size {
+    if not @requests[r].is_cover { @look_for_help(r) }
+  }
+
   for c in 0..@claims.size {
     if @claims[c].outcome is :waiting and @claims[c].engines.size > @room(@claims[c].request) {
       @claims[c].outcome = :lapsed

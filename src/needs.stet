@@ -70,6 +70,7 @@ pub data NeedIndexes {
   cover_area: store.Index<Text>,
   cover_station: store.Index<Text>,
   widens: store.Due,
+  fire_widens: store.Index<Moment>,  // the same, without the cover jobs
 }
 
 pub NeedIndexes is store.Indexes<Text, Need> {
@@ -93,7 +94,10 @@ pub NeedIndexes is store.Indexes<Text, Need> {
     @urgency.add((if need.purpose is :fire(_) { 0 } else { 1 }, need.posted_at))
     @widens.add(need.widens_at())
     match need.purpose {
-      :fire(fire) => @open_for.add(fire.commander)
+      :fire(fire) => {
+        @open_for.add(fire.commander)
+        if need.widens_at() is some(due) { @fire_widens.add(due) }
+      }
       :cover => {
         @cover_area.add(need.area)
         @cover_station.add(need.station)

@@ -1,7 +1,7 @@
 // How far apart two stations are, in rings and in minutes. Both are the same in either direction.
 import json { Json }
 import ./places
-import ./road_map
+import ./road_map { RoadMap }
 import ./state { State }
 
 // A request opens to one ring after another. Two districts are neighbors if a road joins them.
@@ -49,13 +49,33 @@ pub fn Distances.new(state: State, origin: Str) -> Distances {
       and distance.minutes == road_map.minutes_from(state, origin).get(station)
   }
 
+  Atlas(state).distances_from(origin)
+}
+
+// The map, read once so that it can be measured from many stations. `joined` has the districts at
+// the ends of each road.
+pub type Atlas { locations: Map<Text, Location>, joined: List<(Text, Text)>, roads: RoadMap }
+
+pub fn Atlas.new(state: State) -> Atlas {
   locations = locate_stations(state)
-  here = location_of(locations, origin)
-  neighbors = neighbors_of(state, locations, here.district)
-  minutes = road_map.minutes_from(state, origin)
+  joined = state.roads.all()
+    .keys()
+    .map(
+      ((one, other)) => (
+        location_of(locations, one).district,
+        location_of(locations, other).district,
+      )
+    )
+  Atlas { locations, joined, roads: RoadMap(state) }
+}
+
+pub fn Atlas.distances_from(self, origin: Str) -> Distances {
+  here = location_of(@locations, origin)
+  neighbors = neighbors_of(@joined, here.district)
+  minutes = @roads.minutes_from(origin)
 
   var to_station = Map<Text, Distance>()
-  for station, there in locations {
+  for station, there in @locations {
     to_station[station] = Distance {
       ring: ring_between(here, there, neighbors),
       minutes: minutes.get(station),
@@ -95,19 +115,17 @@ fn location_of(locations: Map<Text, Location>, station: Str) -> read Location {
   locations.get(station) else panic("stations are never removed")
 }
 
-fn neighbors_of(state: State, locations: Map<Text, Location>, district: Str) -> Set<Text> {
-  proved require are_located(state, locations)
-  claim every other: Text { result.has(other) == are_neighbors(state, district, other) }
+spec fn are_joined(joined: [(Text, Text)], one: Text, other: Text) -> Bool {
+  any ends in joined {
+    (ends.0 == one and ends.1 == other) or (ends.0 == other and ends.1 == one)
+  }
+}
+
+fn neighbors_of(joined: [(Text, Text)], district: Str) -> Set<Text> {
+  claim every other: Text { result.has(other) == are_joined(joined, district, other) }
 
   var neighbors = Set<Text>()
-  all_ends = state.roads.all().keys()
-  for done, (one_end, other_end) in all_ends {
-    invariant every near: Text {
-      neighbors.has(near) == any i in 0..done { joins(state, all_ends[i], district, near) }
-    }
-
-    one = location_of(locations, one_end).district
-    other = location_of(locations, other_end).district
+  for (one, other) in joined {
     if one == district { neighbors.add(other) }
     if other == district { neighbors.add(one) }
   }

@@ -85,9 +85,7 @@ pub fn minutes_from(state: State, origin: Str) -> Map<Text, Int> {
     }
   }
 
-  map = RoadMap(state)
-  paths = map.paths_from(number_of(map.numbers, origin))
-  times = by_station(map.numbers, paths)
+  times = RoadMap(state).minutes_from(origin)
   spec roads = state.roads.entries()
   prove every i in 0..roads.size {
     is_no_quicker(times, roads[i].0.0, roads[i].0.1, roads[i].1)
@@ -95,6 +93,10 @@ pub fn minutes_from(state: State, origin: Str) -> Map<Text, Int> {
   }
 
   times
+}
+
+pub fn RoadMap.minutes_from(self, origin: Str) -> Map<Text, Int> {
+  by_station(@numbers, @paths_from(number_of(@numbers, origin)))
 }
 
 fn RoadMap.paths_from(self, start: Size) -> graph.ShortestPaths {

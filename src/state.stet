@@ -15,6 +15,7 @@ import ./rules/override_rules
 import ./rules/reach_rules
 import ./rules/request_rules
 import ./rules/role_rules
+import ./widening
 
 pub type State {
   pub people: store.Table<Text, Person> = store.Table(),  // by member id
@@ -36,6 +37,10 @@ pub const database = saved_state.Database<State>.new()
 
 pub State is saved_state.Stored {
   keeps_members = true
+
+  fn add_to_change(before: State, edit after: State, edit tx: Tx) {
+    widening.after_change(before, edit after, tx.now)
+  }
 
   fn rules(before: State, after: State, edit tx: Tx) {
     // A new table won't compile until it's listed here.

@@ -3,9 +3,10 @@ import error
 import server/saved_state { Tx }
 import ./cover
 import ./eligibility
+import ./engines { Engine }
 import ./needs { Need }
 import ./places { Name }
-import ./reach { Distance, Distances, Ring }
+import ./reach { Atlas, Distance, Distances, Ring }
 import ./state { State }
 
 // The step that runs when a need's `widens_at` has come.
@@ -45,6 +46,62 @@ pub fn if_nobody_can_help(edit state: State, now: Moment, id: Str) {
   if need.widens_at() is none { return }
   ring = ring_with_help(state, need, now)
   if ring != need.ring { state.needs.put(id, Need { ..need, ring, ring_since: now }) }
+}
+
+// Other writers wait while a change looks at its fires. Any others wait out their ten minutes.
+const max_fires_per_change = 200
+
+// The end of every change. It widens each fire that no station in reach can help any more.
+pub fn after_change(before: State, edit state: State, now: Moment) {
+  if not may_have_lost_help(before, state) { return }
+  for (id, ring) in fires_without_help(state, now) {
+    state.needs.put(id, Need { ..needs.stored(state, id), ring, ring_since: now })
+  }
+}
+
+// Only an edit to an engine that was at a station, an area or a road can take help away. A decline
+// is about one need, and widens that itself.
+fn may_have_lost_help(before: State, after: State) -> Bool {
+  not after.engines.all_old_rows(before.engines, engine => engine.covered_area() is none)
+    or not after.areas.all_old_rows(before.areas, _ => false)
+    or not after.roads.all_old_rows(before.roads, _ => false)
+}
+
+// Each comes with the ring that it should go to. That's its `ring_with_help`, but this reads the
+// map and the engines once for all of them.
+fn fires_without_help(state: State, now: Moment) -> List<(Text, Ring)> {
+  fires = state.needs.all_by(it => it.fire_widens).limit(max_fires_per_change).to_list()
+  if fires.is_empty() { return [] }
+
+  atlas = Atlas(state)
+  ready = ready_engines(state, now)
+  var found = List<(Text, Ring)>()
+  for (id, need) in fires {
+    declined = Set.of(need.declined_by)
+    ring = nearest_ring(atlas.distances_from(need.station), (station, distance) => {
+      ready.get(station) is some(engine)
+        and not declined.has(station)
+        and eligibility.obstacle(engine, station, need, distance, now) is none
+    })
+
+    if ring.rank > need.ring.rank { found.push((id, ring)) }
+  }
+
+  found
+}
+
+// One rested engine from each station whose area has one to spare. If that one couldn't go to a
+// fire, nor could the others.
+fn ready_engines(state: State, now: Moment) -> Map<Text, Engine> {
+  var ready = Map<Text, Engine>()
+  for station in state.stations.all().keys() {
+    if not cover.can_spare(state, places.area_of(state, station), 1) { continue }
+    standing = cover.engines_at(state, station)
+    (_, engine) = standing.first_where(((_, it)) => not it.is_resting(now)) else continue
+    ready[station] = engine
+  }
+
+  ready
 }
 
 // Rings follow the map, so a change to it could take a need away from stations that it has reached.
@@ -103,14 +160,21 @@ fn ring_with_help(state: State, need: Need, now: Moment) -> Ring {
     }
   }
 
-  var nearest = Ring.everywhere
-  for station, distance in Distances(state, need.station).to_station {
-    if distance.ring.rank < nearest.rank and could_help(state, station, need, distance, now) {
-      nearest = distance.ring
-    }
-  }
+  nearest = nearest_ring(Distances(state, need.station), (station, distance) => {
+    could_help(state, station, need, distance, now)
+  })
 
   if nearest.rank > need.ring.rank { nearest } else { need.ring }
+}
+
+// The first ring that takes in a station which `suits`, or else everywhere.
+fn nearest_ring(distances: Distances, suits: fn(Str, Distance) -> Bool) -> Ring {
+  var nearest = Ring.everywhere
+  for station, distance in distances.to_station {
+    if distance.ring.rank < nearest.rank and suits(station, distance) { nearest = distance.ring }
+  }
+
+  nearest
 }
 
 // A station that would need an override isn't waited for, since engines from farther away are what
