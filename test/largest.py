@@ -85,12 +85,48 @@ def draw_largest_map(admin):
     call(admin, "POST", "/engines", {"name": "one-more", "home": "s0"}, 409)
 
 
-def work_the_board(admin):
-    chiefs = [enroll(admin, f"chief-{s}", {"chief": f"s{s}"}) for s in range(2)]
+def arrive(chiefs, e):
+    call(chiefs[e % 2], "POST", f"/engines/e{e}/arrival", {"at": {"station": f"s{e % 2}"}})
 
-    def arrive(e):
-        call(chiefs[e % 2], "POST", f"/engines/e{e}/arrival", {"at": {"station": f"s{e % 2}"}})
 
+def share_one_engine(admin, chiefs):
+    """Each fire is at its own station in area 0, which has only e0. The next ring has station 1."""
+    commanders = [enroll(admin, f"commander-{c}", "commander") for c in range(3)]
+
+    def ask(f):
+        order = {"incident": "Elk Fire", "near": f"s{2 * f}", "engines": 1, "max_travel_minutes": 9999}
+        return call(commanders[f // 100], "POST", "/requests", order, 201)["id"]
+
+    def rings(fires):
+        return [call(admin, "GET", f"/requests/{fire}")["open_to"] for fire in fires]
+
+    def start_over(fires):
+        for fire in fires:
+            call(admin, "POST", f"/requests/{fire}/close")
+        arrive(chiefs, 0)
+        call(chiefs[0], "PUT", "/engines/e0/rest", {"minutes": 0})
+
+    # Cover jobs are open too, and mustn't use up the fires' 200 places.
+    set_minimum(admin, 3, 50)
+    fires = [ask(f) for f in range(200)]
+    assert rings(fires) == ["area"] * 200
+    call(chiefs[0], "POST", f"/requests/{fires[0]}/claims", {"engines": ["e0"]}, 201)
+    assert rings(fires) == ["area"] + ["district"] * 199
+    assert call(admin, "GET", "/board/overdue")["items"] == []
+    call(admin, "POST", "/engines/e0/turn-back")
+    assert rings(fires) == ["district"] * 200
+    start_over(fires)
+
+    # With more than 200, those that have waited longest go first.
+    fires = [ask(f) for f in range(300)]
+    call(chiefs[0], "POST", "/engines/e0/out-of-service")
+    assert rings(fires) == ["district"] * 200 + ["area"] * 100
+    call(chiefs[1], "PUT", "/engines/e1/rest", {"minutes": 60})
+    assert rings(fires) == ["district"] * 300
+    start_over(fires)
+
+
+def work_the_board(admin, chiefs):
     def ask(status=201):
         order = {"incident": "Elk Fire", "near": "s0", "engines": 100}
         return call(admin, "POST", "/requests", order, status).get("id")
@@ -99,9 +135,7 @@ def work_the_board(admin):
         engines = [f"e{2 * e}" for e in range(first, first + 100)]
         return call(chiefs[0], "POST", f"/requests/{ask()}/claims", {"engines": engines}, status)
 
-    each(ENGINES, arrive)
     set_minimum(admin, 0, 50)
-    set_minimum(admin, 3, 50)
     call(chiefs[0], "GET", "/stations/s0/requests?limit=200")
     for first in range(0, 2400, 100):
         send(first, 201)
@@ -139,7 +173,12 @@ server = start()
 try:
     admin = log_in("admin")
     draw_largest_map(admin)
-    work_the_board(admin)
+    chiefs = [enroll(admin, f"chief-{s}", {"chief": f"s{s}"}) for s in range(2)]
+    arrive(chiefs, 0)
+    each(ENGINES // 2, lambda e: arrive(chiefs, 2 * e + 1))
+    share_one_engine(admin, chiefs)
+    each(ENGINES // 2 - 1, lambda e: arrive(chiefs, 2 * e + 2))
+    work_the_board(admin, chiefs)
     before = call(admin, "GET", "/board/release-order")
 
     server.kill()
