@@ -52,6 +52,10 @@ pub fn make(
   station: Name,
   names: EngineNames,
 ) -> Text {
+  claim if succeeds {
+    state.claims.row(result) is some(made) and made.need == need_id
+  }
+
   offer = Claim {
     need: need_id,
     station,

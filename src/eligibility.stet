@@ -21,6 +21,11 @@ pub fn obstacle(
   if arrival.station != station { return :not_at_station }
   if need.purpose is :cover and arrival.area == need.area { return :same_area }
   if engine.is_resting(now) { return :resting }
+  on_the_road(need, distance)
+}
+
+// What keeps any engine from that far away from getting there in time.
+pub fn on_the_road(need: Need, distance: Distance) -> Obstacle? {
   minutes = distance.minutes else return :no_route
   if need.max_travel_minutes is some(limit) and minutes > limit { return :too_far }
   none

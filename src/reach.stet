@@ -44,6 +44,10 @@ pub data Distance { ring: Ring, minutes: Int? }
 pub type Distances { pub readonly to_station: Map<Text, Distance> }
 
 pub fn Distances.new(state: State, origin: Str) -> Distances {
+  claim every station: Text {
+    result.to_station.has(station) == (state.stations.row(station) is not none)
+  }
+
   claim every station, distance in result.to_station {
     distance.ring.rank == rings_apart(state, origin, station)
       and distance.minutes == road_map.minutes_from(state, origin).get(station)
@@ -57,19 +61,24 @@ pub fn Distances.new(state: State, origin: Str) -> Distances {
 pub type Atlas { locations: Map<Text, Location>, joined: List<(Text, Text)>, roads: RoadMap }
 
 pub fn Atlas.new(state: State) -> Atlas {
+  claim are_located(state, result.locations) and identical(result.roads, RoadMap(state))
+  claim every one: Text, other: Text {
+    are_joined(result.joined, one, other) == are_neighbors(state, one, other)
+  }
+
   locations = locate_stations(state)
-  joined = state.roads.all()
-    .keys()
-    .map(
-      ((one, other)) => (
-        location_of(locations, one).district,
-        location_of(locations, other).district,
-      )
-    )
-  Atlas { locations, joined, roads: RoadMap(state) }
+  Atlas { locations, joined: districts_joined(state, locations), roads: RoadMap(state) }
 }
 
 pub fn Atlas.distances_from(self, origin: Str) -> Distances {
+  claim every station: Text { result.to_station.has(station) == @locations.has(station) }
+  claim every station, distance in result.to_station {
+    @locations.get(origin) is some(from)
+      and @locations.get(station) is some(to)
+      and distance.ring.rank == rank_between(from, to, @joined)
+      and distance.minutes == @roads.minutes_from(origin).get(station)
+  }
+
   here = location_of(@locations, origin)
   neighbors = neighbors_of(@joined, here.district)
   minutes = @roads.minutes_from(origin)
@@ -92,11 +101,14 @@ pub fn Distances.to(self, station: Str) -> Distance {
 data Location { area: Text, district: Text }
 
 spec fn are_located(state: State, locations: Map<Text, Location>) -> Bool {
-  every station, location in locations {
-    state.stations.row(station) is some(row)
-      and row.area == location.area
-      and district_at(state, station) == some(location.district)
-  }
+  (every station: Text {
+    locations.has(station) == (state.stations.row(station) is not none)
+  })
+    and every station, location in locations {
+      state.stations.row(station) is some(row)
+        and row.area == location.area
+        and district_at(state, station) == some(location.district)
+    }
 }
 
 fn locate_stations(state: State) -> Map<Text, Location> {
@@ -113,6 +125,33 @@ fn locate_stations(state: State) -> Map<Text, Location> {
 
 fn location_of(locations: Map<Text, Location>, station: Str) -> read Location {
   locations.get(station) else panic("stations are never removed")
+}
+
+fn districts_joined(state: State, locations: Map<Text, Location>) -> List<(Text, Text)> {
+  proved require are_located(state, locations)
+  claim every one: Text, other: Text {
+    are_joined(result, one, other) == are_neighbors(state, one, other)
+  }
+
+  var joined = List<(Text, Text)>()
+  all_ends = state.roads.all().keys()
+  for done, (one_end, other_end) in all_ends {
+    invariant every one: Text, other: Text {
+      are_joined(joined, one, other) == any i in 0..done { joins(state, all_ends[i], one, other) }
+    }
+
+    joined.push(
+      (location_of(locations, one_end).district, location_of(locations, other_end).district)
+    )
+  }
+
+  joined
+}
+
+spec fn rank_between(here: Location, there: Location, joined: [(Text, Text)]) -> Int {
+  if there.area == here.area { return 0 }
+  if there.district == here.district { return 1 }
+  if are_joined(joined, here.district, there.district) { 2 } else { 3 }
 }
 
 spec fn are_joined(joined: [(Text, Text)], one: Text, other: Text) -> Bool {

@@ -10,6 +10,12 @@ pub type RoadMap {
   minutes: List<u32>,
   network: graph.Network,
 }
+  claim @ends.size == @minutes.size and @network.edge_count == @ends.size
+  claim @network.has_only_edges(@ends, true)
+  claim every i in 0..@ends.size {
+    @network.has_numbered_edge(@ends[i].0, @ends[i].1, i)
+      and @network.has_numbered_edge(@ends[i].1, @ends[i].0, i)
+  }
 
 spec fn are_distinct(numbers: Map<Text, Size>) -> Bool {
   every one, m in numbers {
@@ -25,14 +31,9 @@ pub fn RoadMap.new(state: State) -> RoadMap {
   spec roads = state.roads.entries()
   claim are_distinct(result.numbers) and result.network.graph.node_count == result.numbers.size
   claim result.ends.size == roads.size and result.network.edge_count == roads.size
-  claim result.minutes.size == roads.size and result.network.has_only_edges(result.ends, true)
+  claim result.minutes.size == roads.size
   claim every i in 0..roads.size {
     is_edge(result.numbers, roads[i].0, result.ends[i]) and result.minutes[i] == roads[i].1
-  }
-
-  claim every i in 0..roads.size {
-    result.network.has_numbered_edge(result.ends[i].0, result.ends[i].1, i)
-      and result.network.has_numbered_edge(result.ends[i].1, result.ends[i].0, i)
   }
 
   numbers = number_stations(state)
@@ -70,6 +71,7 @@ fn number_of(numbers: Map<Text, Size>, station: Str) -> Size {
 // leads to is left out.
 pub fn minutes_from(state: State, origin: Str) -> Map<Text, Int> {
   claim result.get(origin) == some(0)
+  claim identical(result, RoadMap(state).minutes_from(origin))
 
   // No road is a short cut.
   claim every (ends, minutes) in state.roads.entries() {
@@ -100,13 +102,6 @@ pub fn RoadMap.minutes_from(self, origin: Str) -> Map<Text, Int> {
 }
 
 fn RoadMap.paths_from(self, start: Size) -> graph.ShortestPaths {
-  proved require @ends.size == @minutes.size and @network.edge_count == @ends.size
-  proved require @network.has_only_edges(@ends, true)
-  proved require every i in 0..@ends.size {
-    @network.has_numbered_edge(@ends[i].0, @ends[i].1, i)
-      and @network.has_numbered_edge(@ends[i].1, @ends[i].0, i)
-  }
-
   claim result.cost_spec(start) == 0
   claim every i in 0..@ends.size {
     is_relaxed(result, @ends[i].0, @ends[i].1, @minutes[i])

@@ -3,7 +3,6 @@ import error
 import server/saved_state { Tx }
 import ./cover
 import ./eligibility
-import ./engines { Engine }
 import ./needs { Need }
 import ./places { Name }
 import ./reach { Atlas, Distance, Distances, Ring }
@@ -51,11 +50,61 @@ pub fn if_nobody_can_help(edit state: State, now: Moment, id: Str) {
 // Other writers wait while a change looks at its fires. Any others wait out their ten minutes.
 const max_fires_per_change = 200
 
-// The end of every change. It widens each fire that no station in reach can help any more.
+// The end of every change.
 pub fn after_change(before: State, edit state: State, now: Moment) {
-  if not may_have_lost_help(before, state) { return }
-  for (id, ring) in fires_without_help(state, now) {
-    state.needs.put(id, Need { ..needs.stored(state, id), ring, ring_since: now })
+  claim every id: Text { has_only_widened(old state, state, id, now) }
+
+  if may_have_lost_help(before, state) { review_fires(edit state, now) }
+}
+
+// The need is as it was, unless it's a fire that has widened, and has its ten minutes from now.
+spec fn has_only_widened(before: State, after: State, id: Text, now: Moment) -> Bool {
+  identical(after.needs.row(id), before.needs.row(id))
+    or (before.needs.row(id) is some(was)
+      and was.purpose is :fire(_)
+      and after.needs.row(id) is some(need)
+      and need.ring.rank > was.ring.rank
+      and identical(need, Need { ..was, ring: need.ring, ring_since: now }))
+}
+
+// Widens each fire that no station in reach can help any more.
+fn review_fires(edit state: State, now: Moment) {
+  claim every id: Text { has_only_widened(old state, state, id, now) }
+  claim every (id, was) in fires_to_check(old state) {
+    state.needs.row(id) is some(need)
+      and need.ring == ring_for_fire(
+        was,
+        Atlas(old state).distances_from(was.station),
+        ready_stations(old state, now),
+      )
+  }
+
+  claim every id: Text {
+    identical(state.needs.row(id), (old state).needs.row(id))
+      or any fire in fires_to_check(old state) { fire.0 == id }
+  }
+
+  fires = fires_to_check(state)
+  if fires.is_empty() { return }
+
+  // The map and the engines are read once for all of the fires.
+  atlas = Atlas(state)
+  ready = ready_stations(state, now)
+  for done, (id, need) in fires {
+    invariant every i in 0..done {
+      state.needs.row(fires[i].0) is some(checked)
+        and checked.ring
+          == ring_for_fire(fires[i].1, atlas.distances_from(fires[i].1.station), ready)
+    }
+
+    invariant every (other, was) in fires {
+      state.needs.row(other) is some(row)
+        and (row.ring == was.ring
+          or row.ring == ring_for_fire(was, atlas.distances_from(was.station), ready))
+    }
+
+    ring = ring_for_fire(need, atlas.distances_from(need.station), ready)
+    if ring != need.ring { state.needs.put(id, Need { ..need, ring, ring_since: now }) }
   }
 }
 
@@ -67,41 +116,83 @@ fn may_have_lost_help(before: State, after: State) -> Bool {
     or not after.roads.all_old_rows(before.roads, _ => false)
 }
 
-// Each comes with the ring that it should go to. That's its `ring_with_help`, but this reads the
-// map and the engines once for all of them.
-fn fires_without_help(state: State, now: Moment) -> List<(Text, Ring)> {
-  fires = state.needs.all_by(it => it.fire_widens).limit(max_fires_per_change).to_list()
-  if fires.is_empty() { return [] }
-
-  atlas = Atlas(state)
-  ready = ready_engines(state, now)
-  var found = List<(Text, Ring)>()
-  for (id, need) in fires {
-    declined = Set.of(need.declined_by)
-    ring = nearest_ring(atlas.distances_from(need.station), (station, distance) => {
-      ready.get(station) is some(engine)
-        and not declined.has(station)
-        and eligibility.obstacle(engine, station, need, distance, now) is none
-    })
-
-    if ring.rank > need.ring.rank { found.push((id, ring)) }
+fn fires_to_check(state: State) -> List<(Text, Need)> {
+  claim every (id, need) in result {
+    identical(state.needs.row(id), some(need))
+      and need.purpose is :fire(_)
+      and need.widens_at() is not none
   }
 
-  found
+  claim result.size == 200 or every id: Text {
+    if state.needs.row(id) is some(need)
+        and need.purpose is :fire(_)
+        and need.widens_at() is not none {
+      any fire in result { fire.0 == id }
+    }
+  }
+
+  state.needs.all_by(it => it.fire_widens).limit(max_fires_per_change).to_list()
 }
 
-// One rested engine from each station whose area has one to spare. If that one couldn't go to a
-// fire, nor could the others.
-fn ready_engines(state: State, now: Moment) -> Map<Text, Engine> {
-  var ready = Map<Text, Engine>()
+// The stations that have a rested engine, in areas that have one to spare.
+fn ready_stations(state: State, now: Moment) -> Set<Text> {
+  claim every station: Text { result.has(station) == is_ready(state, station, now) }
+
+  var ready = Set<Text>()
   for station in state.stations.all().keys() {
-    if not cover.can_spare(state, places.area_of(state, station), 1) { continue }
-    standing = cover.engines_at(state, station)
-    (_, engine) = standing.first_where(((_, it)) => not it.is_resting(now)) else continue
-    ready[station] = engine
+    if has_ready_engine(state, station, now) { ready.add(station) }
   }
 
   ready
+}
+
+fn has_ready_engine(state: State, station: Str, now: Moment) -> Bool {
+  claim result == is_ready(state, station, now)
+
+  cover.can_spare(state, places.area_of(state, station), 1)
+    and cover.engines_at(state, station).any(((_, engine)) => not engine.is_resting(now))
+}
+
+// A fire's `ring_with_help`, without going back to the store.
+fn ring_for_fire(need: Need, distances: Distances, ready: Set<Text>) -> Ring {
+  claim result.rank >= need.ring.rank
+
+  // It doesn't stop in a ring without help, or go past one that has some.
+  claim result is :everywhere or any station, distance in distances.to_station {
+    distance.ring.rank <= result.rank and ready.has(station) and would_do(station, need, distance)
+  }
+
+  claim every station, distance in distances.to_station {
+    if ready.has(station) and would_do(station, need, distance) {
+      result.rank <= max(distance.ring.rank, need.ring.rank)
+    }
+  }
+
+  declined = Set.of(need.declined_by)
+  next_ring(need, distances, (station, distance) => {
+    ready.has(station)
+      and not declined.has(station)
+      and eligibility.on_the_road(need, distance) is none
+  })
+}
+
+// A station can help a fire if it `is_ready`, and it hasn't declined and is near enough.
+spec fn would_do(station: Text, fire: Need, distance: Distance) -> Bool {
+  (every name in fire.declined_by { name != station })
+    and distance.minutes is some(minutes)
+    and if fire.max_travel_minutes is some(limit) { minutes <= limit }
+}
+
+spec fn is_ready(state: State, station: Text, now: Moment) -> Bool {
+  state.stations.row(station) is some(place)
+    and state.areas.row(place.area) is some(area)
+    and state.engines.count_by(it => it.covers, place.area) > area.minimum_cover
+    and any name: Text {
+      state.engines.row(name) is some(engine)
+        and engine.status is :at_station(arrival)
+        and arrival.station == station
+        and (engine.rests_until else now) <= now
+    }
 }
 
 // Rings follow the map, so a change to it could take a need away from stations that it has reached.
@@ -153,6 +244,12 @@ fn open_to_everywhere(edit state: State, ids: [Text]) {
 fn ring_with_help(state: State, need: Need, now: Moment) -> Ring {
   claim result.rank >= need.ring.rank
 
+  // It stops short of everywhere only for a station that could help.
+  claim result is :everywhere
+    or any station, distance in Distances(state, need.station).to_station {
+      distance.ring.rank <= result.rank and could_help(state, station, need, distance, now)
+    }
+
   // It doesn't go past a station that could help.
   claim every station, distance in Distances(state, need.station).to_station {
     if could_help(state, station, need, distance, now) {
@@ -160,26 +257,37 @@ fn ring_with_help(state: State, need: Need, now: Moment) -> Ring {
     }
   }
 
-  nearest = nearest_ring(Distances(state, need.station), (station, distance) => {
+  next_ring(need, Distances(state, need.station), (station, distance) => {
     could_help(state, station, need, distance, now)
   })
-
-  if nearest.rank > need.ring.rank { nearest } else { need.ring }
 }
 
-// The first ring that takes in a station which `suits`, or else everywhere.
-fn nearest_ring(distances: Distances, suits: fn(Str, Distance) -> Bool) -> Ring {
+// The nearest ring, from the need's own outward, that takes in a station which `suits`.
+fn next_ring(need: Need, distances: Distances, suits: fn(Str, Distance) -> Bool) -> Ring {
+  claim result.rank >= need.ring.rank
+  claim every station, distance in distances.to_station {
+    if suits(station, distance) { result.rank <= max(distance.ring.rank, need.ring.rank) }
+  }
+
+  claim result is :everywhere or any station, distance in distances.to_station {
+    distance.ring.rank <= result.rank and suits(station, distance)
+  }
+
   var nearest = Ring.everywhere
   for station, distance in distances.to_station {
     if distance.ring.rank < nearest.rank and suits(station, distance) { nearest = distance.ring }
   }
 
-  nearest
+  if nearest.rank > need.ring.rank { nearest } else { need.ring }
 }
 
 // A station that would need an override isn't waited for, since engines from farther away are what
 // spares its area.
 fn could_help(state: State, station: Str, need: Need, distance: Distance, now: Moment) -> Bool {
+  claim if need.purpose is :fire(_) {
+    result == (is_ready(state, station, now) and would_do(station, need, distance))
+  }
+
   not need.was_declined_by(station)
     and cover.can_spare(state, places.area_of(state, station), 1)
     and cover.engines_at(state, station).any(((_, engine)) => {
