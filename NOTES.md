@@ -1,7 +1,11 @@
 # Notes
 
 ## Open questions
-None.
+- **Should the whole board have a limit on open requests?** It has none, and a write isn't meant to fail
+  because many are open. But rule 7 makes moving an area, or closing the last road between two
+  districts, widen every request that could lose a station, in that one change. If those are very many,
+  it's refused with 422 `over_cpu` until they've widened by themselves. Moving an area worked with
+  30,000 of them, and failed with 110,000, which takes 1,100 commanders.
 
 ## Rules that must always hold
 1. No claim leaves my area below its minimum cover, unless a duty officer's override is on record.

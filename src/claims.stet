@@ -52,6 +52,7 @@ pub fn make(
   station: Name,
   names: EngineNames,
 ) -> Text {
+  // Having a claim here also splits up the proofs of `State.rules`, which are too long without one.
   claim if succeeds {
     state.claims.row(result) is some(made) and made.need == need_id
   }
