@@ -1,11 +1,7 @@
 # Notes
 
 ## Open questions
-- **Should the whole board have a limit on open requests?** It has none, and a write isn't meant to fail
-  because many are open. But rule 7 makes moving an area, or closing the last road between two
-  districts, widen every request that could lose a station, in that one change. If those are very many,
-  it's refused with 422 `over_cpu` until they've widened by themselves. Moving an area worked with
-  30,000 of them, and failed with 110,000, which takes 1,100 commanders.
+None.
 
 ## Rules that must always hold
 1. No claim leaves my area below its minimum cover, unless a duty officer's override is on record.
@@ -16,24 +12,53 @@
 5. Nobody is sent a crew that's still resting, or an engine that can't get there in time. A crew
    that's back from a fire gets its rest, and only its own chief can shorten it.
 6. An area that's short of cover has a cover job, open or under way, for each engine that it lacks.
-7. A request that isn't filled keeps widening, until every station has been asked. A claim comes only
-   from a station that it has reached, and while it's open, that station stays in reach.
+7. A request that isn't filled keeps widening, until every station has been asked. A chief's claim comes
+   only from a station that it has reached, and while it's open, that station stays in reach.
 8. A fire doesn't wait in a ring where no station can help it. With more than 200 open, some may.
 9. Widening for lack of help never goes past a ring that has help.
+10. An engine goes straight from one job to another only by a duty officer's recorded order, and only
+    to a more urgent fire.
+11. A diverted engine gives up its old place as it takes the new one, and neither request has more
+    than it asked for.
+12. Diverting never resets a crew's time away.
 
 ## Other rules
 **Claims**
-- A claim is accepted whole or not at all. It's made by the chief of the station where the engines
-  stand, so an engine that's standing in is its host's to send.
+- A claim is accepted whole or not at all. Unless it's a diversion, it's made by the chief of the
+  station where the engines stand, so an engine that's standing in is its host's to send.
 - A waiting claim holds nothing, and is checked again at its override. It lapses when its request has
   no room for it. A station may have one waiting for each request. It's the station's, so it
   outlasts its chief's role.
 - Only minimum cover can be overridden, and never crew rest or travel time.
 - An engine stops being cover when its claim is accepted. It isn't cover at a fire, even in its own area.
-- An engine that turns back or goes out of service leaves its claim, and its place in the request
-  reopens. One that's released still counts, even on its way to a fire, so its place doesn't.
+- An engine that turns back, is diverted or goes out of service leaves its claim, and its place in the
+  request reopens. One that's released still counts, even on its way to a fire, so its place doesn't.
 - A request's size, place and travel limit can't be changed. To get more engines, post another.
 - Closing a request is final, and stops new claims. Its engines stay until they're released.
+
+**Priority**
+- A fire's priority can be changed even once it's filled or closed, and its engines are judged by the
+  one that it has now. A cover job has none, ranks below every fire, and gets 409 `cover_job`.
+- The unfilled list and each station's list go by priority, and then oldest first. Priority doesn't
+  affect widening or chiefs' claims.
+
+**Diverting**
+- An engine that's `dispatched`, `at_fire` or `returning` can be diverted. A returning one has no job,
+  so it may go to any fire, even the one that released it, where it then takes a second place.
+- An engine on the road needs `from`, and one at a fire starts from that fire's station and takes none.
+  Either mistake gets 400, as does an unknown request or station, and those come before any 409.
+- The first of these that applies is given, with 409: `not_away`, `cover_job`, `not_open`,
+  `not_more_urgent`, `resting`, `no_route`, `too_far`, and `shift_over`, which means that the crew would
+  have been away for 16 hours or more on arriving.
+- The request needn't have reached the starting station, and no override is needed or recorded.
+- A diversion is an accepted claim for one engine, whose `station` is the starting station. In place of
+  `chief` it has `diverted_by`, `reason` and `diverted_from`, which is the fire or cover job that the
+  engine left, if any. Those never change.
+- A crew's time away runs from when it first set out for a fire, through every diversion, until it
+  arrives at a station. Its rest and the release order go by that time.
+- The list of divertible engines has those at fires first, quickest first and then by name. Those on
+  the road follow by name, without minutes, and are judged as if their drive took no time. Each
+  `engine` is the whole engine, as in the release order.
 
 **Engines that haven't arrived**
 - An engine on its way to a fire or a cover job is overdue once it's more than 10 minutes past its
@@ -93,6 +118,7 @@
 - A removed person's name isn't used again. There's no password reset, so someone who forgets theirs
   gets a new account. The administrator chooses each first password, so people should change it.
 - The board holds 1,000 areas, 1,000 stations, 5,000 roads and 5,000 engines. A minimum is at most 50,
-  a request is for at most 100 engines, and one person may have 100 requests open.
+  a request is for at most 100 engines, and one person may have 100 requests open. The board has no
+  overall limit on open requests.
 - A road takes at most a day, a travel limit or a rest that a chief sets is at most a week, and an
   incident's name or a reason has at most 500 bytes.
