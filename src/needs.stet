@@ -13,8 +13,17 @@ pub type EngineCount = Int where 1 <= it <= 100
 pub type TravelLimit = Int where 1 <= it <= 10_080
 pub type Remark = Text where not it.is_blank() and it.size <= 500, "must have 1 to 500 bytes"
 
+// What a fire threatens. A lower rank is more urgent.
+pub table Priority | rank: Int {
+  life             | 0
+  property         | 1
+  wildland         | 2
+}
+
+pub Priority is Json
+
 // `commander` is a member's id.
-pub data Fire { incident: Remark, commander: Text }
+pub data Fire { incident: Remark, commander: Text, priority: Priority = :wildland }
 
 pub type Purpose = fire(Fire) | cover
 
@@ -43,6 +52,13 @@ pub fn Need.progress(self) -> Progress {
 
 pub fn Need.is_open(self) -> Bool { @progress() is :open }
 
+pub fn Need.priority(self) -> Priority? {
+  if @purpose is :fire(fire) { fire.priority } else { none }
+}
+
+// A cover job ranks below every fire.
+pub fn Need.rank(self) -> Int { @priority()?.rank else Priority.wildland.rank + 1 }
+
 // How many more engines may be claimed.
 pub fn Need.unfilled(self) -> Int {
   if @is_closed { 0 } else { @wanted - @filled }
@@ -65,7 +81,7 @@ pub fn Need.widens_at(self) -> Moment? {
 
 // These have only the needs that are open.
 pub data NeedIndexes {
-  urgency: store.Index<(Int, Moment)>,  // fires before cover jobs, and then the oldest first
+  urgency: store.Index<(Int, Moment)>,  // by rank, and then the oldest first
   open_for: store.Index<Text>,
   cover_area: store.Index<Text>,
   cover_station: store.Index<Text>,
@@ -91,7 +107,7 @@ pub NeedIndexes is store.Indexes<Text, Need> {
     }
 
     if not need.is_open() { return }
-    @urgency.add((if need.purpose is :fire(_) { 0 } else { 1 }, need.posted_at))
+    @urgency.add((need.rank(), need.posted_at))
     @widens.add(need.widens_at())
     match need.purpose {
       :fire(fire) => {
@@ -118,6 +134,7 @@ pub data Order {
   near: Name,
   engines: EngineCount,
   max_travel_minutes: TravelLimit?,
+  priority: Priority = :wildland,
 }
 
 pub Order is Json
@@ -129,6 +146,7 @@ pub fn post_fire(edit state: State, edit tx: Tx, order: Order) -> Text {
       and need.station == order.near
       and need.wanted == order.engines
       and need.max_travel_minutes == order.max_travel_minutes
+      and need.priority() == some(order.priority)
       and need.filled == 0
   }
 
@@ -139,7 +157,11 @@ pub fn post_fire(edit state: State, edit tx: Tx, order: Order) -> Text {
 
   id = tx.new_id()
   state.needs.insert(id, Need {
-    purpose: :fire(Fire { incident: order.incident, commander: tx.user_id }),
+    purpose: :fire(Fire {
+      incident: order.incident,
+      commander: tx.user_id,
+      priority: order.priority,
+    }),
     station: order.near,
     area,
     wanted: order.engines,

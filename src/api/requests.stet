@@ -4,7 +4,7 @@ import json { Json }
 import server/http { Created, Reply, Request, Response, SignedIn }
 import server/verbs { Verbs }
 import ../access
-import ../needs { Need, Order, Progress }
+import ../needs { Need, Order, Priority, Progress }
 import ../places { Name }
 import ../reach { Ring }
 import ../state { State, database }
@@ -23,6 +23,7 @@ pub data NeedView {
   id: Text,
   kind: Text,
   incident: Text?,
+  priority: Priority?,
   station: Text,
   area: Text,
   status: Progress,
@@ -43,6 +44,7 @@ pub fn need_view(id: Str, need: Need) -> NeedView {
     id,
     kind: if need.purpose is :fire(_) { "fire" } else { "cover" },
     incident: if need.purpose is :fire(fire) { fire.incident } else { none },
+    priority: need.priority(),
     station: need.station,
     area: need.area,
     status: need.progress(),

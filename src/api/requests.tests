@@ -1,5 +1,5 @@
 import server/scenarios
-import ./scenes { ask, is_refused, object, with_region }
+import ./scenes { Region, ask, enroll, is_refused, object, with_crag_1_at_a_fire, with_region }
 
 with scenarios
 
@@ -9,7 +9,7 @@ test "a commander posts a request, and only they or a duty officer can close it"
     posted = region.chief("surf").get("/requests/{id}")
     expect posted.text_at("area") == "valley" and posted.int_at("unfilled") == 5
 
-    other_commander = scenes.enroll(region.officer, "carl", "'commander'")
+    other_commander = enroll(region.officer, "carl", "'commander'")
     for stranger in [other_commander, region.chief("pine")] {
       expect stranger.post("/requests/{id}/close", "").status() == 403
     }
@@ -31,5 +31,45 @@ test "a request needs a commander, a known station and at least one engine" {
       "unknown_station",
     )
     expect region.commander.post("/requests", order.replace("1", "0")).status() == 400
+  })
+}
+
+test "a fire has one of three priorities, and is wildland unless it says otherwise" {
+  with_region(region => {
+    expect region.need(ask(region.commander, "pine", 1)).text_at("priority") == "wildland"
+    for priority in ["life", "property", "wildland"] {
+      id = ask(region.commander, "pine", 1, ",'priority':'{priority}'")
+      expect region.need(id).text_at("priority") == priority
+    }
+
+    order = object("'incident':'Elk','near':'pine','engines':1,'priority':'urgent'")
+    expect region.commander.post("/requests", order).status() == 400
+  })
+}
+
+// The ids on the unfilled list, which have to be those on bay's list too.
+fn most_urgent_first(region: Region) -> List<Text> {
+  unfilled = region.officer.get("/board/unfilled")
+  ids = List.filled_by(unfilled.int_at("items.size"), i => unfilled.text_at("items.{i}.id"))
+  inbox = region.chief("bay").get("/stations/bay/requests")
+  expect ids
+    == List.filled_by(inbox.int_at("items.size"), i => inbox.text_at("items.{i}.request.id"))
+  ids
+}
+
+test "lists go by priority and then oldest first, with cover jobs last" {
+  with_crag_1_at_a_fire((region, watch, _) => {
+    watch.wait_until(13, 0)
+    region.set_minimum("valley", 2)
+    job = region.officer.get("/board/unfilled").text_at("items.0.id")
+    expect not region.need(job).contains("priority")
+
+    watch.wait_until(13, 1)
+    p = region.post_fire("p", "bay", 1, ",'priority':'wildland'")
+    watch.wait_until(13, 2)
+    q = region.post_fire("q", "bay", 1, ",'priority':'life'")
+    watch.wait_until(13, 3)
+    r = region.post_fire("r", "bay", 1, ",'priority':'property'")
+    expect most_urgent_first(region) == [q.id, r.id, p.id, job]
   })
 }

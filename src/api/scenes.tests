@@ -1,7 +1,8 @@
 // Helpers for the tests that run the real server on a simulated network, disk and clock.
 import json
+import sim
 import time
-import server/scenarios { Reply, TestClient, anonymous, as_user }
+import server/scenarios { Reply, TestClient, anonymous, as_user, wait }
 import ../main
 
 pub fn with_server(scene: fn()) {
@@ -162,4 +163,38 @@ pub fn approve(client: TestClient, claim_id: Str, cover_left: Int) -> Reply {
     "/claims/{claim_id}/override",
     object("'reason':'homes at risk','cover_left':{cover_left}"),
   )
+}
+
+pub data Incident { id: Text, commander: TestClient }
+
+// Posts a fire that has a commander of its own.
+pub fn Region.post_fire(self, name: Str, near: Str, engines: Int, more: Str = "") -> Incident {
+  commander = enroll(@officer, "commander-{name}", "'commander'")
+  Incident { id: ask(commander, near, engines, more), commander }
+}
+
+// Tells the time from noon, when the day's first fire is posted.
+pub data Watch { noon: Moment }
+
+// The hours go on past 24.
+pub fn Watch.wait_until(self, hour: Int, minute: Int) {
+  wait(@noon + 1h * (hour - 12) + 1m * minute - Clock.now(), jumps: 2)
+}
+
+pub fn Watch.time_at(self, reply: Reply, path: Str) -> Text {
+  minutes = (moment_at(reply, path) - @noon) / 1m + 12 * 60
+  "{minutes / 60}:{(minutes % 60).zero_pad(2)}"
+}
+
+// The lean region at 12:20, when crag-1 has just reached a wildland fire near pine.
+pub fn with_crag_1_at_a_fire(scene: fn(Region, Watch, Incident)) {
+  sim.set_max_delay(0ms)
+  with_lean_region(region => {
+    fire = region.post_fire("a", "pine", 1)
+    watch = Watch { noon: moment_at(region.need(fire.id), "posted_at") }
+    expect region.send("crag", fire.id, ["crag-1"]).status() == 201
+    watch.wait_until(12, 20)
+    expect arrive_at_fire(region.chief("crag"), "crag-1", fire.id).status() == 200
+    scene(region, watch, fire)
+  })
 }
