@@ -170,11 +170,11 @@ fn set_up_district(name: Str) -> Customer {
       (chief, "/board/*"),
       (
         commander,
-        "POST PUT DELETE /* except /requests /requests/:id/close /engines/:name/release /login /logout /me/*",
+        "POST PUT DELETE /* except /requests /requests/:id/close /requests/:id/priority /engines/:name/release /login /logout /me/*",
       ),
       (
         chief,
-        "POST PUT DELETE /areas/* /stations/* /roads/* /engines /requests /requests/:id/close /claims/:id/override /claims/:id/refuse /engines/:name/release/*",
+        "POST PUT DELETE /areas/* /stations/* /roads/* /engines /requests /requests/:id/close /requests/:id/priority /claims/:id/override /claims/:id/refuse /engines/:name/release/*",
       ),
       (
         crew,

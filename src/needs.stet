@@ -174,6 +174,16 @@ pub fn post_fire(edit state: State, edit tx: Tx, order: Order) -> Text {
   id
 }
 
+// This works on a fire that's filled or closed too, since its engines are diverted by its priority.
+pub fn set_priority(edit state: State, id: Str, priority: Priority) {
+  claim if succeeds { state.needs.row(id)?.priority() == some(priority) }
+
+  need = error.found(state.needs.get(id))
+  :fire(fire) =
+    need.purpose else fail error.conflict("A cover job has no priority.", code: "cover_job")
+  state.needs.put(id, Need { ..need, purpose: :fire(Fire { ..fire, priority }) })
+}
+
 pub fn close_fire(edit state: State, id: Str) {
   if error.found(state.needs.get(id)).purpose is :cover {
     fail error.conflict("A cover job closes when its area has its minimum.", code: "cover_job")

@@ -109,6 +109,12 @@ pub State is saved_state.Stored {
     )
     proved require terms_are_fixed
 
+    commanders_set_priorities = tx.keeps_rule(
+      "only its commander or a duty officer changes a fire's priority",
+      role_rules.commanders_set_priorities(before, after, tx),
+    )
+    proved require commanders_set_priorities
+
     sent_by_claim = tx.keeps_rule(
       "an engine sets out only as its claim is accepted",
       claim_rules.sent_by_claim(before, after),

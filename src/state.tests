@@ -309,10 +309,26 @@ test "a request can't be enlarged, loosened, moved or removed" {
     broken_by_editing_elk(need => { need.max_travel_minutes = none }),
     broken_by_editing_elk(need => { need.station = "pine" }),
     broken_by_editing_elk(need => { need.purpose = :cover }),
+    broken_by_editing_elk(need => {
+      need.purpose = :fire(Fire { incident: "Elk", commander: "olga" })
+    }),
     broken_rule("olga", state => state.needs.remove("elk")),
   ] {
     expect broken.contains("terms never change")
   }
+}
+
+test "a fire's priority is changed by its commander or a duty officer, and by nobody else" {
+  var before = valley()
+  for name in ["cora", "carl"] { before.people.put(name, Person { name, role: :commander }) }
+  user_id = each("cora", "olga", "carl", "pat", "")
+  urgent = Need {
+    ..elk_fire(),
+    purpose: :fire(Fire { incident: "Elk", commander: "cora", priority: :life }),
+  }
+
+  broken = broken_from(before, user_id, state => state.needs.put("elk", urgent))
+  expect if user_id is ("cora" | "olga") { broken == "" } else { broken.contains("priority") }
 }
 
 test "a request can be closed, but not opened again" {

@@ -15,6 +15,7 @@ pub fn add_routes(edit router: http.Router<Text>) {
   router.read("GET /requests", list)
   router.write("POST /requests", post)
   router.read("GET /requests/:id", show)
+  router.write("PUT /requests/:id/priority", set_priority)
   router.write("POST /requests/:id/close", close)
   router.write("POST /requests/:id/decline", decline)
 }
@@ -81,6 +82,16 @@ fn post(caller: SignedIn<Text>, request: Request, order: Order) -> Response {
     access.require_may_order(state, tx.user_id)
     id = needs.post_fire(edit state, edit tx, order)
     Created(find_view(state, id)).respond()
+  })
+}
+
+data NewPriority is Json { priority: Priority }
+
+fn set_priority(caller: SignedIn<Text>, request: Request, id: Str, new: NewPriority) -> Response {
+  database.write(request, caller, (state, tx) => {
+    access.require_commands(state, tx.user_id, error.found(state.needs.get(id)))
+    needs.set_priority(edit state, id, new.priority)
+    http.json_of(200, find_view(state, id))
   })
 }
 

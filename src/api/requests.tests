@@ -1,5 +1,7 @@
 import server/scenarios
-import ./scenes { Region, ask, enroll, is_refused, object, with_crag_1_at_a_fire, with_region }
+import ./scenes {
+  Region, ask, enroll, is_refused, object, change_priority, with_crag_1_at_a_fire, with_region,
+}
 
 with scenarios
 
@@ -71,5 +73,26 @@ test "lists go by priority and then oldest first, with cover jobs last" {
     watch.wait_until(13, 3)
     r = region.post_fire("r", "bay", 1, ",'priority':'property'")
     expect most_urgent_first(region) == [q.id, r.id, p.id, job]
+
+    watch.wait_until(13, 4)
+    changed = change_priority(p.commander, p.id, "life")
+    expect changed.status() == 200 and changed.text_at("priority") == "life"
+    expect most_urgent_first(region) == [p.id, q.id, r.id, job]
+    expect changed.text_at("open_to") == "area" and watch.time_at(changed, "widens_at") == "13:11"
+
+    expect change_priority(q.commander, p.id, "life").status() == 403
+    expect change_priority(p.commander, p.id, "urgent").status() == 400
+    expect is_refused(change_priority(region.officer, job, "life"), 409, "cover_job")
+    expect change_priority(region.officer, "nothing", "life").status() == 404
+  })
+}
+
+test "a fire's priority can be changed once it's filled or closed" {
+  with_crag_1_at_a_fire((region, _, fire) => {
+    filled = change_priority(fire.commander, fire.id, "life")
+    expect filled.text_at("status") == "filled" and filled.text_at("priority") == "life"
+    _ = fire.commander.post("/requests/{fire.id}/close", "")
+    closed = change_priority(region.officer, fire.id, "property")
+    expect closed.text_at("status") == "closed" and closed.text_at("priority") == "property"
   })
 }

@@ -173,6 +173,10 @@ pub fn Region.post_fire(self, name: Str, near: Str, engines: Int, more: Str = ""
   Incident { id: ask(commander, near, engines, more), commander }
 }
 
+pub fn change_priority(client: TestClient, id: Str, priority: Str) -> Reply {
+  client.put("/requests/{id}/priority", object("'priority':'{priority}'"))
+}
+
 // Tells the time from noon, when the day's first fire is posted.
 pub data Watch { noon: Moment }
 

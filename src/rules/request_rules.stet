@@ -1,5 +1,5 @@
 // The rules on what a request asks for, and on how it widens.
-import ../needs { Need }
+import ../needs { Fire, Need, Purpose }
 import ../state { State }
 
 // Claims are measured against these terms, so raising one would let in what was never asked for.
@@ -11,6 +11,7 @@ pub fn terms_are_fixed(before: State, after: State) -> Bool {
     // A new field is fixed too, until it's listed here.
     need == Need {
       ..was,
+      purpose: with_priority_of(was.purpose, need.purpose),
       ring: need.ring,
       ring_since: need.ring_since,
       declined_by: need.declined_by,
@@ -18,6 +19,11 @@ pub fn terms_are_fixed(before: State, after: State) -> Bool {
       is_closed: was.is_closed or need.is_closed,
     }
   })
+}
+
+fn with_priority_of(purpose: Purpose, other: Purpose) -> Purpose {
+  (:fire(fire), :fire(changed)) = (purpose, other) else return purpose
+  :fire(Fire { ..fire, priority: changed.priority })
 }
 
 // A request's clock starts when it's posted, widened or reopened, and never in the future. Nothing

@@ -16,6 +16,16 @@ pub fn officers_keep_the_map(before: State, after: State, tx: Tx) -> Bool {
     and after.roads.all_changes(before.roads, (_, _, _) => is_officer)
 }
 
+// A fire's priority decides whether its engines can be taken away.
+pub fn commanders_set_priorities(before: State, after: State, tx: Tx) -> Bool {
+  after.needs.all_changes(before.needs, (_, old_need, new_need) => {
+    (some(:fire(was)), some(:fire(fire))) = (old_need?.purpose, new_need?.purpose) else return true
+    fire.priority == was.priority
+      or access.is_officer(before, tx.user_id)
+      or (was.commander == tx.user_id and before.people.get(tx.user_id)?.role is some(:commander))
+  })
+}
+
 // A breakdown is the one way to leave an area short with no override.
 pub fn breakdowns_are_reported(before: State, after: State, tx: Tx) -> Bool {
   after.engines.all_changes(before.engines, (name, old_engine, new_engine) => {
