@@ -29,7 +29,8 @@ pub type Status =
   | returning
   | out_of_service
 
-// `left_for_fire` is kept until the engine is at a station again, when it decides the crew's rest.
+// `left_for_fire` is when the engine set out for its first fire. It's kept until the engine is at a
+// station again, when it decides the crew's rest.
 pub data Engine {
   home: Name,
   status: Status,
@@ -73,9 +74,12 @@ pub fn Engine.dispatch(self) -> Dispatch? {
   }
 }
 
+// When the crew's time away began, or would if it left for a fire now.
+pub fn Engine.away_since(self, now: Moment) -> Moment { @left_for_fire else now }
+
 pub fn Engine.setting_out(self, dispatch: Dispatch) -> Engine {
   left_for_fire = if dispatch.destination is :fire {
-    some(dispatch.left_at)
+    some(@away_since(dispatch.left_at))
   } else {
     @left_for_fire
   }

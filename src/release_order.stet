@@ -3,15 +3,14 @@ import json { Json }
 import ./cover
 import ./engines { Engine }
 import ./places
+import ./rest { longest_shift }
 import ./state { State }
-
-pub const longest_shift = 16h
 
 // The reasons, with the most pressing first.
 pub type Reason = shift_over | cover_not_needed | home_is_thin | longest_away
 pub Reason is Json
 
-// `since` is when the engine left for its fire, or began to stand in.
+// `since` is when the engine left for its first fire, or began to stand in.
 pub data Suggestion { name: Text, engine: Engine, since: Moment, reason: Reason }
 
 // Lists each engine that's assigned to a fire, and as many of those that stand in as their areas
@@ -35,13 +34,9 @@ fn candidates(state: State, now: Moment) -> List<Suggestion> {
   var found = List<Suggestion>(), standing_in = Map<Text, List<Suggestion>>()
   for (name, engine) in state.engines.all().to_list() {
     if engine.dispatch() is some(dispatch) and dispatch.destination is :fire {
-      reason: Reason = if now - dispatch.left_at >= longest_shift {
-        :shift_over
-      } else {
-        :longest_away
-      }
-
-      found.push(Suggestion { name, engine, since: dispatch.left_at, reason })
+      since = engine.away_since(dispatch.left_at)
+      reason: Reason = if now - since >= longest_shift { :shift_over } else { :longest_away }
+      found.push(Suggestion { name, engine, since, reason })
     } else if engine.is_standing_in() and engine.status is :at_station(arrival) {
       standing_in.get_or_insert(arrival.area, [])
         .push(Suggestion { name, engine, since: arrival.at, reason: :cover_not_needed })

@@ -2,6 +2,7 @@
 import error
 import ./state { State }
 
+pub const longest_shift = 16h
 pub const longest_rest = 8h
 
 // An hour of rest for every two away at a fire, up to a night's sleep.

@@ -457,6 +457,19 @@ test "an engine can't leave for a fire without starting its crew's time away" {
   }).contains("given its rest")
 }
 
+test "setting out for a fire doesn't reset a time away that has begun" {
+  var before = valley()
+  began = Moment.epoch() - 2h
+  _ = before.engines.update("pine-1", engine => { engine.left_for_fire = began })
+  left_at = each(began, Moment.epoch())
+  broken = broken_from(before, "pat", state => {
+    dispatch_by_claim(edit state, "pine-1", 30)
+    _ = state.engines.update("pine-1", engine => { engine.left_for_fire = left_at })
+  })
+
+  expect if left_at == began { broken == "" } else { broken.contains("given its rest") }
+}
+
 // The rule that stops pine-3 from becoming `engine`, when it has been at a fire for `time_away`.
 fn broken_after_fire(time_away: Duration, engine: Engine) -> Text {
   var before = valley()

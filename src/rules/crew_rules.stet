@@ -28,15 +28,15 @@ pub fn travel_time_is_true(before: State, after: State) -> Bool {
   })
 }
 
-// An engine carries the time that it left for a fire until it's next at a station, however it gets
-// there. Its crew's rest starts then.
+// An engine carries the time that it first left for a fire until it's next at a station, however it
+// gets there, and whatever fires it's sent to on the way. Its crew's rest starts then.
 pub fn rest_is_given(before: State, after: State, now: Moment) -> Bool {
   after.engines.all_changes(before.engines, (_, old_engine, new_engine) => {
     (some(was), some(engine)) = (old_engine, new_engine) else return true
     if engine.dispatch() is some(dispatch)
         and dispatch.destination is :fire
         and was.dispatch() != some(dispatch) {
-      return dispatch.left_at == now and engine.left_for_fire == some(now)
+      return dispatch.left_at == now and engine.left_for_fire == some(was.left_for_fire else now)
     }
 
     left_at = was.left_for_fire else return true
