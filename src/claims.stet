@@ -1,4 +1,5 @@
-// A chief's claim of all or part of a need, for engines that stand at their station.
+// A chief's claim of all or part of a need, for engines that stand at their station. A diversion is
+// recorded as a claim too.
 import error
 import json { Json }
 import server/saved_state { Tx }
@@ -8,7 +9,7 @@ import ./cover
 import ./cover_jobs
 import ./eligibility
 import ./engines { Dispatch, Post }
-import ./needs
+import ./needs { Remark }
 import ./overrides { Consent }
 import ./places { Name }
 import ./reach { Distance, Distances, rings_apart }
@@ -24,16 +25,22 @@ pub type EngineNames = List<Name>
 pub type Outcome = waiting | accepted | refused | withdrawn | lapsed
 pub Outcome is Json
 
-// `chief` is a person's name.
+// `old_need` is the job that the engine was taken from, if it had one.
+pub data Diversion { reason: Remark, old_need: Text? }
+
+// `made_by` is the name of the station's chief, or for a diversion, of the duty officer.
 pub data Claim {
   need: Text,
   station: Name,
   area: Name,
-  chief: Text,
+  made_by: Text,
   made_at: Moment,
   engines: List<Name>,
   outcome: Outcome,
+  diversion: Diversion? = none,
 }
+
+pub Claim is store.Row { made_by as "chief" }
 
 pub data ClaimIndexes { need: store.Index<Text>, waiting_for: store.Index<Text> }
 
@@ -61,7 +68,7 @@ pub fn make(
     need: need_id,
     station,
     area: places.area_of(state, station),
-    chief: access.person(state, tx.user_id).name,
+    made_by: access.person(state, tx.user_id).name,
     made_at: tx.now,
     engines: names,
     outcome: :waiting,
@@ -182,7 +189,7 @@ fn check(state: State, offer: Claim, now: Moment) -> Distance {
   distance
 }
 
-fn accept(edit state: State, edit tx: Tx, id: Str, offer: Claim, distance: Distance) {
+pub fn accept(edit state: State, edit tx: Tx, id: Str, offer: Claim, distance: Distance) {
   proved require state.needs.row(offer.need) is some(row)
     and row.filled + offer.engines.size <= row.wanted
   claim identical(state.claims.row(id), some(Claim { ..offer, outcome: :accepted }))
@@ -210,7 +217,9 @@ fn accept(edit state: State, edit tx: Tx, id: Str, offer: Claim, distance: Dista
   state.claims.put(id, Claim { ..offer, outcome: :accepted })
   lapse_excess(edit state, offer.need)
   widening.if_nobody_can_help(edit state, tx.now, offer.need)
-  cover_jobs.review(edit state, edit tx, offer.area)
+
+  // A diverted engine takes no cover from the area that it starts in.
+  if offer.diversion is none { cover_jobs.review(edit state, edit tx, offer.area) }
 }
 
 fn send(edit state: State, offer: Claim, dispatch: Dispatch) {

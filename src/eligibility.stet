@@ -5,7 +5,16 @@ import ./engines { Engine }
 import ./needs { Need }
 import ./reach { Distance }
 
-pub type Obstacle = not_at_station | same_area | resting | no_route | too_far
+// Only a diversion meets `not_more_urgent` or `shift_over`.
+pub type Obstacle =
+  | not_at_station
+  | same_area
+  | not_more_urgent
+  | resting
+  | no_route
+  | too_far
+  | shift_over
+
 pub Obstacle is Json
 
 // What keeps the engine from setting out from `station`, which is `distance` from the need. No
@@ -35,8 +44,11 @@ pub fn Obstacle.refusal(self) -> error.Error {
   match self {
     :not_at_station => error.conflict("An engine isn't at your station.", code: "not_at_station")
     :same_area => error.conflict("A move within the area adds no cover.", code: "same_area")
+    :not_more_urgent =>
+      error.conflict("The engine's present job is at least as urgent.", code: "not_more_urgent")
     :resting => error.conflict("A crew is still resting.", code: "resting")
     :no_route => error.conflict("No open road leads there.", code: "no_route")
     :too_far => error.conflict("The drive is longer than the request allows.", code: "too_far")
+    :shift_over => error.conflict("The crew's shift would be over on arriving.", code: "shift_over")
   }
 }

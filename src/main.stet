@@ -13,6 +13,7 @@ import server/saved_state
 import ./api/accounts
 import ./api/board
 import ./api/claiming
+import ./api/diverting
 import ./api/fleet
 import ./api/inbox
 import ./api/map
@@ -34,6 +35,7 @@ fn add_routes(edit router: http.Router<Text>) {
   requests.add_routes(edit router)
   inbox.add_routes(edit router)
   claiming.add_routes(edit router)
+  diverting.add_routes(edit router)
   board.add_routes(edit router)
   router.background(() => {
     jobs.when_due(database, state => state.needs.times(it => it.widens), widening.on_time)

@@ -4,8 +4,8 @@ import server/access_test { Customer }
 import server/request_search
 import server/scenarios { Reply, power_loss, start }
 import ./api/scenes {
-  Region, approve, arrive, arrive_at_fire, ask, cover_in, enroll, object, signed_in, with_region,
-  with_server,
+  Region, approve, arrive, arrive_at_fire, ask, cover_in, divert, enroll, object, signed_in,
+  with_region, with_server,
 }
 
 with scenarios
@@ -160,6 +160,9 @@ fn set_up_district(name: Str) -> Customer {
   _ = arrive(neighbor, "{next}1", home)
   _ = neighbor.post("/requests/{fire}/claims", object("'engines':['{next}2']"))
   _ = chief.post("/requests/{fire}/claims", object("'engines':['{home}2']"))
+  worse = ask(commander, next, 2, ",'priority':'life'")
+  expect divert(officer, "{next}2", worse, next).status() == 201
+  expect neighbor.put("/engines/{next}1/rest", `{"minutes":0}`).status() == 200
 
   Customer {
     people: [officer, commander, chief, neighbor, crew],
@@ -174,7 +177,7 @@ fn set_up_district(name: Str) -> Customer {
       ),
       (
         chief,
-        "POST PUT DELETE /areas/* /stations/* /roads/* /engines /requests /requests/:id/close /requests/:id/priority /claims/:id/override /claims/:id/refuse /engines/:name/release/*",
+        "POST PUT DELETE /areas/* /stations/* /roads/* /engines /requests /requests/:id/close /requests/:id/priority /claims/:id/override /claims/:id/refuse /engines/:name/release/* /engines/:name/divert",
       ),
       (
         crew,

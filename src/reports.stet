@@ -74,7 +74,7 @@ pub fn take_out_of_service(edit state: State, edit tx: Tx, name: Str) {
 }
 
 // Takes the engine off whatever it was doing, and asks for another in its place.
-fn drop_out(edit state: State, edit tx: Tx, name: Str, status: Status) {
+pub fn drop_out(edit state: State, edit tx: Tx, name: Str, status: Status) {
   engine = error.found(state.engines.get(name))
   state.engines.put(name, Engine { ..engine, status })
   if engine.dispatch() is some(dispatch) { claims.drop_engine(edit state, tx, name, dispatch) }

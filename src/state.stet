@@ -139,11 +139,11 @@ pub State is saved_state.Stored {
     )
     proved require overrides_are_true
 
-    sent_from_a_station = tx.keeps_rule(
+    has_one_job = tx.keeps_rule(
       "no engine is promised to two places at once",
-      claim_rules.sent_from_a_station(before, after),
+      claim_rules.has_one_job(before, after),
     )
-    proved require sent_from_a_station
+    proved require has_one_job
 
     fit_to_go = tx.keeps_rule(
       "an engine sets out rested, and within the request's travel time",
@@ -170,7 +170,7 @@ pub State is saved_state.Stored {
     proved require keeps_widening
 
     claimed_in_reach = tx.keeps_rule(
-      "a claim comes only from a station that an open request has reached",
+      "a chief's claim comes only from a station that an open request has reached",
       reach_rules.claimed_in_reach(before, after),
     )
     proved require claimed_in_reach

@@ -164,7 +164,7 @@ fn accepted_claim(engine: Name) -> Claim {
     need: "elk",
     station: "pine",
     area: "valley",
-    chief: "pat",
+    made_by: "pat",
     made_at: Moment.epoch(),
     engines: [engine],
     outcome: :accepted,
@@ -378,7 +378,7 @@ test "a claim is neither made nor accepted until its request has reached its sta
   before.needs.put("elk", Need { ..elk_fire(), ring })
   before.people.put("chief", Person { name: "chief", role: :chief(station) })
   area = places.area_of(before, station)
-  offer = Claim { ..accepted_claim("pine-1"), station, area, chief: "chief", engines: [] }
+  offer = Claim { ..accepted_claim("pine-1"), station, area, made_by: "chief", engines: [] }
   waiting = Claim { ..offer, outcome: :waiting }
 
   when_made = broken_from(before, "chief", state => state.claims.put("c", waiting))
@@ -398,8 +398,8 @@ test "a claim is made by its station's chief, in their own name" {
   offer = Claim { ..accepted_claim("pine-1"), outcome: :waiting }
   expect broken_rule("pat", state => state.claims.put("c", offer)) == ""
   for (user_id, forged) in [
-    ("olga", Claim { ..offer, chief: "olga" }),
-    ("pat", Claim { ..offer, chief: "olga" }),
+    ("olga", Claim { ..offer, made_by: "olga" }),
+    ("pat", Claim { ..offer, made_by: "olga" }),
     ("pat", Claim { ..offer, station: "oak" }),
   ] {
     expect broken_rule(user_id, state => state.claims.put("c", forged)).contains("by the chief")

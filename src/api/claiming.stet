@@ -24,7 +24,10 @@ pub data ClaimView {
   id: Text,
   request: Text,
   station: Text,
-  chief: Text,
+  chief: Text?,
+  diverted_by: Text?,
+  reason: Text?,
+  diverted_from: Text?,
   made_at: Moment,
   engines: List<Name>,
   status: Outcome,
@@ -37,14 +40,17 @@ pub fn claim_view(id: Str, offer: Claim) -> ClaimView {
     id,
     request: offer.need,
     station: offer.station,
-    chief: offer.chief,
+    chief: if offer.diversion is none { offer.made_by } else { none },
+    diverted_by: if offer.diversion is none { none } else { offer.made_by },
+    reason: offer.diversion?.reason,
+    diverted_from: offer.diversion?.old_need,
     made_at: offer.made_at,
     engines: offer.engines,
     status: offer.outcome,
   }
 }
 
-fn find_view(state: State, id: Str) -> ClaimView {
+pub fn find_view(state: State, id: Str) -> ClaimView {
   claim_view(id, error.found(state.claims.get(id)))
 }
 

@@ -177,7 +177,12 @@ pub fn change_priority(client: TestClient, id: Str, priority: Str) -> Reply {
   client.put("/requests/{id}/priority", object("'priority':'{priority}'"))
 }
 
-// Tells the time from noon, when the day's first fire is posted.
+pub fn divert(client: TestClient, engine: Str, id: Str, from: Str? = none) -> Reply {
+  start = if from is some(station) { ",'from':'{station}'" } else { "" }
+  client.post("/engines/{engine}/divert", object("'request':'{id}','reason':'a school'{start}"))
+}
+
+// Tells the time from noon, when the day's first engine sets out.
 pub data Watch { noon: Moment }
 
 // The hours go on past 24.
@@ -195,8 +200,7 @@ pub fn with_crag_1_at_a_fire(scene: fn(Region, Watch, Incident)) {
   sim.set_max_delay(0ms)
   with_lean_region(region => {
     fire = region.post_fire("a", "pine", 1)
-    watch = Watch { noon: moment_at(region.need(fire.id), "posted_at") }
-    expect region.send("crag", fire.id, ["crag-1"]).status() == 201
+    watch = Watch { noon: moment_at(region.send("crag", fire.id, ["crag-1"]), "made_at") }
     watch.wait_until(12, 20)
     expect arrive_at_fire(region.chief("crag"), "crag-1", fire.id).status() == 200
     scene(region, watch, fire)

@@ -28,19 +28,29 @@ pub fn sent_by_claim(before: State, after: State) -> Bool {
   })
 }
 
-// Setting out is the only way to get a job, so an engine that's away can't be given a second.
-pub fn sent_from_a_station(before: State, after: State) -> Bool {
-  after.engines.all_changes(before.engines, (_, old_engine, new_engine) => {
+// An engine that's away gets a job only by a diversion, and then gives up the place that it had.
+pub fn has_one_job(before: State, after: State) -> Bool {
+  after.engines.all_changes(before.engines, (name, old_engine, new_engine) => {
     dispatch = new_engine?.dispatch() else return true
-    old_engine?.dispatch() == some(dispatch) or old_engine?.status is some(:at_station(_))
+    engine = old_engine else return false
+    if engine.dispatch() == some(dispatch) or engine.status is :at_station(_) { return true }
+    offer = after.claims.get(dispatch.claim_id) else return false
+    if not is_new_diversion(before.claims.get(dispatch.claim_id), offer) { return false }
+    old_job = engine.dispatch() else return true
+    after.claims.get(old_job.claim_id) is some(left) and left.engines.all(listed => listed != name)
   })
 }
 
+pub fn is_new_diversion(old_claim: Claim?, offer: Claim) -> Bool {
+  old_claim is none and offer.diversion is not none
+}
+
 // The rules on reach and travel time go by a claim's station, so that has to be where its engines
-// really set out from.
+// really set out from. diversion_rules.stet says who makes a diversion, and where it starts.
 pub fn claimed_by_their_station(before: State, after: State, tx: Tx) -> Bool {
   after.claims.all_changes(before.claims, (_, old_claim, new_claim) => {
     offer = new_claim else return true
+    if is_new_diversion(old_claim, offer) { return true }
     (old_claim is not none or is_own_claim(before, tx.user_id, offer))
       and (not is_newly_accepted(old_claim, offer) or offer.engines.all(name => {
         before.engines.get(name)?.status is some(:at_station(arrival))
@@ -52,7 +62,7 @@ pub fn claimed_by_their_station(before: State, after: State, tx: Tx) -> Bool {
 fn is_own_claim(state: State, user_id: Str, offer: Claim) -> Bool {
   state.people.get(user_id) is some(person)
     and person.role == :chief(offer.station)
-    and person.name == offer.chief
+    and person.name == offer.made_by
 }
 
 pub fn is_newly_accepted(old_claim: Claim?, offer: Claim) -> Bool {
@@ -78,5 +88,9 @@ pub fn claims_stand(before: State, after: State) -> Bool {
 fn has_left(before: State, after: State, name: Str, claim_id: Str) -> Bool {
   before.engines.get(name)?.dispatch() is some(dispatch)
     and dispatch.claim_id == claim_id
-    and after.engines.get(name)?.status is some(:returning | :out_of_service)
+    and match after.engines.get(name)?.status {
+      some(:returning | :out_of_service) => true
+      some(:dispatched(next)) => next.claim_id != claim_id
+      else => false
+    }
 }

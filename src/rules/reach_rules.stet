@@ -1,15 +1,17 @@
-// The rule that a claim comes only from a station that its request has reached. This works out
-// rings in the plainest way, apart from reach.stet, so that one slip can't change both.
+// The rule that a chief's claim comes only from a station that its request has reached. This works
+// out rings in the plainest way, apart from reach.stet, so that one slip can't change both.
 import ../reach { Ring, rings_apart }
 import ../state { State }
-import ./claim_rules { is_newly_accepted }
+import ./claim_rules { is_new_diversion, is_newly_accepted }
 
 pub fn claimed_in_reach(before: State, after: State) -> Bool {
   after.claims.all_changes(before.claims, (_, old_claim, new_claim) => {
     offer = new_claim else return true
     if old_claim is not none and not is_newly_accepted(old_claim, offer) { return true }
     need = before.needs.get(offer.need) else return false
-    not need.is_closed and is_within(before, offer.station, need.station, need.ring)
+    not need.is_closed
+      and (is_new_diversion(old_claim, offer)
+        or is_within(before, offer.station, need.station, need.ring))
   })
 }
 

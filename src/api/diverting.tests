@@ -1,0 +1,97 @@
+import server/scenarios
+import ./scenes {
+  Incident, Region, Watch, arrive, arrive_at_fire, change_priority, divert, enroll, is_refused,
+  with_crag_1_at_a_fire,
+}
+
+with scenarios
+
+fn post_life_fire(region: Region, travel_limit: Int = 60) -> Incident {
+  region.post_fire("b", "bay", 1, ",'priority':'life','max_travel_minutes':{travel_limit}")
+}
+
+fn engine(region: Region, name: Str) -> scenarios.Reply { region.officer.get("/engines/{name}") }
+
+// When the release order says that the engine at this fire set out.
+fn since(region: Region, watch: Watch, fire: Incident) -> Text {
+  watch.time_at(region.officer.get("/board/release-order?request={fire.id}"), "items.0.since")
+}
+
+test "an engine at a fire goes straight to a worse one, and its old place reopens" {
+  with_crag_1_at_a_fire((region, watch, a) => {
+    expect region.need(a.id).text_at("priority") == "wildland"
+    watch.wait_until(14, 0)
+    b = post_life_fire(region)
+    expect region.need(b.id).text_at("open_to") == "area"
+    made = divert(enroll(region.officer, "olga", "'duty_officer'"), "crag-1", b.id)
+    expect made.status() == 201 and not made.body.contains("chief")
+    expect ["status", "station", "diverted_by", "reason", "diverted_from"].map(
+      it => made.text_at(it)
+    ) == ["accepted", "pine", "olga", "a school", a.id]
+    expect made.json_at("engines") == `["crag-1"]`
+    expect region.officer.get("/requests/{b.id}/claims").json_at("items") == "[{made.body}]"
+    expect region.need(b.id).text_at("status") == "filled"
+
+    sent = engine(region, "crag-1")
+    expect sent.text_at("status") == "dispatched" and watch.time_at(sent, "expected_at") == "15:00"
+
+    old_claims = region.officer.get("/requests/{a.id}/claims")
+    expect old_claims.json_at("items.0.engines") == "[]"
+      and not old_claims.body.contains("diverted")
+    left = region.need(a.id)
+    expect left.int_at("unfilled") == 1 and left.text_at("open_to") == "neighbors"
+    expect watch.time_at(left, "widens_at") == "14:10"
+    expect is_refused(arrive_at_fire(region.chief("crag"), "crag-1", a.id), 409, "not_expected")
+    expect a.commander.post("/engines/crag-1/release", "").status() == 403
+
+    // The crew's time away runs on from noon.
+    watch.wait_until(15, 0)
+    expect arrive_at_fire(region.chief("crag"), "crag-1", b.id).status() == 200
+    expect since(region, watch, b) == "12:00"
+    watch.wait_until(17, 0)
+    expect b.commander.post("/engines/crag-1/release", "").status() == 200
+    watch.wait_until(18, 0)
+    expect watch.time_at(arrive(region.chief("crag"), "crag-1", "crag"), "rests_until") == "21:00"
+  })
+}
+
+test "an engine is diverted from a cover job, and the area gets another" {
+  with_crag_1_at_a_fire((region, watch, _) => {
+    officer = region.officer
+    watch.wait_until(13, 0)
+    region.set_minimum("valley", 2)
+    job = officer.get("/board/unfilled").text_at("items.0.id")
+    expect region.send("bay", job, ["bay-1"]).status() == 201
+    watch.wait_until(13, 30)
+    c = region.post_fire("c", "crag", 2, ",'priority':'wildland'")
+    expect is_refused(divert(officer, "bay-1", c.id), 400, "from_required")
+
+    made = divert(officer, "bay-1", c.id, "crag")
+    expect made.text_at("station") == "crag" and made.text_at("diverted_from") == job
+    expect watch.time_at(engine(region, "bay-1"), "expected_at") == "13:30"
+    expect region.need(c.id).int_at("unfilled") == 1
+    expect officer.get("/board/thin-areas").json_at("items")
+      == `[{"name":"valley","cover":1,"minimum_cover":2,"on_the_way":0,"open_jobs":1}]`
+    expect officer.get("/overrides").int_at("items.size") == 0
+    expect since(region, watch, c) == "13:30"
+    expect is_refused(divert(officer, "crag-1", job), 409, "cover_job")
+  })
+}
+
+test "a released engine may go to any fire, and the place that it had stays filled" {
+  with_crag_1_at_a_fire((region, watch, a) => {
+    watch.wait_until(14, 0)
+    _ = a.commander.post("/engines/crag-1/release", "")
+    d = region.post_fire("d", "pine", 1, ",'priority':'wildland'")
+    made = divert(region.officer, "crag-1", d.id, "pine")
+    expect made.status() == 201 and not made.body.contains("diverted_from")
+    expect [a, d].all(fire => region.need(fire.id).text_at("status") == "filled")
+    expect since(region, watch, d) == "12:00"
+
+    expect region.chief("crag").post("/engines/crag-1/turn-back", "").status() == 200
+    expect region.need(d.id).int_at("unfilled") == 1
+    expect region.need(a.id).text_at("status") == "filled"
+    expect region.officer.get("/claims/{made.text_at("id")}").body
+      == made.body.replace(`["crag-1"]`, "[]")
+  })
+}

@@ -1,0 +1,90 @@
+// Sending an engine that's away straight to a more urgent fire, by a duty officer's order.
+import error
+import json { Json }
+import server/saved_state { Tx }
+import ./access
+import ./claims { Claim, Diversion }
+import ./eligibility { Obstacle }
+import ./engines { Engine }
+import ./needs { Need, Remark }
+import ./places { Name }
+import ./reach { Distance, Distances }
+import ./reports
+import ./rest { longest_shift }
+import ./state { State }
+
+// `from` is the station that a crew on the road says is nearest.
+pub data Order { request: Text, reason: Remark, from: Name? }
+pub Order is Json
+
+// Returns the id of the new claim, which is the record of the order.
+pub fn divert(edit state: State, edit tx: Tx, name: Name, order: Order) -> Text {
+  engine = error.found(state.engines.get(name))
+  need = state.needs.get(order.request)
+    else fail error.bad_request("There's no such request.", code: "unknown_request")
+  station = starting_station(state, engine, order.from)
+  require_open_fire(need)
+  distance = Distances(state, station).to(need.station)
+  if obstacle(state, engine, need, distance, tx.now) is some(found) { fail found.refusal() }
+
+  offer = Claim {
+    need: order.request,
+    station,
+    area: places.area_of(state, station),
+    made_by: access.person(state, tx.user_id).name,
+    made_at: tx.now,
+    engines: [name],
+    outcome: :accepted,
+    diversion: Diversion { reason: order.reason, old_need: engine.dispatch()?.need },
+  }
+
+  reports.drop_out(edit state, edit tx, name, :returning)
+  id = tx.new_id()
+  state.claims.insert(id, offer)
+  claims.accept(edit state, edit tx, id, offer, distance)
+  id
+}
+
+fn starting_station(state: State, engine: Engine, from: Name?) -> Name {
+  if from is some(station) { _ = places.known_station(state, station) }
+  match engine.status {
+    :at_fire(dispatch) => {
+      error.check(from is none, "An engine at a fire takes no `from`.", code: "from_not_allowed")
+      needs.stored(state, dispatch.need).station
+    }
+    :dispatched(_) | :returning =>
+      from else fail error.bad_request("An engine on the road needs `from`.", code: "from_required")
+    :at_station(_) | :out_of_service =>
+      fail error.conflict("The engine is at a station, or out of service.", code: "not_away")
+  }
+}
+
+fn require_open_fire(need: Need) {
+  if need.purpose is :cover {
+    fail error.conflict("An engine can only be diverted to a fire.", code: "cover_job")
+  }
+
+  needs.require_open(need)
+}
+
+// What keeps an engine that's away from going to a fire which is `distance` from it.
+fn obstacle(
+  state: State,
+  engine: Engine,
+  fire: Need,
+  distance: Distance,
+  now: Moment,
+) -> Obstacle? {
+  if present_job(state, engine) is some(job) and fire.rank() >= job.rank() {
+    return :not_more_urgent
+  }
+
+  if engine.is_resting(now) { return :resting }
+  if eligibility.on_the_road(fire, distance) is some(found) { return found }
+  drive = 1m * (distance.minutes else panic("`on_the_road` found a route"))
+  if now + drive - engine.away_since(now) >= longest_shift { :shift_over } else { none }
+}
+
+fn present_job(state: State, engine: Engine) -> Need? {
+  needs.stored(state, (try engine.dispatch()).need)
+}
