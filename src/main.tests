@@ -90,6 +90,42 @@ test "an engine that's turned back as it arrives either keeps its place or gives
   })
 }
 
+test "an engine that's diverted to two fires as it turns back holds one place at most" {
+  with_region(region => {
+    first = ask(region.commander, "oak", 1)
+    _ = region.send("pine", first, ["pine-1"])
+    worse = ["crag", "bay"].map(near => ask(region.commander, near, 1, ",'priority':'life'"))
+    replies = simulate(only: [], () => tasks.map_index(3, i => match i {
+      0 | 1 => divert(region.officer, "pine-1", worse[i], "pine")
+      else => region.chief("pine").post("/engines/pine-1/turn-back", "")
+    }))
+
+    expect replies[2].status() == 200 and count_accepted(replies) >= 1
+    engine = region.officer.get("/engines/pine-1")
+    job = if engine.text_at("status") == "dispatched" { engine.text_at("request") } else { "" }
+    for id in worse + [first] {
+      expect region.need(id).int_at("filled") == if id == job { 1 } else { 0 }
+    }
+  })
+}
+
+test "whatever fails, a diverted engine holds its old place or its new one" {
+  set_time_limit(5m)
+  with_region(region => {
+    first = ask(region.commander, "oak", 1)
+    _ = region.send("pine", first, ["pine-1"])
+    worse = ask(region.commander, "bay", 1, ",'priority':'life'")
+    reply = simulate(() => divert(region.officer, "pine-1", worse, "pine"))
+    power_loss()
+    start([])
+
+    orders = region.officer.get("/requests/{worse}/claims").int_at("items.size")
+    if reply.end is :status(201) { expect orders == 1 }
+    expect [first, worse].map(id => region.need(id).int_at("filled")) == [1 - orders, orders]
+    expect region.officer.get("/engines/pine-1").text_at("request") == [first, worse][orders]
+  })
+}
+
 test "whatever fails, an acknowledged claim is kept and a retry doesn't count twice" {
   set_time_limit(5m)
   with_region(region => {

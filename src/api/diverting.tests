@@ -1,7 +1,7 @@
 import server/scenarios
 import ./scenes {
   Incident, Region, Watch, arrive, arrive_at_fire, change_priority, divert, enroll, is_refused,
-  with_crag_1_at_a_fire,
+  object, with_crag_1_at_a_fire,
 }
 
 with scenarios
@@ -93,5 +93,99 @@ test "a released engine may go to any fire, and the place that it had stays fill
     expect region.need(a.id).text_at("status") == "filled"
     expect region.officer.get("/claims/{made.text_at("id")}").body
       == made.body.replace(`["crag-1"]`, "[]")
+  })
+}
+
+fn whole_board(region: Region, fire: Incident) -> List<Text> {
+  ["/engines", "/requests", "/requests/{fire.id}/claims"].map(path => region.officer.get(path).body)
+}
+
+test "a diversion that's refused changes nothing" {
+  (difference, status, code) = each(
+    ("limit of 59", 409, "too_far"),
+    ("b is wildland", 409, "not_more_urgent"),
+    ("a is life", 409, "not_more_urgent"),
+    ("road closed", 409, "no_route"),
+    ("b is filled", 409, "not_open"),
+    ("has from", 400, "from_not_allowed"),
+    ("by commander", 403, "forbidden"),
+    ("by chief", 403, "forbidden"),
+    ("crag-2", 409, "not_away"),
+  )
+
+  with_crag_1_at_a_fire((region, watch, a) => {
+    watch.wait_until(14, 0)
+    b = post_life_fire(region, if difference == "limit of 59" { 59 } else { 60 })
+    var sender = copy region.officer, name = "crag-1", from: Str? = none
+    match difference {
+      "b is wildland" => _ = change_priority(b.commander, b.id, "wildland")
+      "a is life" => _ = change_priority(a.commander, a.id, "life")
+      "road closed" => _ = region.officer.delete("/roads/crag/bay")
+      "b is filled" => _ = region.send("bay", b.id, ["bay-1"])
+      "has from" => from = "pine"
+      "by commander" => sender = b.commander
+      "by chief" => sender = region.chief("crag")
+      "crag-2" => name = "crag-2"
+      else => {}
+    }
+
+    before = whole_board(region, b)
+    expect is_refused(divert(sender, name, b.id, from), status, code)
+    expect whole_board(region, b) == before
+    expect engine(region, "crag-1").text_at("request") == a.id
+  })
+}
+
+test "an order needs a known engine, request and station, and a reason" {
+  with_crag_1_at_a_fire((region, _, a) => {
+    (officer, b) = (region.officer, post_life_fire(region))
+    _ = a.commander.post("/engines/crag-1/release", "")
+    expect divert(officer, "elm-1", b.id, "pine").status() == 404
+    for name in ["crag-1", "crag-2"] {
+      for id in ["nothing", "", "x".repeat(60_000)] {
+        expect is_refused(divert(officer, name, id, "pine"), 400, "unknown_request")
+      }
+
+      expect is_refused(divert(officer, name, b.id, "elm"), 400, "unknown_station")
+    }
+
+    blank = object("'request':'{b.id}','from':'pine','reason':' '")
+    expect officer.post("/engines/crag-1/divert", blank).status() == 400
+    expect is_refused(divert(officer, "crag-1", a.id), 400, "from_required")
+  })
+}
+
+test "a crew isn't sent to a fire that it would reach after 16 hours away" {
+  is_in_time = each(true, false)
+  with_crag_1_at_a_fire((region, watch, _) => {
+    watch.wait_until(26, 0)
+    b = post_life_fire(region)
+    if is_in_time {
+      watch.wait_until(26, 59)
+      expect divert(region.officer, "crag-1", b.id).status() == 201
+      watch.wait_until(28, 0)
+      expect region.officer.get("/board/release-order").text_at("items.0.reason") == "shift_over"
+    } else {
+      watch.wait_until(27, 0)
+      expect is_refused(divert(region.officer, "crag-1", b.id), 409, "shift_over")
+    }
+  })
+}
+
+test "a crew that was sent home while it was resting isn't diverted until it has rested" {
+  with_crag_1_at_a_fire((region, watch, _) => {
+    region.set_minimum("valley", 2)
+    job = region.officer.get("/board/unfilled").text_at("items.0.id")
+    _ = region.send("bay", job, ["bay-1"])
+    _ = arrive(region.chief("bay"), "bay-1", "pine")
+    _ = region.chief("bay").put("/engines/bay-1/rest", `{"minutes":60}`)
+    region.set_minimum("valley", 1)
+    expect region.officer.post("/engines/bay-1/release", "").status() == 200
+
+    b = post_life_fire(region)
+    expect is_refused(divert(region.officer, "bay-1", b.id, "surf"), 409, "resting")
+    watch.wait_until(13, 21)
+    expect is_refused(divert(region.officer, "bay-1", b.id, "surf"), 409, "too_far")
+    expect divert(region.officer, "bay-1", b.id, "pine").status() == 201
   })
 }

@@ -185,9 +185,9 @@ pub fn divert(client: TestClient, engine: Str, id: Str, from: Str? = none) -> Re
 // Tells the time from noon, when the day's first engine sets out.
 pub data Watch { noon: Moment }
 
-// The hours go on past 24.
+// The hours go on past 24. The reply that gave `noon` dropped its fraction of a millisecond.
 pub fn Watch.wait_until(self, hour: Int, minute: Int) {
-  wait(@noon + 1h * (hour - 12) + 1m * minute - Clock.now(), jumps: 2)
+  wait(@noon + 1ms + 1h * (hour - 12) + 1m * minute - Clock.now(), jumps: 2)
 }
 
 pub fn Watch.time_at(self, reply: Reply, path: Str) -> Text {
