@@ -11,6 +11,7 @@ import ./roads { RoadMinutes }
 import ./rules/claim_rules
 import ./rules/cover_rules
 import ./rules/crew_rules
+import ./rules/diversion_rules
 import ./rules/override_rules
 import ./rules/reach_rules
 import ./rules/request_rules
@@ -192,6 +193,24 @@ pub State is saved_state.Stored {
       crew_rules.travel_time_is_true(before, after),
     )
     proved require travel_time_is_true
+
+    diversions_are_signed = tx.keeps_rule(
+      "a diversion is signed by a duty officer, and says where its engine came from",
+      diversion_rules.diversions_are_signed(before, after, tx),
+    )
+    proved require diversions_are_signed
+
+    diverted_to_worse = tx.keeps_rule(
+      "an engine is diverted only to a more urgent fire",
+      diversion_rules.diverted_to_worse(before, after),
+    )
+    proved require diverted_to_worse
+
+    diverted_within_shift = tx.keeps_rule(
+      "a diverted crew arrives before its shift is over",
+      diversion_rules.diverted_within_shift(before, after, tx.now),
+    )
+    proved require diverted_within_shift
 
     tx.guard_rule(
       "an area has a cover job for each engine that it lacks",

@@ -1,9 +1,10 @@
 // These tests break each rule in `State.rules` on purpose. The routes never do, so nothing else
 // would notice if a rule were weakened or removed.
 import ./arrivals { Arrival }
+import ./claims { Diversion }
 import ./cover_jobs
 import ./engines { Destination, Dispatch, Post, Status }
-import ./needs { Fire }
+import ./needs { Fire, Priority }
 import ./reach { Ring }
 
 // The valley needs one engine, and has pine-1 and pine-2. pine-3 is on its way home, pine-4 is on
@@ -514,4 +515,123 @@ test "an area can't be left short without a cover job" {
       state.engines.put(name, Engine { home: "pine", status: :out_of_service })
     }
   }).contains("cover job")
+}
+
+fn fire_near_pine(priority: Priority) -> Need {
+  purpose = Fire { incident: "Fir", commander: "cora", priority }
+  Need { ..elk_fire(), purpose: :fire(purpose), station: "pine" }
+}
+
+// pine-1 has been at the Elk fire for two hours, and the Fir fire threatens lives.
+fn two_fires(time_away: Duration = 2h) -> State {
+  var state = valley()
+  dispatch_by_claim(edit state, "pine-1", 30)
+  _ = state.engines.update("pine-1", engine => {
+    engine.status = :at_fire(engine.dispatch() else panic("it was just sent"))
+    engine.left_for_fire = Moment.epoch() - time_away
+  })
+
+  state.needs.put("fir", fire_near_pine(:life))
+  state
+}
+
+fn olgas_order() -> Claim {
+  Claim {
+    ..accepted_claim("pine-1"),
+    need: "fir",
+    station: "oak",
+    made_by: "olga",
+    diversion: Diversion { reason: "a school", old_need: "elk" },
+  }
+}
+
+// Takes pine-1 from the Elk fire to the Fir fire, with this as the record.
+fn divert_by(edit state: State, order: Claim, travel_minutes: Int = 30) {
+  _ = state.claims.update("c", offer => offer.engines.clear())
+  _ = state.needs.update("elk", need => { need.filled -= 1 })
+  state.claims.put("d", order)
+  _ = state.needs.update("fir", need => { need.filled += order.engines.size })
+  send_away(edit state, ["pine-1"], :dispatched(Dispatch {
+    claim_id: "d",
+    need: "fir",
+    destination: :fire,
+    left_at: Moment.epoch(),
+    travel_minutes,
+  }))
+}
+
+test "a diversion can't be forged, or misstate where its engine came from" {
+  right = olgas_order()
+  expect broken_from(two_fires(), "olga", state => divert_by(edit state, right)) == ""
+  for (user_id, wrong, minutes) in [
+    ("pat", right, 30),
+    ("pat", Claim { ..right, made_by: "pat" }, 30),
+    ("olga", Claim { ..right, made_by: "pat" }, 30),
+    ("olga", Claim { ..right, made_at: Moment.epoch() - 1ms }, 30),
+    ("olga", Claim { ..right, station: "pine" }, 0),
+    ("olga", Claim { ..right, diversion: Diversion { reason: "a school", old_need: none } }, 30),
+  ] {
+    expect broken_from(two_fires(), user_id, state => divert_by(edit state, wrong, minutes))
+      .contains("a diversion is signed")
+  }
+}
+
+test "a diversion can't be altered, or left waiting" {
+  var before = two_fires()
+  waiting = Claim { ..olgas_order(), outcome: :waiting }
+  expect broken_from(before, "olga", state => state.claims.put("d", waiting))
+    .contains("a diversion is signed")
+
+  divert_by(edit before, olgas_order())
+  altered = Claim { ..olgas_order(), diversion: Diversion { reason: "a barn", old_need: "elk" } }
+  expect broken_from(before, "olga", state => state.claims.put("d", altered))
+    .contains("decided once")
+}
+
+test "an engine at a station or out of service can't be diverted" {
+  var before = two_fires()
+  before.engines.put("pine-1", each(standing("valley", "pat"), Engine {
+    home: "pine",
+    status: :out_of_service,
+  }))
+
+  _ = before.claims.update("c", offer => offer.engines.clear())
+  order = Claim { ..olgas_order(), diversion: Diversion { reason: "a school", old_need: none } }
+  expect broken_from(before, "olga", state => {
+    divert_by(edit state, order)
+    _ = state.needs.update("elk", need => { need.filled = 1 })
+  }).contains("a diversion is signed")
+}
+
+test "an engine can't change jobs without a diversion, or keep its old place" {
+  expect broken_from(two_fires(), "olga", state => {
+    divert_by(edit state, Claim { ..olgas_order(), diversion: none })
+  }).contains("two places")
+
+  expect broken_from(two_fires(), "olga", state => {
+    divert_by(edit state, olgas_order())
+    state.claims.put("c", accepted_claim("pine-1"))
+    _ = state.needs.update("elk", need => { need.filled += 1 })
+  }).contains("two places")
+}
+
+test "an engine can't be diverted to a fire that's no more urgent than its own" {
+  (was, next) = (each(Priority.all), each(Priority.all))
+  var before = two_fires()
+  _ = before.needs.update("elk", need => { need.purpose = fire_near_pine(was).purpose })
+  before.needs.put("fir", fire_near_pine(next))
+  broken = broken_from(before, "olga", state => divert_by(edit state, olgas_order()))
+  expect if next.rank < was.rank { broken == "" } else { broken.contains("more urgent") }
+}
+
+test "a diversion can't reset a crew's time away, or take it to 16 hours" {
+  expect broken_from(two_fires(), "olga", state => {
+    divert_by(edit state, olgas_order())
+    _ = state.engines.update("pine-1", engine => { engine.left_for_fire = Moment.epoch() })
+  }).contains("given its rest")
+
+  expect broken_from(two_fires(930m - 1ms), "olga", state => divert_by(edit state, olgas_order()))
+    == ""
+  expect broken_from(two_fires(930m), "olga", state => divert_by(edit state, olgas_order()))
+    .contains("shift is over")
 }
