@@ -6,7 +6,7 @@ import ./access
 import ./claims { Claim, Diversion }
 import ./eligibility { Obstacle }
 import ./engines { Engine }
-import ./needs { Need, Remark }
+import ./needs { Need, Priority, Remark }
 import ./places { Name }
 import ./reach { Distance, Distances }
 import ./reports
@@ -57,6 +57,34 @@ fn starting_station(state: State, engine: Engine, from: Name?) -> Name {
     :at_station(_) | :out_of_service =>
       fail error.conflict("The engine is at a station, or out of service.", code: "not_away")
   }
+}
+
+// `priority` is that of the engine's present fire. Only one that's at a fire has `travel_minutes`.
+pub data Candidate { name: Text, engine: Engine, priority: Priority?, travel_minutes: Int? }
+
+// The engines that could be diverted to a fire now. Those at fires come first, the quickest first,
+// and then those on the road. Ties go by name.
+pub fn candidates(state: State, fire: Need, now: Moment) -> List<Candidate> {
+  require_open_fire(fire)
+  distances = Distances(state, fire.station)
+  var found = List<Candidate>()
+  for (name, engine) in state.engines.all().to_list() {
+    distance = match engine.status {
+      :at_fire(dispatch) => distances.to(needs.stored(state, dispatch.need).station)
+      :dispatched(_) | :returning => distances.to(fire.station)  // as if it were there already
+      :at_station(_) | :out_of_service => continue
+    }
+
+    if obstacle(state, engine, fire, distance, now) is not none { continue }
+    found.push(Candidate {
+      name,
+      engine,
+      priority: present_job(state, engine)?.priority(),
+      travel_minutes: if engine.status is :at_fire(_) { distance.minutes } else { none },
+    })
+  }
+
+  found.sorted_by(candidate => candidate.travel_minutes else Int.max_value())
 }
 
 fn require_open_fire(need: Need) {

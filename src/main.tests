@@ -206,7 +206,9 @@ fn set_up_district(name: Str) -> Customer {
     staff_only: ["/people/*"],
     refused: [
       (commander, "/board/*"),
+      (commander, "/requests/:id/divertible"),
       (chief, "/board/*"),
+      (chief, "/requests/:id/divertible"),
       (
         commander,
         "POST PUT DELETE /* except /requests /requests/:id/close /requests/:id/priority /engines/:name/release /login /logout /me/*",

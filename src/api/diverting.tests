@@ -1,3 +1,4 @@
+import tasks
 import server/scenarios
 import ./scenes {
   Incident, Region, Watch, arrive, arrive_at_fire, change_priority, divert, enroll, is_refused,
@@ -15,6 +16,20 @@ fn engine(region: Region, name: Str) -> scenarios.Reply { region.officer.get("/e
 // When the release order says that the engine at this fire set out.
 fn since(region: Region, watch: Watch, fire: Incident) -> Text {
   watch.time_at(region.officer.get("/board/release-order?request={fire.id}"), "items.0.since")
+}
+
+// Each engine's name, followed by its priority and its minutes if it has them.
+fn divertible(region: Region, fire: Incident) -> Text {
+  items = json.parse(region.officer.get("/requests/{fire.id}/divertible").body).at("items").items()
+  var lines = List<Text>()
+  for item in items {
+    var line = Text(item.at("engine").at("name").text())
+    if item.at("priority").opt_text() is some(priority) { line += " {priority}" }
+    if item.at("travel_minutes").opt_int() is some(minutes) { line += " {minutes}" }
+    lines.push(line)
+  }
+
+  lines.join(", ")
 }
 
 test "an engine at a fire goes straight to a worse one, and its old place reopens" {
@@ -75,6 +90,7 @@ test "an engine is diverted from a cover job, and the area gets another" {
     expect officer.get("/overrides").int_at("items.size") == 0
     expect since(region, watch, c) == "13:30"
     expect is_refused(divert(officer, "crag-1", job), 409, "cover_job")
+    expect is_refused(officer.get("/requests/{job}/divertible"), 409, "cover_job")
   })
 }
 
@@ -162,12 +178,20 @@ test "a crew isn't sent to a fire that it would reach after 16 hours away" {
     b = post_life_fire(region)
     if is_in_time {
       watch.wait_until(26, 59)
+      expect divertible(region, b) == "crag-1 wildland 60"
       expect divert(region.officer, "crag-1", b.id).status() == 201
       watch.wait_until(28, 0)
       expect region.officer.get("/board/release-order").text_at("items.0.reason") == "shift_over"
     } else {
       watch.wait_until(27, 0)
       expect is_refused(divert(region.officer, "crag-1", b.id), 409, "shift_over")
+      expect divertible(region, b) == ""
+
+      // On the road, it's listed until the 16 hours are up.
+      _ = region.officer.post("/engines/crag-1/release", "")
+      expect divertible(region, b) == "crag-1"
+      watch.wait_until(28, 0)
+      expect divertible(region, b) == ""
     }
   })
 }
@@ -184,8 +208,54 @@ test "a crew that was sent home while it was resting isn't diverted until it has
 
     b = post_life_fire(region)
     expect is_refused(divert(region.officer, "bay-1", b.id, "surf"), 409, "resting")
+    expect divertible(region, b) == "crag-1 wildland 60"
     watch.wait_until(13, 21)
     expect is_refused(divert(region.officer, "bay-1", b.id, "surf"), 409, "too_far")
     expect divert(region.officer, "bay-1", b.id, "pine").status() == 201
+  })
+}
+
+// At 13:00, bay-1 is at a property fire, and surf-1 is on its way to a wildland one.
+fn with_three_fires(scene: fn(Region)) {
+  with_crag_1_at_a_fire((region, watch, _) => {
+    watch.wait_until(13, 0)
+    e = region.post_fire("e", "bay", 1, ",'priority':'property'")
+    _ = region.send("bay", e.id, ["bay-1"])
+    _ = arrive_at_fire(region.chief("bay"), "bay-1", e.id)
+    _ = region.send("surf", region.post_fire("f", "surf", 1, ",'priority':'wildland'").id, [
+      "surf-1",
+    ])
+    scene(region)
+  })
+}
+
+test "the divertible engines are those at fires, quickest first, and then those on the road" {
+  (terms, listed) = each(
+    (",'priority':'life'", "crag-1 wildland 20, bay-1 property 40, surf-1 wildland"),
+    (",'priority':'property'", "crag-1 wildland 20, surf-1 wildland"),
+    (",'priority':'life','max_travel_minutes':30", "crag-1 wildland 20, surf-1 wildland"),
+  )
+
+  with_three_fires(region => {
+    g = region.post_fire("g", "crag", 1, terms)
+    expect divertible(region, g) == listed
+    expect g.commander.get("/requests/{g.id}/divertible").status() == 403
+    expect region.officer.get("/requests/nothing/divertible").status() == 404
+  })
+}
+
+test "of two engines that are diverted to one place at the same time, one stays at its fire" {
+  with_three_fires(region => {
+    g = region.post_fire("g", "crag", 1, ",'priority':'life'")
+    officers = [region.officer, enroll(region.officer, "olga", "'duty_officer'")]
+    names = ["crag-1", "bay-1"]
+    replies = simulate(only: [], () => tasks.map_index(2, i => divert(officers[i], names[i], g.id)))
+    (sent, kept) = if replies[0].status() == 201 { (0, 1) } else { (1, 0) }
+    expect replies[sent].status() == 201 and is_refused(replies[kept], 409, "not_open")
+    expect engine(region, names[sent]).text_at("request") == g.id
+    stayed = engine(region, names[kept])
+    expect stayed.text_at("status") == "at_fire"
+    expect region.need(stayed.text_at("request")).text_at("status") == "filled"
+    expect is_refused(region.officer.get("/requests/{g.id}/divertible"), 409, "not_open")
   })
 }
