@@ -5,9 +5,10 @@ import random
 import server/saved_state { Tx }
 import ./claims { EngineNames }
 import ./cover
+import ./diversions
 import ./engines
-import ./model { Board, Step, area_count, area_of, home_of, numbers }
-import ./needs { Order, TravelLimit }
+import ./model { Board, Step, area_count, area_of, home_of, numbers, priorities }
+import ./needs { Order, Priority, TravelLimit }
 import ./overrides { Consent }
 import ./people { Person }
 import ./places { Area, Name, Station }
@@ -33,6 +34,10 @@ fn number_in(name: Str) -> Int {
 fn request_id(state: State, r: Int) -> Text { state.needs.all().keys()[r] }
 fn claim_id(state: State, c: Int) -> Text { state.claims.all().keys()[c] }
 
+fn priority_at(p: Int) -> Priority {
+  Priority.from_name(priorities[p]) else panic("the model has the board's priorities")
+}
+
 fn author(step: Step) -> Text {
   match step {
     :decline(_, s) | :make_claim(_, s, _) => "s{s}"
@@ -54,10 +59,23 @@ fn perform(edit state: State, edit tx: Tx, step: Step) {
     :set_road(one, other, some(minutes)) =>
       roads.put_road(edit state, edit tx, "s{one}", "s{other}", minutes)
     :set_road(one, other, none) => roads.close_road(edit state, edit tx, "s{one}", "s{other}")
-    :ask(s, engines, limit) => {
+    :ask(s, engines, limit, p) => {
       max_travel_minutes = limit.map(minutes => TravelLimit(minutes))
-      order = Order { incident: "Elk", near: "s{s}", engines, max_travel_minutes }
+      order = Order {
+        incident: "Elk",
+        near: "s{s}",
+        engines,
+        max_travel_minutes,
+        priority: priority_at(p),
+      }
+
       _ = needs.post_fire(edit state, edit tx, order)
+    }
+    :set_priority(r, p) => needs.set_priority(edit state, request_id(state, r), priority_at(p))
+    :divert(e, r, start) => {
+      from = start.map(s => Name("s{s}"))
+      order = diversions.Order { request: request_id(state, r), reason: "test", from }
+      _ = diversions.divert(edit state, edit tx, engine_name(e), order)
     }
     :close(r) => needs.close_fire(edit state, request_id(state, r))
     :decline(r, s) => widening.decline(edit state, tx.now, request_id(state, r), "s{s}")
@@ -147,7 +165,15 @@ fn could_be_covered(state: State, station: Str, least_spare: Int) -> Bool {
 // Returns false if both refused the step.
 fn Day.play(edit self, step: Step) -> Bool {
   @pass_time(1ms)  // Two fake transactions at the same moment would make the same ids.
-  is_done = @change(author(step), (state, tx) => perform(edit state, edit tx, step))
+  var refusal: Text? = none
+  is_done = @change(author(step), (state, tx) => {
+    perform(edit state, edit tx, step) catch e {
+      refusal = Text(e.code)
+      fail e
+    }
+  })
+
+  if step is :divert(e, r, from) { expect refusal == @model.why_not_divert(e, r, from) }
   expect (step, is_done) == (step, @model.apply(step))
   is_done
 }
@@ -201,7 +227,7 @@ fn random_step(model: Board, edit rng: random.Rng) -> Step? {
   request = pick(edit rng, model.requests.size, r => model.room(r) > 0)
   offer = pick(edit rng, model.claims.size, c => model.claims[c].outcome is :waiting)
   driver = pick(edit rng, home_of.size, n => model.engines[n].place is :driving(_))
-  match rng.below(40) {
+  match rng.below(46) {
     0 | 1 => :set_area(area_of[s], model.districts[area_of[s]], rng.below(7))
     2 => :set_area(area_of[s], rng.below(4), model.minimums[area_of[s]])
     3 | 4 => :set_road(s, rng.below(area_of.size), 10 * (1 + rng.below(4)))
@@ -209,8 +235,8 @@ fn random_step(model: Board, edit rng: random.Rng) -> Step? {
       road = try rng.choice(model.roads)
       :set_road(road.other, road.one, none)
     }
-    6 | 7 => :ask(s, 1 + rng.below(4), 10 * (1 + rng.below(7)))
-    8 => :ask(s, 1 + rng.below(4), none)
+    6 | 7 => :ask(s, 1 + rng.below(4), 10 * (1 + rng.below(7)), rng.below(3))
+    8 => :ask(s, 1 + rng.below(4), none, rng.below(3))
     9 => :close(try request)
     10 | 11 => :decline(try request, s)
     12 => if rng.below(2) == 0 { :refuse(try offer) } else { :withdraw(try offer) }
@@ -230,8 +256,22 @@ fn random_step(model: Board, edit rng: random.Rng) -> Step? {
     27 => :set_rest(e, 30 * rng.below(3))
     28 | 29 => :release(e, none)
     30 => :release(e, rng.below(4))
+    31 => :set_priority(try rng.choice(numbers(model.requests.size)), rng.below(3))
+    32..=36 => random_diversion(model, edit rng)
     else => :make_claim(try request, s, if rng.below(3) == 0 { [e, e ^ 1] } else { [e] })
   }
+}
+
+fn random_diversion(model: Board, edit rng: random.Rng) -> Step? {
+  e = try pick(edit rng, home_of.size, n => model.engines[n].place is not (:standing(_) | :broken))
+  r = try pick(
+    edit rng,
+    model.requests.size,
+    n => model.room(n) > 0 and not model.requests[n].is_cover,
+  )
+  is_at_fire = model.engines[e].place is :at_fire(_)
+  is_mistaken = rng.below(12) == 0
+  :divert(e, r, if is_at_fire == is_mistaken { some(rng.below(area_of.size)) } else { none })
 }
 
 // Often this stops just short of a deadline, so that the next step is taken right at it.
@@ -250,8 +290,10 @@ fn Day.compare(self) {
   @compare_engines()
   @compare_requests()
   @compare_records()
+  @compare_lists()
   suggested = release_order.suggest(@state, @model.now)
   expect suggested.map(it => (number_in(it.name), Text(it.reason.name))) == @model.release_order()
+  expect suggested.all(it => it.since == @model.engines[number_in(it.name)].away_since)
   for area in 0..area_count {
     expect cover.in_area(@state, "a{area}") == @model.cover(area)
   }
@@ -279,6 +321,7 @@ fn Day.compare_requests(self) {
   for r, need in @state.needs.all().values() {
     expected = @model.requests[r]
     expect (need.purpose is :cover) == expected.is_cover
+    expect need.priority().map(it => Text(it.name)) == priorities.get(expected.priority)
     expect number_in(need.station) == expected.station
     expect need.filled == @model.filled(r) and need.filled <= expected.wanted
     expect need.unfilled() == @model.room(r)
@@ -286,7 +329,22 @@ fn Day.compare_requests(self) {
   }
 }
 
+fn Day.compare_lists(self) {
+  ids = @state.needs.all().keys()
+  unfilled = @model.unfilled_list()
+  expect @state.needs.all_by(it => it.urgency).keys() == unfilled.map(r => ids[r])
+  [r, ..] = unfilled else return
+  if @model.requests[r].is_cover { return }
+  listed = diversions.candidates(@state, needs.stored(@state, ids[r]), @model.now)
+  expect listed.map(it => (number_in(it.name), it.travel_minutes)) == @model.divertible(r)
+}
+
 fn Day.compare_records(self) {
+  ids = @state.needs.all().keys()
+  expect @state.claims.all()
+      .values()
+      .map(offer => (number_in(offer.station), offer.diversion?.old_need))
+    == @model.claims.map(offer => (offer.station, offer.diverted_from.map(r => ids[r])))
   expect @state.claims.all().values().map(offer => (offer.outcome.name, offer.engines))
     == @model.claims.map(offer => (offer.outcome.name, offer.engines.map(engine_name)))
   records = @state.overrides.all_by(it => it.at).to_list().map((((area, _), record)) => {

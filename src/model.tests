@@ -6,6 +6,8 @@ pub const area_of = [0, 0, 0, 1, 1, 2, 2, 3]                          // by stat
 pub const home_of = [0, 0, 1, 1, 1, 2, 3, 3, 4, 4, 5, 6, 6, 6, 7, 7]  // by engine
 pub const area_count = 4
 
+pub const priorities: List<Text> = ["life", "property", "wildland"]
+
 pub fn numbers(count: Int) -> List<Int> { List.filled_by(count, n => n) }
 
 // `standing` has a station, and `driving` and `at_fire` have a claim.
@@ -13,7 +15,8 @@ pub type Place = standing(Int) | driving(Int) | at_fire(Int) | homeward | broken
 
 pub data Engine {
   place: Place = :homeward,
-  away_since: Moment = Moment.epoch(),  // when it last set out, or arrived at a station
+  // when it set out for its first fire, or arrived at a station
+  away_since: Moment = Moment.epoch(),
   travel_minutes: Int? = none,
   left_for_fire: Moment? = none,
   rested_at: Moment = Moment.epoch(),
@@ -21,6 +24,7 @@ pub data Engine {
 
 pub data Request {
   is_cover: Bool,
+  priority: Int = 3,  // a place in `priorities`, or after them all for a cover job
   station: Int,
   wanted: Int,
   travel_limit: Int?,
@@ -33,13 +37,22 @@ pub data Request {
 pub data Road { one: Int, other: Int, minutes: Int }
 
 pub type Outcome = waiting | accepted | refused | withdrawn | lapsed
-pub data Claim { request: Int, station: Int, engines: List<Int>, outcome: Outcome }
+
+pub data Claim {
+  request: Int,
+  station: Int,
+  engines: List<Int>,
+  outcome: Outcome,
+  diverted_from: Int? = none,
+}
+
 pub data Override { area: Int, engines: List<Int>, cover_left: Int, minimum: Int }
 
 pub type Step =
   | set_area(area: Int, district: Int, minimum: Int)
   | set_road(one: Int, other: Int, minutes: Int?)
-  | ask(station: Int, wanted: Int, travel_limit: Int?)
+  | ask(station: Int, wanted: Int, travel_limit: Int?, priority: Int)
+  | set_priority(request: Int, priority: Int)
   | close(request: Int)
   | decline(request: Int, station: Int)
   | make_claim(request: Int, station: Int, engines: List<Int>)
@@ -52,6 +65,7 @@ pub type Step =
   | break_down(engine: Int)
   | set_rest(engine: Int, minutes: Int)
   | release(engine: Int, least_cover: Int?)
+  | divert(engine: Int, request: Int, from: Int?)
 
 pub data Board {
   now: Moment = Moment.epoch(),
@@ -85,16 +99,17 @@ pub fn Board.apply(edit self, step: Step) -> Bool {
 
 fn Board.allows(self, step: Step) -> Bool {
   match step {
-    :set_area(_, _, _) | :ask(_, _, _) | :break_down(_) => true
+    :set_area(_, _, _) | :ask(_, _, _, _) | :break_down(_) => true
     :set_road(one, other, minutes) =>
       one != other and (minutes is not none or @roads.any(road => road.joins(one, other)))
-    :close(r) => not @requests[r].is_cover
+    :close(r) | :set_priority(r, _) => not @requests[r].is_cover
+    :divert(e, r, from) => @why_not_divert(e, r, from) is none
     :decline(r, s) => @room(r) > 0 and @has_reached(r, s)
     :make_claim(r, s, engines) => @may_send(r, s, engines)
       and (@spare(area_of[s]) >= engines.size
         or not @claims.any(c => c.request == r and c.station == s and c.outcome is :waiting))
     :override(c, least_cover) => {
-      Claim { request, station, engines, outcome } = @claims[c]
+      Claim { request, station, engines, outcome, .. } = @claims[c]
       outcome is :waiting
         and @may_send(request, station, engines)
         and @cover(area_of[station]) - engines.size >= least_cover
@@ -127,8 +142,16 @@ fn Board.carry_out(edit self, step: Step) {
       @quickest = quickest_routes(@roads)
       if @ring_between(one, other) == 3 { @widen_after_parting(one, other) }
     }
-    :ask(station, wanted, travel_limit) =>
-      @post(Request { is_cover: false, station, wanted, travel_limit, ring_since: @now })
+    :set_priority(r, priority) => @requests[r].priority = priority
+    :divert(e, request, from) => {
+      station = @fire_station(e) else from else panic("it was allowed")
+      diverted_from = @job_of(e)
+      @drop_out(e, :homeward)
+      @claims.push(Claim { request, station, engines: [e], outcome: :waiting, diverted_from })
+      @accept(@claims.size - 1)
+    }
+    :ask(station, wanted, travel_limit, priority) =>
+      @post(Request { is_cover: false, priority, station, wanted, travel_limit, ring_since: @now })
     :close(r) => @requests[r].is_closed = true
     :decline(r, s) => {
       @requests[r].declined_by.push_unique(s)
@@ -244,9 +267,11 @@ fn Board.accept(edit self, c: Int) {
   @claims[c].outcome = :accepted
   for e in engines {
     @engines[e].place = :driving(c)
-    @engines[e].away_since = @now
     @engines[e].travel_minutes = @quickest[station][@requests[request].station]
-    if not @requests[request].is_cover { @engines[e].left_for_fire = @now }
+    if not @requests[request].is_cover and @engines[e].left_for_fire is none {
+      @engines[e].left_for_fire = @now
+      @engines[e].away_since = @now
+    }
   }
 
   @look_for_help(request)
@@ -262,6 +287,56 @@ fn Board.drop_out(edit self, e: Int, place: Place) {
   if @room(r) == 0 { @requests[r].ring_since = @now }
   @claims[c].engines.retain(other => other != e)
   @look_for_help(r)
+}
+
+// Priority and diverting
+
+pub fn Board.unfilled_list(self) -> List<Int> {
+  numbers(@requests.size).filter(r => @room(r) > 0).sorted_by(r => (@requests[r].priority, r))
+}
+
+pub fn Board.job_of(self, e: Int) -> Int? {
+  (:driving(c) | :at_fire(c)) = @engines[e].place else return none
+  @claims[c].request
+}
+
+fn Board.fire_station(self, e: Int) -> Int? {
+  :at_fire(c) = @engines[e].place else return none
+  @requests[@claims[c].request].station
+}
+
+// The refusal, as the board words it.
+pub fn Board.why_not_divert(self, e: Int, r: Int, from: Int?) -> Text? {
+  (engine, request) = (@engines[e], @requests[r])
+  if engine.place is (:standing(_) | :broken) { return "not_away" }
+  if engine.place is :at_fire(_) and from is not none { return "from_not_allowed" }
+  start = (@fire_station(e) else from) else return "from_required"
+  if request.is_cover { return "cover_job" }
+  if @room(r) == 0 { return "not_open" }
+  if @job_of(e) is some(job) and @requests[job].priority <= request.priority {
+    return "not_more_urgent"
+  }
+
+  if engine.rested_at > @now { return "resting" }
+  minutes = @quickest[start][request.station] else return "no_route"
+  if minutes > (request.travel_limit else minutes) { return "too_far" }
+  away_so_far = if engine.left_for_fire is some(then) { @now - then } else { 0s }
+  if away_so_far + 1m * minutes >= 16h { "shift_over" } else { none }
+}
+
+// Each engine comes with its minutes, if it's at a fire.
+pub fn Board.divertible(self, r: Int) -> List<(Int, Int?)> {
+  goal = @requests[r].station
+  var at_fires = List<(Int, Int?)>(), on_the_road = List<(Int, Int?)>()
+  for e in 0..@engines.size {
+    if @fire_station(e) is some(s) {
+      if @why_not_divert(e, r, none) is none { at_fires.push((e, @quickest[s][goal])) }
+    } else if @why_not_divert(e, r, goal) is none {
+      on_the_road.push((e, none))
+    }
+  }
+
+  at_fires.sorted_by(((e, minutes)) => (minutes else panic("it has a route"), e)) + on_the_road
 }
 
 // Widening
