@@ -169,6 +169,41 @@ def work_the_board(admin, chiefs):
     assert len(call(admin, "GET", "/board/release-order")["items"]) == 2500
 
 
+def divert_engines(admin, chiefs):
+    """Station 0's engines are on the road already, and station 1's go to fires or to a cover job."""
+
+    def ask(near, priority):
+        order = {"incident": "Elk Fire", "near": near, "engines": 100, "priority": priority}
+        return call(admin, "POST", "/requests", order, 201)["id"]
+
+    def divert(engine, fire, start=None):
+        order = {"request": fire, "reason": "test", "from": start}
+        return call(admin, "POST", f"/engines/{engine}/divert", order, 201)
+
+    for fire in call(admin, "GET", "/board/unfilled?limit=100")["items"]:
+        call(admin, "POST", f"/requests/{fire['id']}/close")
+    each(2500, lambda e: call(chiefs[1], "PUT", f"/engines/e{2 * e + 1}/rest", {"minutes": 0}))
+    jobs = call(admin, "GET", "/board/unfilled?limit=200")["items"]
+    job = next(job["id"] for job in jobs if job["area"] == "a0")
+    call(chiefs[1], "POST", f"/requests/{job}/claims", {"engines": ["e1"]}, 201)
+    for first in range(0, 2500, 100):
+        fire = ask("s1", "property")
+        engines = [f"e{2 * e + 1}" for e in range(max(first, 1), first + 100)]
+        call(chiefs[1], "POST", f"/requests/{fire}/claims", {"engines": engines}, 201)
+        arrival = {"at": {"fire": fire}}
+        each(len(engines), lambda e: call(chiefs[1], "POST", f"/engines/{engines[e]}/arrival", arrival))
+
+    worst = ask("s500", "wildland")
+    assert len(call(admin, "GET", f"/requests/{worst}/divertible")["items"]) == 1
+    call(admin, "PUT", f"/requests/{worst}/priority", {"priority": "life"})
+    listed = call(admin, "GET", f"/requests/{worst}/divertible")["items"]
+    assert ["travel_minutes" in item for item in listed] == [True] * 2499 + [False] * 2501
+    assert divert("e1", worst, "s2")["diverted_from"] == job
+    for e in range(2, 101):
+        divert(f"e{e}", worst, None if e % 2 else "s999")
+    call(admin, "GET", f"/requests/{worst}/divertible", status=409)
+
+
 server = start()
 try:
     admin = log_in("admin")
@@ -179,6 +214,7 @@ try:
     share_one_engine(admin, chiefs)
     each(ENGINES // 2 - 1, lambda e: arrive(chiefs, 2 * e + 2))
     work_the_board(admin, chiefs)
+    divert_engines(admin, chiefs)
     before = call(admin, "GET", "/board/release-order")
 
     server.kill()
