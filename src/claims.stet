@@ -7,9 +7,10 @@ import server/store
 import ./access
 import ./cover
 import ./cover_jobs
+import ./effects { has_given_up, have_set_out, needs_have_followed, places_add_up }
 import ./eligibility
-import ./engines { Dispatch, Post }
-import ./needs { Remark }
+import ./engines { Dispatch }
+import ./needs { Need, Remark }
 import ./overrides { Consent }
 import ./places { Name }
 import ./reach { Distance, Distances, rings_apart }
@@ -59,10 +60,31 @@ pub fn make(
   station: Name,
   names: EngineNames,
 ) -> Text {
-  // Having a claim here also splits up the proofs of `State.rules`, which are too long without one.
   claim if succeeds {
-    state.claims.row(result) is some(made) and made.need == need_id
+    (old state).claims.row(result) is none
+      and state.claims.row(result) is some(made)
+      and made.need == need_id
+      and made.station == station
+      and made.engines == names
+      and made.diversion is none
+      and (old state).people.row(tx.user_id) is some(chief)
+      and made.made_by == chief.name
+      and (old state).needs.row(need_id) is some(need)
+      and could_be_accepted(old state, made, tx.now)
+      and if made.outcome is :accepted {
+        road_map.minutes_from(old state, station).get(need.station) is some(minutes)
+          and have_set_out(old state, state, result, made, minutes, tx.now)
+      } else {
+        identical(state.engines, (old state).engines)
+      }
   }
+
+  claim if succeeds {
+    every id: Text { id == result or has_only_lapsed(old state, state, id) }
+  }
+
+  claim if succeeds { needs_have_followed(old state, state, tx.now) }
+  claim if succeeds { places_add_up(old state, state) }
 
   offer = Claim {
     need: need_id,
@@ -85,7 +107,11 @@ pub fn make(
 
   id = tx.new_id()
   state.claims.insert(id, offer)
-  if not needs_override { accept(edit state, edit tx, id, offer, distance) }
+  if not needs_override {
+    accept(edit state, tx, id, offer, distance)
+    cover_jobs.review(edit state, edit tx, offer.area)
+  }
+
   id
 }
 
@@ -103,9 +129,29 @@ pub fn override(edit state: State, edit tx: Tx, id: Str, consent: Consent) {
     (old state).claims.row(id) is some(was) and cover.in_area(state, was.area) >= consent.cover_left
   }
 
+  claim if succeeds {
+    (old state).claims.row(id) is some(was)
+      and was.outcome is :waiting
+      and identical(state.claims.row(id), some(Claim { ..was, outcome: :accepted }))
+      and could_be_accepted(old state, was, tx.now)
+      and state.overrides.count_in(:under(was.area))
+        > (old state).overrides.count_in(:under(was.area))
+      and (old state).needs.row(was.need) is some(need)
+      and road_map.minutes_from(old state, was.station).get(need.station) is some(minutes)
+      and have_set_out(old state, state, id, was, minutes, tx.now)
+  }
+
+  claim if succeeds {
+    every other: Text { other == id or has_only_lapsed(old state, state, other) }
+  }
+
+  claim if succeeds { needs_have_followed(old state, state, tx.now) }
+  claim if succeeds { places_add_up(old state, state) }
+
   offer = find_waiting(state, id)
   distance = check(state, offer, tx.now)
-  accept(edit state, edit tx, id, offer, distance)
+  accept(edit state, tx, id, offer, distance)
+  cover_jobs.review(edit state, edit tx, offer.area)
   overrides.record(edit state, edit tx, offer.area, offer.engines, Text(id), consent)
 }
 
@@ -120,6 +166,7 @@ pub fn withdraw(edit state: State, id: Str) {
 // Ends the waiting claims that the need no longer has room for.
 pub fn lapse_excess(edit state: State, need_id: Str) {
   claim every id: Text { has_only_lapsed(old state, state, id) }
+  claim places_add_up(old state, state)
 
   room = needs.stored(state, need_id).unfilled()
   for id in state.claims.all_with_key(it => it.waiting_for, need_id).keys() {
@@ -136,6 +183,20 @@ pub spec fn has_only_lapsed(before: State, after: State, id: Str) -> Bool {
     or (before.claims.row(id) is some(was)
       and was.outcome is :waiting
       and identical(after.claims.row(id), some(Claim { ..was, outcome: :lapsed })))
+}
+
+// The need is open to a chief's claim, whose engines stand rested at its station.
+spec fn could_be_accepted(state: State, offer: Claim, now: Moment) -> Bool {
+  state.needs.row(offer.need) is some(need)
+    and not need.is_closed
+    and rings_apart(state, offer.station, need.station) <= need.ring.rank
+    and every name in offer.engines {
+      state.engines.row(name) is some(engine)
+        and engine.status is :at_station(arrival)
+        and arrival.station == offer.station
+        and arrival.area == offer.area
+        and (engine.rests_until else now) <= now
+    }
 }
 
 fn stored(state: State, id: Str) -> Claim {
@@ -159,6 +220,7 @@ fn check(state: State, offer: Claim, now: Moment) -> Distance {
       and rings_apart(state, offer.station, need.station) <= need.ring.rank
       and result.minutes == road_map.minutes_from(state, offer.station).get(need.station)
       and offer.engines.size <= need.unfilled()
+      and (offer.engines.is_empty() or eligibility.on_the_road(need, result) is none)
       and every name in offer.engines {
         state.engines.row(name) is some(engine)
           and engine.covered_area() is some(area)
@@ -189,24 +251,37 @@ fn check(state: State, offer: Claim, now: Moment) -> Distance {
   distance
 }
 
-pub fn accept(edit state: State, edit tx: Tx, id: Str, offer: Claim, distance: Distance) {
+// Sends the claim's engines. The caller then reviews the cover jobs of any area that has lost them.
+pub fn accept(edit state: State, tx: Tx, id: Str, offer: Claim, distance: Distance) {
   proved require state.needs.row(offer.need) is some(row)
     and row.filled + offer.engines.size <= row.wanted
+    and (offer.engines.is_empty() or eligibility.on_the_road(row, distance) is none)
+  proved require state.claims.row(id)?.outcome is some(:waiting)
   claim identical(state.claims.row(id), some(Claim { ..offer, outcome: :accepted }))
   claim every other: Text { other == id or has_only_lapsed(old state, state, other) }
-  claim every name in offer.engines {
-    state.engines.row(name)?.status is some(:dispatched(sent))
-      and some(sent.travel_minutes) == distance.minutes
-  }
+  claim places_add_up(old state, state)
+  claim distance.minutes is some(minutes)
+    and have_set_out(old state, state, id, offer, minutes, tx.now)
+  claim state.engines.count_by(it => it.covers, offer.area)
+    >= (old state).engines.count_by(it => it.covers, offer.area) - offer.engines.size
+
+  claim state.needs.differs_only_at((old state).needs, offer.need)
+  claim (old state).needs.row(offer.need) is some(was)
+    and state.needs.row(offer.need) is some(need)
+    and identical(need, Need {
+      ..was,
+      filled: was.filled + offer.engines.size,
+      ring: need.ring,
+      ring_since: need.ring_since,
+    })
+    and need.ring.rank >= was.ring.rank
+    and need.ring_since == if need.ring == was.ring { was.ring_since } else { tx.now }
 
   var need = needs.stored(state, offer.need)
   dispatch = Dispatch {
     claim_id: id,
     need: offer.need,
-    destination: match need.purpose {
-      :fire(_) => :fire
-      :cover => :cover(Post { station: need.station, area: need.area })
-    },
+    destination: need.destination(),
     left_at: tx.now,
     travel_minutes: distance.minutes else panic("`check` found a route"),
   }
@@ -217,9 +292,6 @@ pub fn accept(edit state: State, edit tx: Tx, id: Str, offer: Claim, distance: D
   state.claims.put(id, Claim { ..offer, outcome: :accepted })
   lapse_excess(edit state, offer.need)
   widening.if_nobody_can_help(edit state, tx.now, offer.need)
-
-  // A diverted engine takes no cover from the area that it starts in.
-  if offer.diversion is none { cover_jobs.review(edit state, edit tx, offer.area) }
 }
 
 fn send(edit state: State, offer: Claim, dispatch: Dispatch) {
@@ -244,12 +316,22 @@ fn send(edit state: State, offer: Claim, dispatch: Dispatch) {
   }
 }
 
-// Takes an engine that can't do its job out of its claim, so that another may be sent instead.
+// Takes an engine that leaves its job out of its claim, so that another may be sent instead.
 pub fn drop_engine(edit state: State, tx: Tx, name: Str, dispatch: Dispatch) {
+  claim has_given_up(old state, state, dispatch.claim_id, name)
+  claim state.claims.differs_only_at((old state).claims, dispatch.claim_id)
+  claim needs_have_followed(old state, state, tx.now)
+  claim places_add_up(old state, state)
+  claim every id: Text {
+    state.needs.row(id)?.is_closed == (old state).needs.row(id)?.is_closed
+      and (state.needs.row(id)?.filled else 0) <= ((old state).needs.row(id)?.filled else 0)
+  }
+
   var offer = stored(state, dispatch.claim_id)
   if offer.outcome is not :accepted { panic("only an accepted claim sends an engine") }
-  position = offer.engines.find_where(listed => listed == name) else panic("its claim lists it")
-  offer.engines.remove(position)
+  count = offer.engines.size
+  offer.engines.retain(listed => listed != name)
+  if offer.engines.size != count - 1 { panic("its claim lists it once") }
 
   var need = needs.stored(state, offer.need)
   if not need.is_open() { need.ring_since = tx.now }

@@ -3,6 +3,7 @@
 import server/saved_state { Tx }
 import ./claims
 import ./cover
+import ./effects
 import ./engines { Engine }
 import ./needs { Need }
 import ./places { Name }
@@ -14,6 +15,8 @@ import ./widening
 // Such a change can also cut off another area's jobs from the engines that could take them.
 pub fn review(edit state: State, edit tx: Tx, changed: Str?) {
   claim every id: Text { claims.has_only_lapsed(old state, state, id) }
+  claim every id: Text { has_only_settled(old state, state, id, tx.now) }
+  claim effects.places_add_up(old state, state)
 
   has_jobs = not state.needs.all_by(it => it.cover_area).limit(1).keys().is_empty()
   if not has_jobs and not (changed is some(area) and lacking(state, area) > 0) { return }
@@ -22,6 +25,16 @@ pub fn review(edit state: State, edit tx: Tx, changed: Str?) {
   for name in areas_to_settle(state, changed, best_placed) {
     // An area that has no station yet gets its jobs along with the first.
     settle(edit state, edit tx, name, best_placed.get(name) else continue)
+  }
+}
+
+// The need is as it was, unless it has closed, or it's a cover job that has just been posted.
+spec fn has_only_settled(before: State, after: State, id: Text, now: Moment) -> Bool {
+  if before.needs.row(id) is some(was) {
+    after.needs.row(id) is some(need)
+      and identical(need, Need { ..was, is_closed: was.is_closed or need.is_closed })
+  } else if after.needs.row(id) is some(job) {
+    job.purpose is :cover and job.filled == 0 and job.ring_since == now
   }
 }
 
@@ -53,6 +66,8 @@ fn areas_to_settle(state: State, changed: Str?, best_placed: Map<Text, List<Text
 // Posts or closes jobs, until the area has an open one at `stations` for each engine that it lacks.
 fn settle(edit state: State, edit tx: Tx, area: Str, stations: [Text]) {
   claim every id: Text { claims.has_only_lapsed(old state, state, id) }
+  claim every id: Text { has_only_settled(old state, state, id, tx.now) }
+  claim effects.places_add_up(old state, state)
 
   wanted = lacking(state, area)
   while unwanted_job(state, area, stations, wanted) is some(id) { needs.close(edit state, id) }

@@ -4,13 +4,15 @@ import json { Json }
 import server/saved_state { Tx }
 import ./access
 import ./claims { Claim, Diversion }
+import ./cover_jobs
+import ./effects
 import ./eligibility { Obstacle }
 import ./engines { Engine }
 import ./needs { Need, Priority, Remark }
 import ./places { Name }
 import ./reach { Distance, Distances }
-import ./reports
 import ./rest { longest_shift }
+import ./road_map
 import ./state { State }
 
 // `from` is the station that a crew on the road says is nearest.
@@ -19,6 +21,44 @@ pub Order is Json
 
 // Returns the id of the new claim, which is the record of the order.
 pub fn divert(edit state: State, edit tx: Tx, name: Name, order: Order) -> Text {
+  // The claim records the order, and the engine is on its way by it.
+  claim if succeeds {
+    (old state).claims.row(result) is none
+      and state.claims.row(result) is some(made)
+      and (old state).engines.row(name) is some(was)
+      and (old state).needs.row(order.request) is some(fire)
+      and (old state).people.row(tx.user_id) is some(officer)
+      and made.need == order.request
+      and made.engines == [name]
+      and made.outcome is :accepted
+      and made.made_by == officer.name
+      and made.made_at == tx.now
+      and made.diversion == some(Diversion { reason: order.reason, old_need: was.dispatch()?.need })
+      and starts_at(old state, was, order.from, made.station)
+      and road_map.minutes_from(old state, made.station).get(fire.station) is some(minutes)
+      and fire.purpose is :fire(_)
+      and not fire.is_closed
+      and may_go(old state, was, fire, minutes, tx.now)
+      and (every listed in made.engines {
+        state.engines.row(listed)?.dispatch()?.travel_minutes == some(minutes)
+      })
+      and effects.have_set_out(old state, state, result, made, minutes, tx.now)
+  }
+
+  // The engine leaves its old claim, and no other changes, unless it lapses.
+  claim if succeeds {
+    every id: Text {
+      if (old state).engines.row(name)?.dispatch()?.claim_id == some(id) {
+        effects.has_given_up(old state, state, id, name)
+      } else {
+        id == result or claims.has_only_lapsed(old state, state, id)
+      }
+    }
+  }
+
+  claim if succeeds { effects.needs_have_followed(old state, state, tx.now) }
+  claim if succeeds { effects.places_add_up(old state, state) }
+
   engine = error.found(state.engines.get(name))
   need = state.needs.get(order.request)
     else fail error.bad_request("There's no such request.", code: "unknown_request")
@@ -34,18 +74,29 @@ pub fn divert(edit state: State, edit tx: Tx, name: Name, order: Order) -> Text 
     made_by: access.person(state, tx.user_id).name,
     made_at: tx.now,
     engines: [name],
-    outcome: :accepted,
+    outcome: :waiting,
     diversion: Diversion { reason: order.reason, old_need: engine.dispatch()?.need },
   }
 
-  reports.drop_out(edit state, edit tx, name, :returning)
+  if engine.dispatch() is some(dispatch) { claims.drop_engine(edit state, tx, name, dispatch) }
   id = tx.new_id()
   state.claims.insert(id, offer)
-  claims.accept(edit state, edit tx, id, offer, distance)
+  claims.accept(edit state, tx, id, offer, distance)
+  cover_jobs.review_without(edit state, edit tx, engine)
   id
 }
 
+spec fn starts_at(state: State, engine: Engine, from: Name?, station: Name) -> Bool {
+  match engine.status {
+    :at_fire(dispatch) => state.needs.row(dispatch.need)?.station == some(station)
+    :dispatched(_) | :returning => from == some(station)
+    :at_station(_) | :out_of_service => false
+  }
+}
+
 fn starting_station(state: State, engine: Engine, from: Name?) -> Name {
+  claim if succeeds { starts_at(state, engine, from, result) }
+
   if from is some(station) { _ = places.known_station(state, station) }
   match engine.status {
     :at_fire(dispatch) => {
@@ -103,6 +154,9 @@ fn obstacle(
   distance: Distance,
   now: Moment,
 ) -> Obstacle? {
+  claim (result is none)
+    == (distance.minutes is some(minutes) and may_go(state, engine, fire, minutes, now))
+
   if present_job(state, engine) is some(job) and fire.rank() >= job.rank() {
     return :not_more_urgent
   }
@@ -111,6 +165,15 @@ fn obstacle(
   if eligibility.on_the_road(fire, distance) is some(found) { return found }
   drive = 1m * (distance.minutes else panic("`on_the_road` found a route"))
   if now + drive - engine.away_since(now) >= longest_shift { :shift_over } else { none }
+}
+
+spec fn may_go(state: State, engine: Engine, fire: Need, minutes: Int, now: Moment) -> Bool {
+  (if engine.dispatch() is some(dispatch) {
+    state.needs.row(dispatch.need) is some(job) and fire.rank() < job.rank()
+  })
+    and (engine.rests_until else now) <= now
+    and minutes <= (fire.max_travel_minutes else minutes)
+    and now + 1m * minutes - (engine.left_for_fire else now) < 16h
 }
 
 fn present_job(state: State, engine: Engine) -> Need? {

@@ -4,6 +4,7 @@ import json { Json }
 import server/saved_state { Tx }
 import server/store
 import ./claims
+import ./engines { Destination, Post }
 import ./places { Name }
 import ./reach { Distance, Ring }
 import ./state { State }
@@ -58,6 +59,13 @@ pub fn Need.priority(self) -> Priority? {
 
 // A cover job ranks below every fire.
 pub fn Need.rank(self) -> Int { @priority()?.rank else Priority.wildland.rank + 1 }
+
+pub fn Need.destination(self) -> Destination {
+  match @purpose {
+    :fire(_) => :fire
+    :cover => :cover(Post { station: @station, area: @area })
+  }
+}
 
 // How many more engines may be claimed.
 pub fn Need.unfilled(self) -> Int {

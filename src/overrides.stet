@@ -51,6 +51,10 @@ pub fn record(
     }
   }
 
+  claim if succeeds {
+    state.overrides.count_in(:under(area)) > (old state).overrides.count_in(:under(area))
+  }
+
   access.require_officer(state, tx.user_id)
   cover_left = cover.in_area(state, area)
   if cover_left < consent.cover_left {

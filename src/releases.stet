@@ -3,6 +3,7 @@ import error
 import server/saved_state { Tx }
 import ./cover
 import ./cover_jobs
+import ./effects
 import ./engines { Engine }
 import ./overrides { Consent }
 import ./places { Name }
@@ -16,6 +17,9 @@ pub fn release(edit state: State, edit tx: Tx, name: Name, consent: Consent?) {
     (old state).engines.row(name) is some(was)
       and if was.covered_area() is some(area) { cover.in_area(state, area) >= given.cover_left }
   }
+
+  claim if succeeds { effects.needs_have_followed(old state, state, tx.now) }
+  claim if succeeds { effects.places_add_up(old state, state) }
 
   engine = error.found(state.engines.get(name))
   if engine.dispatch() is none and not engine.is_standing_in() {

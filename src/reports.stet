@@ -4,6 +4,7 @@ import server/saved_state { Tx }
 import ./arrivals { Arrival }
 import ./claims
 import ./cover_jobs
+import ./effects
 import ./engines { Engine, Status }
 import ./places
 import ./rest
@@ -74,7 +75,9 @@ pub fn take_out_of_service(edit state: State, edit tx: Tx, name: Str) {
 }
 
 // Takes the engine off whatever it was doing, and asks for another in its place.
-pub fn drop_out(edit state: State, edit tx: Tx, name: Str, status: Status) {
+fn drop_out(edit state: State, edit tx: Tx, name: Str, status: Status) {
+  claim if succeeds { effects.places_add_up(old state, state) }
+
   engine = error.found(state.engines.get(name))
   state.engines.put(name, Engine { ..engine, status })
   if engine.dispatch() is some(dispatch) { claims.drop_engine(edit state, tx, name, dispatch) }

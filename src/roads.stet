@@ -2,6 +2,7 @@
 import error
 import server/saved_state { Tx }
 import ./cover_jobs
+import ./effects
 import ./places { Name }
 import ./state { State }
 import ./widening
@@ -37,6 +38,8 @@ pub fn put_road(
 }
 
 pub fn close_road(edit state: State, edit tx: Tx, one_end: Str, other_end: Str) {
+  claim if succeeds { effects.places_add_up(old state, state) }
+
   key = road_key(one_end, other_end)
   _ = error.found(state.roads.get(key))
   state.roads.remove(key)

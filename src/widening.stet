@@ -53,6 +53,7 @@ const max_fires_per_change = 200
 // The end of every change.
 pub fn after_change(before: State, edit state: State, now: Moment) {
   claim every id: Text { has_only_widened(old state, state, id, now) }
+  claim state.needs.has_same_origin((old state).needs)
 
   if may_have_lost_help(before, state) { review_fires(edit state, now) }
 }
@@ -229,6 +230,7 @@ fn needs_where(state: State, is_chosen: fn(Need) -> Bool) -> List<Text> {
 }
 
 fn open_to_everywhere(edit state: State, ids: [Text]) {
+  claim state.needs.has_same_origin((old state).needs)
   claim every id: Text {
     identical(state.needs.row(id), (old state).needs.row(id))
       or ((old state).needs.row(id) is some(was)

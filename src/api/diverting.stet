@@ -35,6 +35,9 @@ fn list_divertible(caller: SignedIn<Text>, request: Request, id: Str) -> Diverti
 }
 
 fn give_order(caller: SignedIn<Text>, request: Request, name: Name, order: Order) -> Response {
+  // What's recorded is the engine in the path, and the order in the body.
+  claim before diversions.divert(_, _, engine, given) { engine == name and given == order }
+
   database.write(request, caller, (state, tx) => {
     access.require_officer(state, tx.user_id)
     id = diversions.divert(edit state, edit tx, name, order)

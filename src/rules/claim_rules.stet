@@ -1,10 +1,13 @@
 // The rules on claims, and on the engines that they send.
 import server/saved_state { Tx }
 import ../claims { Claim }
+import ../effects
 import ../state { State }
 
 // Need's own `where` keeps `filled` within what was asked for.
 pub fn claims_add_up(before: State, after: State) -> Bool {
+  claim if effects.places_add_up(before, after) { result }
+
   after.claims.totals_match(
     before.claims,
     key: offer => offer.need,

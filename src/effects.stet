@@ -1,0 +1,79 @@
+// What a change does to the tables, in terms for proofs. The functions that send and drop engines
+// claim these, since the proofs of `State.rules` are too long if they have to follow that code.
+import ./claims { Claim }
+import ./needs { Need }
+import ./state { State }
+
+// How many more engines the need's accepted claims list than they did.
+spec fn change_in_places(before: State, after: State, need_id: Text) -> Int? {
+  after.claims.sum_change(before.claims, offer => {
+    if offer.need == need_id and offer.outcome is :accepted { offer.engines.size } else { 0 }
+  })
+}
+
+// Each need's count of filled places has moved by as much.
+pub spec fn places_add_up(before: State, after: State) -> Bool {
+  after.needs.has_same_origin(before.needs) and every id: Text {
+    change_in_places(before, after, id)
+      == some((after.needs.row(id)?.filled else 0) - (before.needs.row(id)?.filled else 0))
+  }
+}
+
+// Each need has at most filled, reopened, widened or closed, and any new one is a cover job.
+pub spec fn needs_have_followed(before: State, after: State, now: Moment) -> Bool {
+  every id: Text { has_moved_on(before.needs.row(id), after.needs.row(id), now) }
+}
+
+spec fn has_moved_on(old_need: Need?, new_need: Need?, now: Moment) -> Bool {
+  need = new_need else return old_need is none
+  was = old_need else return need.purpose is :cover and need.ring_since == now
+  may_restart = need.ring.rank > was.ring.rank or was.is_closed or was.filled == was.wanted
+  identical(need, Need {
+    ..was,
+    ring: need.ring,
+    ring_since: need.ring_since,
+    filled: need.filled,
+    is_closed: was.is_closed or need.is_closed,
+  })
+    and need.ring.rank >= was.ring.rank
+    and (need.ring_since == was.ring_since or (may_restart and need.ring_since == now))
+}
+
+// The claim's engines are on their way by it, and no other engine has changed.
+pub spec fn have_set_out(
+  before: State,
+  after: State,
+  id: Str,
+  offer: Claim,
+  minutes: Int,
+  now: Moment,
+) -> Bool {
+  every name: Text {
+    if offer.engines.any(listed => listed == name) {
+      before.engines.row(name) is some(was)
+        and after.engines.row(name) is some(engine)
+        and engine.status is :dispatched(sent)
+        and identical(engine, was.setting_out(sent))
+        and sent.claim_id == id
+        and sent.need == offer.need
+        and sent.left_at == now
+        and sent.travel_minutes == minutes
+        and before.needs.row(offer.need) is some(need)
+        and sent.destination == need.destination()
+        and minutes <= (need.max_travel_minutes else minutes)
+    } else {
+      identical(after.engines.row(name), before.engines.row(name))
+    }
+  }
+}
+
+// The accepted claim has lost this engine, and is otherwise as it was.
+pub spec fn has_given_up(before: State, after: State, id: Str, name: Str) -> Bool {
+  before.claims.row(id) is some(was)
+    and was.outcome is :accepted
+    and after.claims.row(id) is some(offer)
+    and identical(offer, Claim { ..was, engines: offer.engines })
+    and offer.engines.size == was.engines.size - 1
+    and (every listed in offer.engines { listed != name })
+    and every listed in was.engines { listed == name or offer.engines.has(listed) }
+}
