@@ -1,7 +1,10 @@
 # Notes
 
 ## Open questions
-None.
+- **What should lowering a fire below its `filled` count do?** The ticket allows any total from 1 to 100
+  and releases no engine, which there would break rule 3. So it's refused, with 409 `below_filled`.
+  Released engines still count as filled, so releasing some doesn't let the number go lower. To stop
+  more from coming, lower it to `filled`. Is that the refusal, and the name, that you want?
 
 ## Rules that must always hold
 1. No claim leaves my area below its minimum cover, unless a duty officer's override is on record.
@@ -21,6 +24,9 @@ None.
 11. A diverted engine gives up its old place as it takes the new one, and neither request has more
     than it asked for.
 12. Diverting never resets a crew's time away.
+13. Only a fire's commander or a duty officer changes how many engines it asks for. Its place and travel
+    limit never change, and a cover job is always for one engine.
+14. Changing the number never narrows a request, and never puts off the widening of one that stays open.
 
 ## Other rules
 **Claims**
@@ -33,8 +39,15 @@ None.
 - An engine stops being cover when its claim is accepted. It isn't cover at a fire, even in its own area.
 - An engine that turns back, is diverted or goes out of service leaves its claim, and its place in the
   request reopens. One that's released still counts, even on its way to a fire, so its place doesn't.
-- A request's size, place and travel limit can't be changed. To get more engines, post another.
 - Closing a request is final, and stops new claims. Its engines stay until they're released.
+
+**Changing how many engines a fire asks for**
+- The first of these that applies is given, with 409: `cover_job`, `not_open` for a closed fire, and
+  `below_filled`. Otherwise, sending the number that it already has gets 200 and changes nothing.
+- A fire keeps its id, priority, `posted_at` and declines, and no engine is sent or released.
+- One that stays open keeps its ring and its time to widen, even if nobody in reach can help.
+- Raising a filled fire opens it again, just as when a place reopens, even if lowering had filled it.
+- Lowering a fire lapses the waiting claims that it has no room for. Raising it doesn't bring them back.
 
 **Priority**
 - A fire's priority can be changed even once it's filled or closed, and its engines are judged by the
@@ -118,7 +131,7 @@ None.
 - A removed person's name isn't used again. There's no password reset, so someone who forgets theirs
   gets a new account. The administrator chooses each first password, so people should change it.
 - The board holds 1,000 areas, 1,000 stations, 5,000 roads and 5,000 engines. A minimum is at most 50,
-  a request is for at most 100 engines, and one person may have 100 requests open. The board has no
-  overall limit on open requests.
+  a request is for at most 100 engines, and someone who has 100 requests open can't post another, though
+  their filled ones may still reopen. The board has no overall limit on open requests.
 - A road takes at most a day, a travel limit or a rest that a chief sets is at most a week, and an
   incident's name or a reason has at most 500 bytes.
