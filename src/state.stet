@@ -116,6 +116,16 @@ pub State is saved_state.Stored {
     )
     proved require commanders_set_priorities
 
+    commanders_set_sizes = tx.keeps_rule(
+      "only its commander or a duty officer changes how many engines a fire asks for",
+      role_rules.commanders_set_sizes(before, after, tx),
+    )
+    proved require commanders_set_sizes
+
+    jobs_are_for_one =
+      tx.keeps_rule("a cover job is for one engine", request_rules.jobs_are_for_one(before, after))
+    proved require jobs_are_for_one
+
     sent_by_claim = tx.keeps_rule(
       "an engine sets out only as its claim is accepted",
       claim_rules.sent_by_claim(before, after),

@@ -303,9 +303,8 @@ fn broken_by_editing_elk(edit_need: fn(edit Need)) -> Text {
   broken_rule("olga", state => { _ = state.needs.update("elk", edit_need) })
 }
 
-test "a request can't be enlarged, loosened, moved or removed" {
+test "a request can't be loosened, moved or removed" {
   for broken in [
-    broken_by_editing_elk(need => { need.wanted = 3 }),
     broken_by_editing_elk(need => { need.max_travel_minutes = 31 }),
     broken_by_editing_elk(need => { need.max_travel_minutes = none }),
     broken_by_editing_elk(need => { need.station = "pine" }),
@@ -330,6 +329,45 @@ test "a fire's priority is changed by its commander or a duty officer, and by no
 
   broken = broken_from(before, user_id, state => state.needs.put("elk", urgent))
   expect if user_id is ("cora" | "olga") { broken == "" } else { broken.contains("priority") }
+}
+
+test "a fire's number of engines is changed by its commander or a duty officer, and nobody else" {
+  var before = valley()
+  for name in ["cora", "carl"] { before.people.put(name, Person { name, role: :commander }) }
+  user_id = each("cora", "olga", "carl", "pat", "")
+  resized = Need { ..elk_fire(), wanted: each(1, 3) }
+  broken = broken_from(before, user_id, state => state.needs.put("elk", resized))
+  expect if user_id is ("cora" | "olga") { broken == "" } else { broken.contains("how many") }
+
+  before.people.put("cora", Person { name: "cora", role: :chief("oak") })
+  expect broken_from(before, "cora", state => state.needs.put("elk", resized)).contains("how many")
+}
+
+test "a cover job can't be posted for two engines, or enlarged" {
+  job = Need { ..elk_fire(), purpose: :cover, wanted: 1, ring_since: Moment.epoch() }
+  for_two = Need { ..job, wanted: 2 }
+  expect broken_rule("olga", state => state.needs.put("job", job)) == ""
+  expect broken_rule("olga", state => state.needs.put("job", for_two)).contains("for one engine")
+
+  var before = valley()
+  before.needs.put("job", job)
+  expect broken_from(before, "olga", state => state.needs.put("job", for_two))
+    .contains("terms never change")
+}
+
+test "changing a fire's number can't narrow it, or put its clock back unless it was filled" {
+  filled = each(1, 2)
+  var before = valley()
+  before.needs.put("elk", Need { ..elk_fire(), filled })
+  raised = Need { ..elk_fire(), filled, wanted: 3 }
+  expect broken_from(before, "olga", state => state.needs.put("elk", Need {
+    ..raised,
+    ring: :area,
+  })).contains("never narrows")
+
+  restarted = Need { ..raised, ring_since: Moment.epoch() }
+  broken = broken_from(before, "olga", state => state.needs.put("elk", restarted))
+  expect if filled == 2 { broken == "" } else { broken.contains("put off") }
 }
 
 test "a request can be closed, but not opened again" {

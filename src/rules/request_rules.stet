@@ -2,7 +2,8 @@
 import ../needs { Fire, Need, Purpose }
 import ../state { State }
 
-// Claims are measured against these terms, so raising one would let in what was never asked for.
+// Claims are measured against these terms, so loosening one would let in what was never asked for.
+// role_rules.stet says who may change a fire's priority and its number of engines.
 pub fn terms_are_fixed(before: State, after: State) -> Bool {
   after.needs.all_changes(before.needs, (_, old_need, new_need) => {
     was = old_need else return true
@@ -12,6 +13,7 @@ pub fn terms_are_fixed(before: State, after: State) -> Bool {
     need == Need {
       ..was,
       purpose: with_priority_of(was.purpose, need.purpose),
+      wanted: if was.purpose is :fire(_) { need.wanted } else { was.wanted },
       ring: need.ring,
       ring_since: need.ring_since,
       declined_by: need.declined_by,
@@ -24,6 +26,14 @@ pub fn terms_are_fixed(before: State, after: State) -> Bool {
 fn with_priority_of(purpose: Purpose, other: Purpose) -> Purpose {
   (:fire(fire), :fire(changed)) = (purpose, other) else return purpose
   :fire(Fire { ..fire, priority: changed.priority })
+}
+
+// The rule above then keeps it at one.
+pub fn jobs_are_for_one(before: State, after: State) -> Bool {
+  after.needs.all_changes(before.needs, (_, old_need, new_need) => {
+    (none, some(need)) = (old_need, new_need) else return true
+    need.purpose is :fire(_) or need.wanted == 1
+  })
 }
 
 // A request's clock starts when it's posted, widened or reopened, and never in the future. Nothing

@@ -1,6 +1,7 @@
 // The rules on who may change the things that the other rules go by.
 import server/saved_state { Tx }
 import ../access
+import ../needs { Fire }
 import ../people { administrator_rank }
 import ../state { State }
 
@@ -20,10 +21,21 @@ pub fn officers_keep_the_map(before: State, after: State, tx: Tx) -> Bool {
 pub fn commanders_set_priorities(before: State, after: State, tx: Tx) -> Bool {
   after.needs.all_changes(before.needs, (_, old_need, new_need) => {
     (some(:fire(was)), some(:fire(fire))) = (old_need?.purpose, new_need?.purpose) else return true
-    fire.priority == was.priority
-      or access.is_officer(before, tx.user_id)
-      or (was.commander == tx.user_id and before.people.get(tx.user_id)?.role is some(:commander))
+    fire.priority == was.priority or is_in_charge(before, tx.user_id, was)
   })
+}
+
+pub fn commanders_set_sizes(before: State, after: State, tx: Tx) -> Bool {
+  after.needs.all_changes(before.needs, (_, old_need, new_need) => {
+    (some(was), some(need)) = (old_need, new_need) else return true
+    need.wanted == was.wanted
+      or (was.purpose is :fire(fire) and is_in_charge(before, tx.user_id, fire))
+  })
+}
+
+fn is_in_charge(state: State, user_id: Str, fire: Fire) -> Bool {
+  access.is_officer(state, user_id)
+    or (fire.commander == user_id and state.people.get(user_id)?.role is some(:commander))
 }
 
 // A breakdown is the one way to leave an area short with no override.
