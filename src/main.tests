@@ -211,11 +211,11 @@ fn set_up_district(name: Str) -> Customer {
       (chief, "/requests/:id/divertible"),
       (
         commander,
-        "POST PUT DELETE /* except /requests /requests/:id/close /requests/:id/priority /engines/:name/release /login /logout /me/*",
+        "POST PUT DELETE /* except /requests /requests/:id/close /requests/:id/priority /requests/:id/engines /engines/:name/release /login /logout /me/*",
       ),
       (
         chief,
-        "POST PUT DELETE /areas/* /stations/* /roads/* /engines /requests /requests/:id/close /requests/:id/priority /claims/:id/override /claims/:id/refuse /engines/:name/release/* /engines/:name/divert",
+        "POST PUT DELETE /areas/* /stations/* /roads/* /engines /requests /requests/:id/close /requests/:id/priority /requests/:id/engines /claims/:id/override /claims/:id/refuse /engines/:name/release/* /engines/:name/divert",
       ),
       (
         crew,

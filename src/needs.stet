@@ -192,6 +192,32 @@ pub fn set_priority(edit state: State, id: Str, priority: Priority) {
   state.needs.put(id, Need { ..need, purpose: :fire(Fire { ..fire, priority }) })
 }
 
+// Changes how many engines a fire asks for in all. It sends and releases none.
+pub fn resize(edit state: State, now: Moment, id: Str, wanted: EngineCount) {
+  need = error.found(state.needs.get(id))
+  if need.purpose is :cover {
+    fail error.conflict("A cover job is always for one engine.", code: "cover_job")
+  }
+
+  if need.is_closed {
+    fail error.conflict("The request is closed.", code: "not_open")
+  }
+
+  if wanted < need.filled {
+    fail error.conflict("Accepted claims already add up to {need.filled}.", code: "below_filled")
+  }
+
+  if wanted == need.wanted { return }
+  if need.is_open() {
+    state.needs.put(id, Need { ..need, wanted })
+    claims.lapse_excess(edit state, id)
+  } else {
+    // It was filled, so this is a raise, which opens it again.
+    state.needs.put(id, Need { ..need, wanted, ring_since: now })
+    widening.if_nobody_can_help(edit state, now, id)
+  }
+}
+
 pub fn close_fire(edit state: State, id: Str) {
   if error.found(state.needs.get(id)).purpose is :cover {
     fail error.conflict("A cover job closes when its area has its minimum.", code: "cover_job")

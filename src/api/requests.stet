@@ -4,7 +4,7 @@ import json { Json }
 import server/http { Created, Reply, Request, Response, SignedIn }
 import server/verbs { Verbs }
 import ../access
-import ../needs { Need, Order, Priority, Progress }
+import ../needs { EngineCount, Need, Order, Priority, Progress }
 import ../places { Name }
 import ../reach { Ring }
 import ../state { State, database }
@@ -16,6 +16,7 @@ pub fn add_routes(edit router: http.Router<Text>) {
   router.write("POST /requests", post)
   router.read("GET /requests/:id", show)
   router.write("PUT /requests/:id/priority", set_priority)
+  router.write("PUT /requests/:id/engines", resize)
   router.write("POST /requests/:id/close", close)
   router.write("POST /requests/:id/decline", decline)
 }
@@ -91,6 +92,16 @@ fn set_priority(caller: SignedIn<Text>, request: Request, id: Str, new: NewPrior
   database.write(request, caller, (state, tx) => {
     access.require_commands(state, tx.user_id, error.found(state.needs.get(id)))
     needs.set_priority(edit state, id, new.priority)
+    http.json_of(200, find_view(state, id))
+  })
+}
+
+data NewSize is Json { engines: EngineCount }
+
+fn resize(caller: SignedIn<Text>, request: Request, id: Str, new: NewSize) -> Response {
+  database.write(request, caller, (state, tx) => {
+    access.require_commands(state, tx.user_id, error.found(state.needs.get(id)))
+    needs.resize(edit state, tx.now, id, new.engines)
     http.json_of(200, find_view(state, id))
   })
 }

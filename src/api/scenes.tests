@@ -102,27 +102,19 @@ pub fn set_up_region() -> Region {
 
 pub fn with_region(scene: fn(Region)) { with_server(() => scene(set_up_region())) }
 
-// A board on which a fire at pine has little help to choose from. Each area has one station, and
-// each but the dunes has a minimum of 1.
-//
-//   north: valley (pine-1) -20- ridge (crag-1, crag-2) -40- east: lake (bay-1, bay-2)
-//     -90- coast: dunes (surf-1)
-pub fn with_lean_region(scene: fn(Region)) {
+// A board with one station in each area, and a minimum of 1 in the valley, the ridge and the lake.
+// Each of `places` has a district, an area, a station and its number of engines.
+pub fn with_board(places: [(Text, Text, Text, Int)], roads: [(Text, Int)], scene: fn(Region)) {
   with_server(() => {
     officer = signed_in("admin")
     var chiefs = Map<Text, TestClient>()
-    for (district, area, station, count) in [
-      ("north", "valley", "pine", 1),
-      ("north", "ridge", "crag", 2),
-      ("east", "lake", "bay", 2),
-      ("coast", "dunes", "surf", 1),
-    ] {
+    for (district, area, station, count) in places {
       _ = officer.put("/areas/{area}", object("'district':'{district}','minimum_cover':0"))
       _ = officer.post("/stations", object("'name':'{station}','area':'{area}'"))
       chiefs[station] = staff_station(officer, station, count)
     }
 
-    for (ends, minutes) in [("pine/crag", 20), ("crag/bay", 40), ("bay/surf", 90)] {
+    for (ends, minutes) in roads {
       expect officer.put("/roads/{ends}", object("'minutes':{minutes}")).status() == 200
     }
 
@@ -130,6 +122,23 @@ pub fn with_lean_region(scene: fn(Region)) {
     for area in ["valley", "ridge", "lake"] { region.set_minimum(area, 1) }
     scene(region)
   })
+}
+
+// A board on which a fire at pine has little help to choose from. The dunes have no minimum.
+//
+//   north: valley (pine-1) -20- ridge (crag-1, crag-2) -40- east: lake (bay-1, bay-2)
+//     -90- coast: dunes (surf-1)
+pub fn with_lean_region(scene: fn(Region)) {
+  with_board(
+    [
+      ("north", "valley", "pine", 1),
+      ("north", "ridge", "crag", 2),
+      ("east", "lake", "bay", 2),
+      ("coast", "dunes", "surf", 1),
+    ],
+    [("pine/crag", 20), ("crag/bay", 40), ("bay/surf", 90)],
+    scene,
+  )
 }
 
 // Posts a request, and returns its id.
@@ -175,6 +184,10 @@ pub fn Region.post_fire(self, name: Str, near: Str, engines: Int, more: Str = ""
 
 pub fn change_priority(client: TestClient, id: Str, priority: Str) -> Reply {
   client.put("/requests/{id}/priority", object("'priority':'{priority}'"))
+}
+
+pub fn resize(client: TestClient, id: Str, engines: Int) -> Reply {
+  client.put("/requests/{id}/engines", object("'engines':{engines}"))
 }
 
 pub fn divert(client: TestClient, engine: Str, id: Str, from: Str? = none) -> Reply {
