@@ -72,6 +72,7 @@ fn perform(edit state: State, edit tx: Tx, step: Step) {
       _ = needs.post_fire(edit state, edit tx, order)
     }
     :set_priority(r, p) => needs.set_priority(edit state, request_id(state, r), priority_at(p))
+    :resize(r, wanted) => needs.resize(edit state, tx.now, request_id(state, r), wanted)
     :divert(e, r, start) => {
       from = start.map(s => Name("s{s}"))
       order = diversions.Order { request: request_id(state, r), reason: "test", from }
@@ -174,6 +175,7 @@ fn Day.play(edit self, step: Step) -> Bool {
   })
 
   if step is :divert(e, r, from) { expect refusal == @model.why_not_divert(e, r, from) }
+  if step is :resize(r, wanted) { expect refusal == @model.why_not_resize(r, wanted) }
   expect (step, is_done) == (step, @model.apply(step))
   is_done
 }
@@ -227,7 +229,7 @@ fn random_step(model: Board, edit rng: random.Rng) -> Step? {
   request = pick(edit rng, model.requests.size, r => model.room(r) > 0)
   offer = pick(edit rng, model.claims.size, c => model.claims[c].outcome is :waiting)
   driver = pick(edit rng, home_of.size, n => model.engines[n].place is :driving(_))
-  match rng.below(46) {
+  match rng.below(50) {
     0 | 1 => :set_area(area_of[s], model.districts[area_of[s]], rng.below(7))
     2 => :set_area(area_of[s], rng.below(4), model.minimums[area_of[s]])
     3 | 4 => :set_road(s, rng.below(area_of.size), 10 * (1 + rng.below(4)))
@@ -258,6 +260,7 @@ fn random_step(model: Board, edit rng: random.Rng) -> Step? {
     30 => :release(e, rng.below(4))
     31 => :set_priority(try rng.choice(numbers(model.requests.size)), rng.below(3))
     32..=36 => random_diversion(model, edit rng)
+    37..=40 => random_resize(model, edit rng)
     else => :make_claim(try request, s, if rng.below(3) == 0 { [e, e ^ 1] } else { [e] })
   }
 }
@@ -272,6 +275,15 @@ fn random_diversion(model: Board, edit rng: random.Rng) -> Step? {
   is_at_fire = model.engines[e].place is :at_fire(_)
   is_mistaken = rng.below(12) == 0
   :divert(e, r, if is_at_fire == is_mistaken { some(rng.below(area_of.size)) } else { none })
+}
+
+// The new number is near the filled count, so it often fills the fire, opens it or is too low.
+fn random_resize(model: Board, edit rng: random.Rng) -> Step? {
+  r = try pick(edit rng, model.requests.size, n => {
+    not model.requests[n].is_cover and not model.requests[n].is_closed
+  })
+
+  :resize(r, max(model.filled(r) - 1 + rng.below(5), 1))
 }
 
 // Often this stops just short of a deadline, so that the next step is taken right at it.
@@ -324,6 +336,7 @@ fn Day.compare_requests(self) {
     expect need.priority().map(it => Text(it.name)) == priorities.get(expected.priority)
     expect number_in(need.station) == expected.station
     expect need.filled == @model.filled(r) and need.filled <= expected.wanted
+    expect need.wanted == expected.wanted
     expect need.unfilled() == @model.room(r)
     expect need.ring.rank == expected.ring and need.widens_at() == @model.widens_at(r)
   }

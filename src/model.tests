@@ -53,6 +53,7 @@ pub type Step =
   | set_road(one: Int, other: Int, minutes: Int?)
   | ask(station: Int, wanted: Int, travel_limit: Int?, priority: Int)
   | set_priority(request: Int, priority: Int)
+  | resize(request: Int, wanted: Int)
   | close(request: Int)
   | decline(request: Int, station: Int)
   | make_claim(request: Int, station: Int, engines: List<Int>)
@@ -103,6 +104,7 @@ fn Board.allows(self, step: Step) -> Bool {
     :set_road(one, other, minutes) =>
       one != other and (minutes is not none or @roads.any(road => road.joins(one, other)))
     :close(r) | :set_priority(r, _) => not @requests[r].is_cover
+    :resize(r, wanted) => @why_not_resize(r, wanted) is none
     :divert(e, r, from) => @why_not_divert(e, r, from) is none
     :decline(r, s) => @room(r) > 0 and @has_reached(r, s)
     :make_claim(r, s, engines) => @may_send(r, s, engines)
@@ -143,6 +145,11 @@ fn Board.carry_out(edit self, step: Step) {
       if @ring_between(one, other) == 3 { @widen_after_parting(one, other) }
     }
     :set_priority(r, priority) => @requests[r].priority = priority
+    :resize(r, wanted) => {
+      was_filled = @room(r) == 0
+      @requests[r].wanted = wanted
+      if was_filled and @room(r) > 0 { @requests[r].ring_since = @now }
+    }
     :divert(e, request, from) => {
       station = @fire_station(e) else from else panic("it was allowed")
       diverted_from = @job_of(e)
@@ -247,6 +254,13 @@ pub fn Board.filled(self, r: Int) -> Int {
 
 pub fn Board.room(self, r: Int) -> Int {
   if @requests[r].is_closed { 0 } else { @requests[r].wanted - @filled(r) }
+}
+
+// The refusal, as the board words it.
+pub fn Board.why_not_resize(self, r: Int, wanted: Int) -> Text? {
+  if @requests[r].is_cover { return "cover_job" }
+  if @requests[r].is_closed { return "not_open" }
+  if @filled(r) > wanted { "below_filled" } else { none }
 }
 
 fn Board.could_go(self, r: Int, s: Int, e: Int) -> Bool {
