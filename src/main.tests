@@ -4,7 +4,7 @@ import server/access_test { Customer }
 import server/request_search
 import server/scenarios { Reply, power_loss, start }
 import ./api/scenes {
-  Region, approve, arrive, arrive_at_fire, ask, cover_in, divert, enroll, object, signed_in,
+  Region, approve, arrive, arrive_at_fire, ask, cover_in, divert, enroll, object, resize, signed_in,
   with_region, with_server,
 }
 
@@ -109,6 +109,38 @@ test "an engine that's diverted to two fires as it turns back holds one place at
   })
 }
 
+test "a fire that's lowered as chiefs claim it never has more than it asks for" {
+  with_region(region => {
+    id = ask(region.commander, "pine", 3)
+    replies = simulate(only: [], () => tasks.map_index(3, i => match i {
+      0 => resize(region.commander, id, 1)
+      1 => region.send("pine", id, ["pine-1", "pine-2"])
+      else => region.send("oak", id, ["oak-1"])
+    }))
+
+    need = region.need(id)
+    expect (replies.map(reply => reply.status()), need.int_at("engines"), need.int_at("filled"))
+      == if replies[0].status() == 200 { ([200, 409, 201], 1, 1) } else { ([409, 201, 201], 3, 3) }
+  })
+}
+
+test "whatever fails, a lowered number and the claim that it lapses are saved together" {
+  set_time_limit(5m)
+  with_region(region => {
+    region.set_minimum("valley", 4)
+    id = ask(region.commander, "pine", 2)
+    claim_id = region.send("pine", id, ["pine-1", "pine-2"]).text_at("id")
+    reply = simulate(() => resize(region.commander, id, 1))
+    power_loss()
+    start([])
+
+    engines = region.need(id).int_at("engines")
+    if reply.end is :status(200) { expect engines == 1 }
+    expect (engines, region.officer.get("/claims/{claim_id}").text_at("status"))
+      == if engines == 1 { (1, "lapsed") } else { (2, "waiting") }
+  })
+}
+
 test "whatever fails, a diverted engine holds its old place or its new one" {
   set_time_limit(5m)
   with_region(region => {
@@ -197,6 +229,7 @@ fn set_up_district(name: Str) -> Customer {
   _ = neighbor.post("/requests/{fire}/claims", object("'engines':['{next}2']"))
   _ = chief.post("/requests/{fire}/claims", object("'engines':['{home}2']"))
   worse = ask(commander, next, 2, ",'priority':'life'")
+  expect resize(commander, worse, 3).status() == 200
   expect divert(officer, "{next}2", worse, next).status() == 201
   expect neighbor.put("/engines/{next}1/rest", `{"minutes":0}`).status() == 200
 

@@ -89,6 +89,10 @@ def arrive(chiefs, e):
     call(chiefs[e % 2], "POST", f"/engines/e{e}/arrival", {"at": {"station": f"s{e % 2}"}})
 
 
+def resize(token, fire, engines, status=200):
+    return call(token, "PUT", f"/requests/{fire}/engines", {"engines": engines}, status)
+
+
 def share_one_engine(admin, chiefs):
     """Each fire is at its own station in area 0, which has only e0. The next ring has station 1."""
     commanders = [enroll(admin, f"commander-{c}", "commander") for c in range(3)]
@@ -121,6 +125,10 @@ def share_one_engine(admin, chiefs):
     fires = [ask(f) for f in range(300)]
     call(chiefs[0], "POST", "/engines/e0/out-of-service")
     assert rings(fires) == ["district"] * 200 + ["area"] * 100
+
+    # One that's left waiting keeps its ring and its time when its number changes.
+    waiting = call(admin, "GET", f"/requests/{fires[-1]}")
+    assert resize(admin, fires[-1], 100) == dict(waiting, engines=100, unfilled=100)
     call(chiefs[1], "PUT", "/engines/e1/rest", {"minutes": 60})
     assert rings(fires) == ["district"] * 300
     start_over(fires)
@@ -159,9 +167,20 @@ def work_the_board(admin, chiefs):
     assert [job["station"] for job in jobs if job["area"] == "a0"] == ["s2"] * 50
     call(admin, "PUT", "/roads/s0/s1", {"minutes": 5})
 
+    # Someone who has 100 requests open can't post another, but can open a filled one again.
+    filled = ask()
+    call(chiefs[1], "PUT", "/engines/e3/rest", {"minutes": 0})
+    call(chiefs[1], "POST", f"/requests/{filled}/claims", {"engines": ["e3"]}, 201)
+    assert resize(admin, filled, 1)["status"] == "filled"
     for _ in range(100):
         last = ask()
     ask(409)
+    assert resize(admin, filled, 100)["unfilled"] == 99
+    ask(409)
+    call(admin, "POST", f"/requests/{filled}/close")
+    call(admin, "POST", "/engines/e3/turn-back")
+    arrive(chiefs, 3)
+
     call(chiefs[1], "POST", f"/requests/{last}/decline")
     assert len(call(chiefs[1], "GET", "/stations/s1/requests?limit=200")["items"]) > 0
     assert len(call(admin, "GET", "/board/unfilled?limit=200")["items"]) == 200
@@ -202,6 +221,7 @@ def divert_engines(admin, chiefs):
     for e in range(2, 101):
         divert(f"e{e}", worst, None if e % 2 else "s999")
     call(admin, "GET", f"/requests/{worst}/divertible", status=409)
+    assert resize(admin, worst, 99, 409)["error"] == "below_filled"
 
 
 server = start()
