@@ -34,7 +34,7 @@ spec fn has_only_settled(before: State, after: State, id: Text, now: Moment) -> 
     after.needs.row(id) is some(need)
       and identical(need, Need { ..was, is_closed: was.is_closed or need.is_closed })
   } else if after.needs.row(id) is some(job) {
-    job.purpose is :cover and job.filled == 0 and job.ring_since == now
+    job.purpose is :cover and job.wanted == 1 and job.filled == 0 and job.ring_since == now
   }
 }
 

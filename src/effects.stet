@@ -26,7 +26,7 @@ pub spec fn needs_have_followed(before: State, after: State, now: Moment) -> Boo
 
 spec fn has_moved_on(old_need: Need?, new_need: Need?, now: Moment) -> Bool {
   need = new_need else return old_need is none
-  was = old_need else return need.purpose is :cover and need.ring_since == now
+  was = old_need else return need.purpose is :cover and need.wanted == 1 and need.ring_since == now
   may_restart = need.ring.rank > was.ring.rank or was.is_closed or was.filled == was.wanted
   identical(need, Need {
     ..was,

@@ -4,6 +4,7 @@ import json { Json }
 import server/saved_state { Tx }
 import server/store
 import ./claims
+import ./effects
 import ./engines { Destination, Post }
 import ./places { Name }
 import ./reach { Distance, Ring }
@@ -194,6 +195,30 @@ pub fn set_priority(edit state: State, id: Str, priority: Priority) {
 
 // Changes how many engines a fire asks for in all. It sends and releases none.
 pub fn resize(edit state: State, now: Moment, id: Str, wanted: EngineCount) {
+  // It's refused only for a cover job, a closed fire, or a number that its claims are already over.
+  claim succeeds
+    == ((old state).needs.row(id) is some(was)
+      and was.purpose is :fire(_)
+      and not was.is_closed
+      and was.filled <= wanted)
+
+  // Only a filled fire that opens again has its ring or its clock touched.
+  claim if succeeds {
+    (old state).needs.row(id) is some(was)
+      and state.needs.row(id) is some(need)
+      and if was.filled == was.wanted and wanted > was.wanted {
+        identical(need, Need { ..was, wanted, ring: need.ring, ring_since: now })
+          and need.ring.rank >= was.ring.rank
+      } else {
+        identical(need, Need { ..was, wanted })
+      }
+  }
+
+  claim state.needs.differs_only_at((old state).needs, id)
+  claim identical(state.engines, (old state).engines)
+  claim every other: Text { claims.has_only_lapsed(old state, state, other) }
+  claim effects.places_add_up(old state, state)
+
   need = error.found(state.needs.get(id))
   if need.purpose is :cover {
     fail error.conflict("A cover job is always for one engine.", code: "cover_job")

@@ -99,6 +99,9 @@ fn set_priority(caller: SignedIn<Text>, request: Request, id: Str, new: NewPrior
 data NewSize is Json { engines: EngineCount }
 
 fn resize(caller: SignedIn<Text>, request: Request, id: Str, new: NewSize) -> Response {
+  // What's changed is the request in the path, to the number in the body.
+  claim before needs.resize(_, _, changed, wanted) { changed == id and wanted == new.engines }
+
   database.write(request, caller, (state, tx) => {
     access.require_commands(state, tx.user_id, error.found(state.needs.get(id)))
     needs.resize(edit state, tx.now, id, new.engines)
