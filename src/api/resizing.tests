@@ -1,32 +1,20 @@
 // Changing how many engines a fire asks for.
-import sim
 import server/scenarios { Reply, kill, start }
 import ./scenes {
-  Incident, Region, Watch, approve, arrive_at_fire, divert, is_refused, moment_at, object, resize,
-  with_board,
+  Incident, Region, Watch, approve, arrive_at_fire, divert, is_refused, moment_at, object, reach_of,
+  resize, with_three_stations,
 }
 
 with scenarios
 
 // At 12:00, a wildland fire has just asked for two engines near crag. Each area's minimum is 1.
-//
-//   north: valley (pine-1, pine-2) -20- ridge (crag-1 to crag-3) -40- east: lake (bay-1, bay-2)
 fn with_fire_at_crag(scene: fn(Region, Watch, Incident)) {
-  sim.set_max_delay(0ms)
-  with_board(
-    [("north", "valley", "pine", 2), ("north", "ridge", "crag", 3), ("east", "lake", "bay", 2)],
-    [("pine/crag", 20), ("crag/bay", 40)],
-    region => {
-      fire = region.post_fire("a", "crag", 2)
-      watch = Watch { noon: moment_at(region.need(fire.id), "posted_at") }
-      expect reach_of(region.need(fire.id), watch) == "area until 12:10"
-      scene(region, watch, fire)
-    },
-  )
-}
-
-fn reach_of(need: Reply, watch: Watch) -> Text {
-  "{need.text_at("open_to")} until {watch.time_at(need, "widens_at")}"
+  with_three_stations(region => {
+    fire = region.post_fire("a", "crag", 2)
+    watch = Watch { noon: moment_at(region.need(fire.id), "posted_at") }
+    expect reach_of(region.need(fire.id), watch) == "area until 12:10"
+    scene(region, watch, fire)
+  })
 }
 
 // The request's status, and how many engines it asks for, has and lacks.

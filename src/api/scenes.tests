@@ -141,6 +141,18 @@ pub fn with_lean_region(scene: fn(Region)) {
   )
 }
 
+// Requests aren't delayed on this board, so a test can tell the time exactly.
+//
+//   north: valley (pine-1, pine-2) -20- ridge (crag-1 to crag-3) -40- east: lake (bay-1, bay-2)
+pub fn with_three_stations(scene: fn(Region)) {
+  sim.set_max_delay(0ms)
+  with_board(
+    [("north", "valley", "pine", 2), ("north", "ridge", "crag", 3), ("east", "lake", "bay", 2)],
+    [("pine/crag", 20), ("crag/bay", 40)],
+    scene,
+  )
+}
+
 // Posts a request, and returns its id.
 pub fn ask(commander: TestClient, near: Str, engines: Int, more: Str = "") -> Text {
   commander.post(
@@ -206,6 +218,11 @@ pub fn Watch.wait_until(self, hour: Int, minute: Int) {
 pub fn Watch.time_at(self, reply: Reply, path: Str) -> Text {
   minutes = (moment_at(reply, path) - @noon) / 1m + 12 * 60
   "{minutes / 60}:{(minutes % 60).zero_pad(2)}"
+}
+
+// A request's ring, and when it next widens.
+pub fn reach_of(need: Reply, watch: Watch) -> Text {
+  "{need.text_at("open_to")} until {watch.time_at(need, "widens_at")}"
 }
 
 // The lean region at 12:20, when crag-1 has just reached a wildland fire near pine.
