@@ -3,6 +3,7 @@
 import error
 import random
 import server/saved_state { Tx }
+import ./access
 import ./claims { EngineNames }
 import ./cover
 import ./diversions
@@ -10,7 +11,7 @@ import ./engines
 import ./model { Board, Step, area_count, area_of, home_of, numbers, priorities }
 import ./needs { Order, Priority, TravelLimit }
 import ./overrides { Consent }
-import ./people { Person }
+import ./people { Person, Role, administrator_rank }
 import ./places { Area, Name, Station }
 import ./reach { Distances }
 import ./release_order
@@ -24,7 +25,7 @@ import ./widening
 
 type Day { state: State = State {}, model: Board = Board {} }
 
-// Names sort as their numbers do. A station's chief has its name.
+// Names sort as their numbers do. An engine's crew has its name.
 fn engine_name(e: Int) -> Name { "e{e.zero_pad(2)}" }
 
 fn number_in(name: Str) -> Int {
@@ -38,11 +39,14 @@ fn priority_at(p: Int) -> Priority {
   Priority.from_name(priorities[p]) else panic("the model has the board's priorities")
 }
 
-fn author(step: Step) -> Text {
+fn chief_at(model: Board, s: Int) -> Text? { "p{try model.chief_of.find(some(s))}" }
+
+fn author(model: Board, step: Step) -> Text {
   match step {
-    :decline(_, s) | :make_claim(_, s, _) => "s{s}"
+    :set_role(_, _) | :remove(_) => "admin"
+    :decline(_, s) | :make_claim(_, s, _) => chief_at(model, s) else "officer"
     :arrive(e, _) | :arrive_at_fire(e, _) | :turn_back(e) | :break_down(e) | :set_rest(e, _) =>
-      "s{home_of[e]}"
+      chief_at(model, home_of[e]) else engine_name(e)
     else => "officer"
   }
 }
@@ -59,6 +63,11 @@ fn perform(edit state: State, edit tx: Tx, step: Step) {
     :set_road(one, other, some(minutes)) =>
       roads.put_road(edit state, edit tx, "s{one}", "s{other}", minutes)
     :set_road(one, other, none) => roads.close_road(edit state, edit tx, "s{one}", "s{other}")
+    :set_role(p, chief_of) => {
+      role: Role = if chief_of is some(s) { :chief("s{s}") } else { :commander }
+      state.people.put("p{p}", Person { name: "p{p}", role })
+    }
+    :remove(p) => state.people.remove("p{p}")
     :ask(s, engines, limit, p) => {
       max_travel_minutes = limit.map(minutes => TravelLimit(minutes))
       order = Order {
@@ -79,8 +88,12 @@ fn perform(edit state: State, edit tx: Tx, step: Step) {
       _ = diversions.divert(edit state, edit tx, engine_name(e), order)
     }
     :close(r) => needs.close_fire(edit state, request_id(state, r))
-    :decline(r, s) => widening.decline(edit state, tx.now, request_id(state, r), "s{s}")
+    :decline(r, s) => {
+      access.require_chief_of(state, tx.user_id, "s{s}")
+      widening.decline(edit state, tx.now, request_id(state, r), "s{s}")
+    }
     :make_claim(r, s, chosen) => {
+      access.require_chief_of(state, tx.user_id, "s{s}")
       names = EngineNames(chosen.map(engine_name))
       _ = claims.make(edit state, edit tx, request_id(state, r), "s{s}", names)
     }
@@ -95,7 +108,10 @@ fn perform(edit state: State, edit tx: Tx, step: Step) {
     :arrive_at_fire(e, r) =>
       reports.arrive_at_fire(edit state, engine_name(e), request_id(state, r))
     :turn_back(e) => reports.turn_back(edit state, edit tx, engine_name(e))
-    :set_rest(e, minutes) => rest.set(edit state, tx.now, engine_name(e), minutes)
+    :set_rest(e, minutes) => {
+      access.require_chief_of(state, tx.user_id, "s{home_of[e]}")
+      rest.set(edit state, tx.now, engine_name(e), minutes)
+    }
     :release(e, least_cover) => {
       consent = least_cover.map(cover_left => Consent { reason: "test", cover_left })
       releases.release(edit state, edit tx, engine_name(e), consent)
@@ -109,7 +125,8 @@ fn Day.change(
   user_id: Str,
   make_edit: fn(edit State, edit Tx) fails error.Error,
 ) -> Bool {
-  var after = copy @state, tx = saved_state.fake_tx(user_id, @model.now)
+  rank = if user_id == "admin" { administrator_rank } else { 0 }
+  var after = copy @state, tx = saved_state.fake_tx(user_id, @model.now, rank)
   make_edit(edit after, edit tx) catch _ { return false }
   widening.after_change(@state, edit after, tx.now)
   saved_state.run_rules(@state, after, edit tx)
@@ -163,11 +180,28 @@ fn could_be_covered(state: State, station: Str, least_spare: Int) -> Bool {
   })
 }
 
+// Each fire that's waiting in a ring from which no chief could send it an engine. This knows
+// nothing of what widening counts as help, and finds out by having the chiefs try.
+fn unanswerable_fires(state: State, now: Moment) -> List<Text> {
+  state.needs.all_by(it => it.fire_widens).keys().filter(id => {
+    not state.people.all().to_list().any(((user_id, person)) => {
+      :chief(station) = person.role else return false
+      not needs.stored(state, id).was_declined_by(station)
+        and cover.engines_at(state, station).any(((name, _)) => {
+          var trial = copy state, tx = saved_state.fake_tx(user_id, now)
+          made = claims.make(edit trial, edit tx, id, station, [name]) catch _ { return false }
+          trial.claims.get(made)?.outcome is some(:accepted)
+        })
+    })
+  })
+}
+
 // Returns false if both refused the step.
 fn Day.play(edit self, step: Step) -> Bool {
   @pass_time(1ms)  // Two fake transactions at the same moment would make the same ids.
+  expect unanswerable_fires(@state, @model.now) == []
   var refusal: Text? = none
-  is_done = @change(author(step), (state, tx) => {
+  is_done = @change(author(@model, step), (state, tx) => {
     perform(edit state, edit tx, step) catch e {
       refusal = Text(e.code)
       fail e
@@ -197,7 +231,7 @@ fn Day.new() -> Day {
   }
 
   for s, area in area_of {
-    day.state.people.put("s{s}", Person { name: "s{s}", role: :chief("s{s}") })
+    day.state.people.put("p{s}", Person { name: "p{s}", role: :chief("s{s}") })
     expect day.change("officer", (state, tx) => {
       places.add_station(edit state, edit tx, "s{s}", Station { area: "a{area}" })
     })
@@ -206,7 +240,9 @@ fn Day.new() -> Day {
   }
 
   for e, s in home_of {
-    expect day.change("officer", (state, _) => engines.register(edit state, engine_name(e), "s{s}"))
+    name = engine_name(e)
+    day.state.people.put(name, Person { name, role: :crew(name) })
+    expect day.change("officer", (state, _) => engines.register(edit state, name, "s{s}"))
     expect day.play(:arrive(e, s))
   }
 
@@ -229,7 +265,7 @@ fn random_step(model: Board, edit rng: random.Rng) -> Step? {
   request = pick(edit rng, model.requests.size, r => model.room(r) > 0)
   offer = pick(edit rng, model.claims.size, c => model.claims[c].outcome is :waiting)
   driver = pick(edit rng, home_of.size, n => model.engines[n].place is :driving(_))
-  match rng.below(50) {
+  match rng.below(53) {
     0 | 1 => :set_area(area_of[s], model.districts[area_of[s]], rng.below(7))
     2 => :set_area(area_of[s], rng.below(4), model.minimums[area_of[s]])
     3 | 4 => :set_road(s, rng.below(area_of.size), 10 * (1 + rng.below(4)))
@@ -261,6 +297,7 @@ fn random_step(model: Board, edit rng: random.Rng) -> Step? {
     31 => :set_priority(try rng.choice(numbers(model.requests.size)), rng.below(3))
     32..=36 => random_diversion(model, edit rng)
     37..=40 => random_resize(model, edit rng)
+    41..=43 => random_staffing(model, edit rng)
     else => :make_claim(try request, s, if rng.below(3) == 0 { [e, e ^ 1] } else { [e] })
   }
 }
@@ -284,6 +321,19 @@ fn random_resize(model: Board, edit rng: random.Rng) -> Step? {
   })
 
   :resize(r, max(model.filled(r) - 1 + rng.below(5), 1))
+}
+
+// A station that has no chief usually gets one soon, so that the day's claims go on.
+fn random_staffing(model: Board, edit rng: random.Rng) -> Step {
+  person = rng.below(model.chief_of.size)
+  match rng.below(6) {
+    0 => :remove(person)
+    1 => :set_role(person, none)
+    else => :set_role(
+      pick(edit rng, model.chief_of.size, p => model.chief_of[p] is none) else person,
+      pick(edit rng, area_of.size, s => not model.has_chief(s)) else rng.below(area_of.size),
+    )
+  }
 }
 
 // Often this stops just short of a deadline, so that the next step is taken right at it.

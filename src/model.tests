@@ -51,6 +51,8 @@ pub data Override { area: Int, engines: List<Int>, cover_left: Int, minimum: Int
 pub type Step =
   | set_area(area: Int, district: Int, minimum: Int)
   | set_road(one: Int, other: Int, minutes: Int?)
+  | set_role(person: Int, chief_of: Int?)
+  | remove(person: Int)
   | ask(station: Int, wanted: Int, travel_limit: Int?, priority: Int)
   | set_priority(request: Int, priority: Int)
   | resize(request: Int, wanted: Int)
@@ -72,6 +74,7 @@ pub data Board {
   now: Moment = Moment.epoch(),
   districts: List<Int> = [0, 0, 1, 2],
   minimums: List<Int> = List.filled(area_count, 0),
+  chief_of: List<Int?> = numbers(area_of.size).map(s => some(s)) + [none, none],  // by person
   roads: List<Road> = [],
   quickest: List<List<Int?>> = quickest_routes([]),
   engines: List<Engine> = List.filled(home_of.size, Engine {}),
@@ -100,14 +103,15 @@ pub fn Board.apply(edit self, step: Step) -> Bool {
 
 fn Board.allows(self, step: Step) -> Bool {
   match step {
-    :set_area(_, _, _) | :ask(_, _, _, _) | :break_down(_) => true
+    :set_area(_, _, _) | :set_role(_, _) | :remove(_) | :ask(_, _, _, _) | :break_down(_) => true
     :set_road(one, other, minutes) =>
       one != other and (minutes is not none or @roads.any(road => road.joins(one, other)))
     :close(r) | :set_priority(r, _) => not @requests[r].is_cover
     :resize(r, wanted) => @why_not_resize(r, wanted) is none
     :divert(e, r, from) => @why_not_divert(e, r, from) is none
-    :decline(r, s) => @room(r) > 0 and @has_reached(r, s)
-    :make_claim(r, s, engines) => @may_send(r, s, engines)
+    :decline(r, s) => @has_chief(s) and @room(r) > 0 and @has_reached(r, s)
+    :make_claim(r, s, engines) => @has_chief(s)
+      and @may_send(r, s, engines)
       and (@spare(area_of[s]) >= engines.size
         or not @claims.any(c => c.request == r and c.station == s and c.outcome is :waiting))
     :override(c, least_cover) => {
@@ -121,7 +125,7 @@ fn Board.allows(self, step: Step) -> Bool {
     :arrive_at_fire(e, r) =>
       @engines[e].place is :driving(c) and @claims[c].request == r and not @requests[r].is_cover
     :turn_back(e) => @engines[e].place is :driving(_)
-    :set_rest(e, _) => @engines[e].place is :standing(_)
+    :set_rest(e, _) => @has_chief(home_of[e]) and @engines[e].place is :standing(_)
     :release(e, least_cover) => match @engines[e].place {
       :driving(_) | :at_fire(_) => true
       :standing(s) =>
@@ -144,6 +148,8 @@ fn Board.carry_out(edit self, step: Step) {
       @quickest = quickest_routes(@roads)
       if @ring_between(one, other) == 3 { @widen_after_parting(one, other) }
     }
+    :set_role(person, station) => @chief_of[person] = station
+    :remove(person) => @chief_of[person] = none
     :set_priority(r, priority) => @requests[r].priority = priority
     :resize(r, wanted) => {
       was_filled = @room(r) == 0
@@ -229,6 +235,8 @@ fn Board.ring_between(self, one: Int, other: Int) -> Int {
 }
 
 // Engines and claims
+
+pub fn Board.has_chief(self, s: Int) -> Bool { @chief_of.has(some(s)) }
 
 pub fn Board.cover(self, area: Int) -> Int {
   @engines.count(engine => engine.place is :standing(s) and area_of[s] == area)
@@ -367,6 +375,7 @@ fn Board.has_reached(self, r: Int, s: Int) -> Bool {
 fn Board.is_worth_waiting(self, r: Int) -> Bool {
   numbers(@engines.size).any(e => {
     @engines[e].place is :standing(s)
+      and @has_chief(s)
       and @has_reached(r, s)
       and not @requests[r].declined_by.has(s)
       and @spare(area_of[s]) > 0

@@ -188,6 +188,7 @@ spec fn is_ready(state: State, station: Text, now: Moment) -> Bool {
   state.stations.row(station) is some(place)
     and state.areas.row(place.area) is some(area)
     and state.engines.count_by(it => it.covers, place.area) > area.minimum_cover
+    and (any id: Text { state.people.row(id)?.role is some(:chief(own)) and own == station })
     and any name: Text {
       state.engines.row(name) is some(engine)
         and engine.status is :at_station(arrival)
