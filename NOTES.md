@@ -17,7 +17,7 @@
 6. An area that's short of cover has a cover job, open or under way, for each engine that it lacks.
 7. A request that isn't filled keeps widening, until every station has been asked. A chief's claim comes
    only from a station that it has reached, and while it's open, that station stays in reach.
-8. A fire doesn't wait in a ring where no station can help it. With more than 200 open, some may.
+8. A fire doesn't wait in a ring where no chief could send it an engine. With more than 200 open, some may.
 9. Widening for lack of help never goes past a ring that has help.
 10. An engine goes straight from one job to another only by a duty officer's recorded order, and only
     to a more urgent fire.
@@ -83,8 +83,10 @@
 **Widening**
 - A request widens by one ring every 10 minutes, and never narrows. Its clock stops while it's filled,
   and starts again from nothing if a place reopens. It catches up after an outage.
-- A station can help if it hasn't declined, its area has an engine to spare, and one of its engines
-  could set out now, within the travel limit.
+- A station can help if somebody is its chief, it hasn't declined, its area has an engine to spare, and
+  one of its engines could set out now, within the travel limit.
+- A station that has no chief is no help, but its engines are still cover, and cover jobs are placed as
+  if it had one.
 - A change that leaves an open fire with no such station in reach widens it, before the change is
   answered. It goes to the nearest ring that has one, or else to everywhere, and its ten minutes start
   again. One that still has help keeps its ring and its time.

@@ -72,6 +72,20 @@ test "a fire widens when two claims at the same time take the last help in its r
   })
 }
 
+test "a fire that's posted as its area's last two chiefs are removed doesn't wait for them" {
+  with_region(region => {
+    order = object("'incident':'Elk Fire','near':'pine','engines':1")
+    replies = simulate(only: [], () => tasks.map_index(3, i => match i {
+      0 => region.commander.post("/requests", order)
+      1 => region.officer.delete("/people/pine")
+      else => region.officer.delete("/people/oak")
+    }))
+
+    expect replies.map(reply => reply.status()) == [201, 204, 204]
+    expect region.need(replies[0].text_at("id")).text_at("open_to") == "district"
+  })
+}
+
 test "an engine that's turned back as it arrives either keeps its place or gives it up" {
   with_region(region => {
     id = ask(region.commander, "oak", 1)

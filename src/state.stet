@@ -5,7 +5,7 @@ import ./claims { Claim, ClaimIndexes }
 import ./engines { Engine, EngineIndexes }
 import ./needs { Need, NeedIndexes }
 import ./overrides { Override, OverrideIndexes }
-import ./people { Person }
+import ./people { Person, PersonIndexes }
 import ./places { Area, Name, Station, StationIndexes }
 import ./roads { RoadMinutes }
 import ./rules/claim_rules
@@ -19,7 +19,9 @@ import ./rules/role_rules
 import ./widening
 
 pub type State {
-  pub people: store.Table<Text, Person> = store.Table(),  // by member id
+  // By member id.
+  pub people: store.Table<Text, Person, store.InMemory, PersonIndexes> = store.Table(),
+
   pub areas: store.Table<Text, Area> = store.Table(),
   pub stations: store.Table<Text, Station, store.InMemory, StationIndexes> = store.Table(),
   pub roads: store.Table<(Text, Text), RoadMinutes> = store.Table(),  // by their two stations

@@ -4,6 +4,7 @@ import server/saved_state { Tx }
 import ./cover
 import ./eligibility
 import ./needs { Need }
+import ./people
 import ./places { Name }
 import ./reach { Atlas, Distance, Distances, Ring }
 import ./state { State }
@@ -109,12 +110,15 @@ fn review_fires(edit state: State, now: Moment) {
   }
 }
 
-// Only an edit to an engine that was at a station, an area or a road can take help away. A decline
-// is about one need, and widens that itself.
+// Only an edit to an engine that was at a station, an area, a road or a station's last chief can
+// take help away. A decline is about one need, and widens that itself.
 fn may_have_lost_help(before: State, after: State) -> Bool {
   not after.engines.all_old_rows(before.engines, engine => engine.covered_area() is none)
     or not after.areas.all_old_rows(before.areas, _ => false)
     or not after.roads.all_old_rows(before.roads, _ => false)
+    or not after.people.all_old_rows(before.people, person => {
+      if person.role is :chief(station) { people.has_chief(after, station) } else { true }
+    })
 }
 
 fn fires_to_check(state: State) -> List<(Text, Need)> {
@@ -135,7 +139,7 @@ fn fires_to_check(state: State) -> List<(Text, Need)> {
   state.needs.all_by(it => it.fire_widens).limit(max_fires_per_change).to_list()
 }
 
-// The stations that have a rested engine, in areas that have one to spare.
+// The stations that have a chief and a rested engine, in areas that have one to spare.
 fn ready_stations(state: State, now: Moment) -> Set<Text> {
   claim every station: Text { result.has(station) == is_ready(state, station, now) }
 
@@ -150,7 +154,8 @@ fn ready_stations(state: State, now: Moment) -> Set<Text> {
 fn has_ready_engine(state: State, station: Str, now: Moment) -> Bool {
   claim result == is_ready(state, station, now)
 
-  cover.can_spare(state, places.area_of(state, station), 1)
+  people.has_chief(state, station)
+    and cover.can_spare(state, places.area_of(state, station), 1)
     and cover.engines_at(state, station).any(((_, engine)) => not engine.is_resting(now))
 }
 
@@ -188,7 +193,7 @@ spec fn is_ready(state: State, station: Text, now: Moment) -> Bool {
   state.stations.row(station) is some(place)
     and state.areas.row(place.area) is some(area)
     and state.engines.count_by(it => it.covers, place.area) > area.minimum_cover
-    and (any id: Text { state.people.row(id)?.role is some(:chief(own)) and own == station })
+    and people.somebody_is_chief(state, station)
     and any name: Text {
       state.engines.row(name) is some(engine)
         and engine.status is :at_station(arrival)
@@ -292,6 +297,7 @@ fn could_help(state: State, station: Str, need: Need, distance: Distance, now: M
   }
 
   not need.was_declined_by(station)
+    and people.has_chief(state, station)
     and cover.can_spare(state, places.area_of(state, station), 1)
     and cover.engines_at(state, station).any(((_, engine)) => {
       eligibility.obstacle(engine, station, need, distance, now) is none

@@ -104,9 +104,12 @@ def share_one_engine(admin, chiefs):
     def rings(fires):
         return [call(admin, "GET", f"/requests/{fire}")["open_to"] for fire in fires]
 
-    def start_over(fires):
+    def close(fires):
         for fire in fires:
             call(admin, "POST", f"/requests/{fire}/close")
+
+    def start_over(fires):
+        close(fires)
         arrive(chiefs, 0)
         call(chiefs[0], "PUT", "/engines/e0/rest", {"minutes": 0})
 
@@ -120,6 +123,14 @@ def share_one_engine(admin, chiefs):
     call(admin, "POST", "/engines/e0/turn-back")
     assert rings(fires) == ["district"] * 200
     start_over(fires)
+
+    # They all widen when station 0 loses its only chief, too.
+    fires = [ask(f) for f in range(200)]
+    assert rings(fires) == ["area"] * 200
+    call(admin, "PUT", "/people/chief-0/role", {"role": "commander"})
+    assert rings(fires) == ["district"] * 200
+    call(admin, "PUT", "/people/chief-0/role", {"role": {"chief": "s0"}})
+    close(fires)
 
     # With more than 200, those that have waited longest go first.
     fires = [ask(f) for f in range(300)]
