@@ -9,7 +9,7 @@ import ./needs { Need }
 import ./places { Name }
 import ./state { State }
 import ./supply
-import ./widening
+import ./widening { Survey }
 
 // Call this after any change to an area's engines, stations or minimum, or with none for a road.
 // Such a change can also cut off another area's jobs from the engines that could take them.
@@ -22,9 +22,10 @@ pub fn review(edit state: State, edit tx: Tx, changed: Str?) {
   if not has_jobs and not (changed is some(area) and lacking(state, area) > 0) { return }
 
   best_placed = supply.best_placed(state)
+  var survey: Survey? = none  // It's taken for the first job that's posted, if any is.
   for name in areas_to_settle(state, changed, best_placed) {
     // An area that has no station yet gets its jobs along with the first.
-    settle(edit state, edit tx, name, best_placed.get(name) else continue)
+    settle(edit state, edit tx, name, best_placed.get(name) else continue, edit survey)
   }
 }
 
@@ -64,7 +65,7 @@ fn areas_to_settle(state: State, changed: Str?, best_placed: Map<Text, List<Text
 }
 
 // Posts or closes jobs, until the area has an open one at `stations` for each engine that it lacks.
-fn settle(edit state: State, edit tx: Tx, area: Str, stations: [Text]) {
+fn settle(edit state: State, edit tx: Tx, area: Str, stations: [Text], edit survey: Survey?) {
   claim every id: Text { claims.has_only_lapsed(old state, state, id) }
   claim every id: Text { has_only_settled(old state, state, id, tx.now) }
   claim effects.places_add_up(old state, state)
@@ -72,7 +73,8 @@ fn settle(edit state: State, edit tx: Tx, area: Str, stations: [Text]) {
   wanted = lacking(state, area)
   while unwanted_job(state, area, stations, wanted) is some(id) { needs.close(edit state, id) }
   for _ in state.needs.count_by(it => it.cover_area, area)..wanted {
-    post(edit state, edit tx, emptiest(state, stations))
+    if survey is none { survey = Survey(state, tx.now) }
+    post(edit state, edit tx, emptiest(state, stations), survey else panic("it was just taken"))
   }
 }
 
@@ -81,9 +83,8 @@ pub fn review_without(edit state: State, edit tx: Tx, engine: Engine) {
   if engine.relied_on_by() is some(area) { review(edit state, edit tx, area) }
 }
 
-fn post(edit state: State, edit tx: Tx, station: Name) {
-  id = tx.new_id()
-  state.needs.insert(id, Need {
+fn post(edit state: State, edit tx: Tx, station: Name, survey: Survey) {
+  job = Need {
     purpose: :cover,
     station,
     area: places.area_of(state, station),
@@ -91,9 +92,9 @@ fn post(edit state: State, edit tx: Tx, station: Name) {
     max_travel_minutes: none,
     posted_at: tx.now,
     ring_since: tx.now,
-  })
+  }
 
-  widening.if_nobody_can_help(edit state, tx.now, id)
+  state.needs.insert(tx.new_id(), Need { ..job, ring: survey.first_ring(job) })
 }
 
 // Of stations that are equally empty, this is the one that usually has the most engines.

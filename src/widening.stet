@@ -159,6 +159,19 @@ fn has_ready_engine(state: State, station: Str, now: Moment) -> Bool {
     and cover.engines_at(state, station).any(((_, engine)) => not engine.is_resting(now))
 }
 
+// The map and the engines, read once for all of the cover jobs that a change posts.
+pub type Survey { atlas: Atlas, ready: Set<Text> }
+
+pub fn Survey.new(state: State, now: Moment) -> Survey {
+  Survey { atlas: Atlas(state), ready: ready_stations(state, now) }
+}
+
+// A new job's area has nothing to spare, so the stations that could help it are the same as for a
+// fire.
+pub fn Survey.first_ring(self, job: Need) -> Ring {
+  ring_for_fire(job, @atlas.distances_from(job.station), @ready)
+}
+
 // A fire's `ring_with_help`, without going back to the store.
 fn ring_for_fire(need: Need, distances: Distances, ready: Set<Text>) -> Ring {
   claim result.rank >= need.ring.rank
