@@ -243,7 +243,12 @@ try:
     arrive(chiefs, 0)
     each(ENGINES // 2, lambda e: arrive(chiefs, 2 * e + 1))
     share_one_engine(admin, chiefs)
-    each(ENGINES // 2 - 1, lambda e: arrive(chiefs, 2 * e + 2))
+
+    # An arrival reads the whole map if a cover job is open, so the jobs come back for the last 100.
+    set_minimum(admin, 3, 0)
+    each(ENGINES // 2 - 101, lambda e: arrive(chiefs, 2 * e + 202))
+    set_minimum(admin, 3, 50)
+    each(100, lambda e: arrive(chiefs, 2 * e + 2))
     work_the_board(admin, chiefs)
     divert_engines(admin, chiefs)
     before = call(admin, "GET", "/board/release-order")
