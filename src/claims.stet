@@ -185,6 +185,25 @@ pub spec fn has_only_lapsed(before: State, after: State, id: Str) -> Bool {
       and identical(after.claims.row(id), some(Claim { ..was, outcome: :lapsed })))
 }
 
+// The claim is withdrawn if it was that station's and was waiting on that need, and otherwise is as
+// it was.
+pub spec fn follows_decline(
+  before: State,
+  after: State,
+  id: Str,
+  need_id: Str,
+  station: Str,
+) -> Bool {
+  if before.claims.row(id) is some(was)
+      and was.outcome is :waiting
+      and was.need == need_id
+      and was.station == station {
+    identical(after.claims.row(id), some(Claim { ..was, outcome: :withdrawn }))
+  } else {
+    identical(after.claims.row(id), before.claims.row(id))
+  }
+}
+
 // The need is open to a chief's claim, whose engines stand rested at its station.
 spec fn could_be_accepted(state: State, offer: Claim, now: Moment) -> Bool {
   state.needs.row(offer.need) is some(need)

@@ -23,7 +23,8 @@ import ./roads
 import ./state { State }
 import ./widening
 
-type Day { state: State = State {}, model: Board = Board {} }
+// `called_off` has each claim that hadn't been accepted when its station declined its request.
+type Day { state: State = State {}, model: Board = Board {}, called_off: Set<Text> = Set() }
 
 // Names sort as their numbers do. An engine's crew has its name.
 fn engine_name(e: Int) -> Name { "e{e.zero_pad(2)}" }
@@ -210,8 +211,16 @@ fn Day.play(edit self, step: Step) -> Bool {
 
   if step is :divert(e, r, from) { expect refusal == @model.why_not_divert(e, r, from) }
   if step is :resize(r, wanted) { expect refusal == @model.why_not_resize(r, wanted) }
+  if is_done and step is :decline(r, s) { @call_off(r, s) }
+  expect @called_off.all(id => @state.claims.get(id)?.outcome is not some(:accepted))
   expect (step, is_done) == (step, @model.apply(step))
   is_done
+}
+
+fn Day.call_off(edit self, r: Int, s: Int) {
+  for (id, offer) in @state.claims.all_with_key(it => it.need, request_id(@state, r)).to_list() {
+    if offer.station == "s{s}" and offer.outcome is not :accepted { @called_off.add(id) }
+  }
 }
 
 // Does what the background job would.
@@ -265,7 +274,7 @@ fn random_step(model: Board, edit rng: random.Rng) -> Step? {
   request = pick(edit rng, model.requests.size, r => model.room(r) > 0)
   offer = pick(edit rng, model.claims.size, c => model.claims[c].outcome is :waiting)
   driver = pick(edit rng, home_of.size, n => model.engines[n].place is :driving(_))
-  match rng.below(53) {
+  match rng.below(54) {
     0 | 1 => :set_area(area_of[s], model.districts[area_of[s]], rng.below(7))
     2 => :set_area(area_of[s], rng.below(4), model.minimums[area_of[s]])
     3 | 4 => :set_road(s, rng.below(area_of.size), 10 * (1 + rng.below(4)))
@@ -298,6 +307,7 @@ fn random_step(model: Board, edit rng: random.Rng) -> Step? {
     32..=36 => random_diversion(model, edit rng)
     37..=40 => random_resize(model, edit rng)
     41..=43 => random_staffing(model, edit rng)
+    44 => :decline(model.claims[try offer].request, model.claims[try offer].station)
     else => :make_claim(try request, s, if rng.below(3) == 0 { [e, e ^ 1] } else { [e] })
   }
 }

@@ -168,6 +168,12 @@ fn Board.carry_out(edit self, step: Step) {
     :close(r) => @requests[r].is_closed = true
     :decline(r, s) => {
       @requests[r].declined_by.push_unique(s)
+      for edit offer in @claims {
+        if offer.request == r and offer.station == s and offer.outcome is :waiting {
+          offer.outcome = :withdrawn
+        }
+      }
+
       @look_for_help(r)
     }
     :make_claim(request, station, engines) => {

@@ -1,6 +1,7 @@
 // Opening a need to stations that are farther away. A need never narrows again.
 import error
 import server/saved_state { Tx }
+import ./claims
 import ./cover
 import ./eligibility
 import ./needs { Need }
@@ -32,6 +33,12 @@ pub fn on_time(edit state: State, edit tx: Tx, id: Str) {
 
 // A station that has declined may still change its mind and claim.
 pub fn decline(edit state: State, now: Moment, id: Str, station: Name) {
+  claim if succeeds {
+    every claim_id: Text {
+      claims.follows_decline(old state, state, claim_id, id, station)
+    }
+  }
+
   var need = error.found(state.needs.get(id))
   needs.require_open(need)
   needs.require_reached(need, Distances(state, station).to(need.station))
