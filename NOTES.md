@@ -27,6 +27,7 @@
 13. Only a fire's commander or a duty officer changes how many engines it asks for. Its place and travel
     limit never change, and a cover job is always for one engine.
 14. Changing the number never narrows a request, and never puts off the widening of one that stays open.
+15. No override accepts a claim that its station made before it declined that request.
 
 ## Other rules
 **Claims**
@@ -35,6 +36,9 @@
 - A waiting claim holds nothing, and is checked again at its override. It lapses when its request has
   no room for it. A station may have one waiting for each request. It's the station's, so it
   outlasts its chief's role.
+- Declining a request, even again, withdraws the station's waiting claim on it. A claim that's made
+  afterward can be overridden. So can one that an earlier release left waiting through a decline, despite
+  rule 15, since the board has no record of which came first.
 - Only minimum cover can be overridden, and never crew rest or travel time.
 - An engine stops being cover when its claim is accepted. It isn't cover at a fire, even in its own area.
 - An engine that turns back, is diverted or goes out of service leaves its claim, and its place in the

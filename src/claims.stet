@@ -163,6 +163,28 @@ pub fn withdraw(edit state: State, id: Str) {
   state.claims.put(id, Claim { ..find_waiting(state, id), outcome: :withdrawn })
 }
 
+// Withdraws the claim that the station has waiting for the need, if it has one.
+pub fn withdraw_waiting(edit state: State, need_id: Str, station: Str) {
+  claim every id: Text { follows_decline(old state, state, id, need_id, station) }
+  claim places_add_up(old state, state)
+
+  ids = state.claims.all_with_key(it => it.waiting_for, need_id).keys()
+  for done, id in ids {
+    invariant every other: Text {
+      if any i in 0..done { ids[i] == other } {
+        follows_decline(old state, state, other, need_id, station)
+      } else {
+        identical(state.claims.row(other), (old state).claims.row(other))
+      }
+    }
+
+    offer = stored(state, id)
+    if offer.outcome is :waiting and offer.station == station {
+      state.claims.put(id, Claim { ..offer, outcome: :withdrawn })
+    }
+  }
+}
+
 // Ends the waiting claims that the need no longer has room for.
 pub fn lapse_excess(edit state: State, need_id: Str) {
   claim every id: Text { has_only_lapsed(old state, state, id) }

@@ -63,6 +63,25 @@ test "two overrides at the same time can't take an area below what each agreed t
   })
 }
 
+test "a claim that's overridden as its station declines is either sent or withdrawn" {
+  with_region(region => {
+    region.set_minimum("valley", 4)
+    id = ask(region.commander, "pine", 1)
+    claim_id = region.send("pine", id, ["pine-1"]).text_at("id")
+    replies = simulate(only: [], () => tasks.map_index(2, i => match i {
+      0 => region.chief("pine").post("/requests/{id}/decline", "")
+      else => approve(region.officer, claim_id, 0)
+    }))
+
+    // An override that comes first fills the fire, and then it's too late to decline.
+    expect replies.map(reply => reply.status()).sorted() == [200, 409]
+    expect (
+      region.officer.get("/claims/{claim_id}").text_at("status"),
+      cover_in(region.officer, "valley"),
+    ) == if replies[0].status() == 200 { ("withdrawn", 4) } else { ("accepted", 3) }
+  })
+}
+
 test "a fire widens when two claims at the same time take the last help in its ring" {
   with_region(region => {
     region.set_minimum("valley", 2)

@@ -31,7 +31,7 @@ pub fn on_time(edit state: State, edit tx: Tx, id: Str) {
   state.needs.put(id, need)
 }
 
-// A station that has declined may still change its mind and claim.
+// This withdraws the station's waiting claim, but it may still change its mind and claim again.
 pub fn decline(edit state: State, now: Moment, id: Str, station: Name) {
   claim if succeeds {
     every claim_id: Text {
@@ -44,6 +44,7 @@ pub fn decline(edit state: State, now: Moment, id: Str, station: Name) {
   needs.require_reached(need, Distances(state, station).to(need.station))
   need.declined_by.push_unique(station)
   state.needs.put(id, need)
+  claims.withdraw_waiting(edit state, id, station)
   if_nobody_can_help(edit state, now, id)
 }
 
