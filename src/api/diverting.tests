@@ -2,7 +2,7 @@ import tasks
 import server/scenarios
 import ./scenes {
   Incident, Region, Watch, arrive, arrive_at_fire, change_priority, divert, enroll, is_refused,
-  object, with_crag_1_at_a_fire,
+  moment_at, object, with_crag_1_at_a_fire, with_three_stations,
 }
 
 with scenarios
@@ -109,6 +109,34 @@ test "a released engine may go to any fire, and the place that it had stays fill
     expect region.need(a.id).text_at("status") == "filled"
     expect region.officer.get("/claims/{made.text_at("id")}").body
       == made.body.replace(`["crag-1"]`, "[]")
+  })
+}
+
+test "an engine at a closed fire may go to one that's as urgent, but not to one that's less" {
+  has_arrived = each(true, false)
+  with_three_stations(region => {
+    a = region.post_fire("a", "crag", 1, ",'priority':'life'")
+    watch = Watch { noon: moment_at(region.send("crag", a.id, ["crag-1"]), "made_at") }
+    if has_arrived {
+      expect arrive_at_fire(region.chief("crag"), "crag-1", a.id).status() == 200
+    }
+
+    from: Str? = if has_arrived { none } else { "crag" }
+    b = region.post_fire("b", "bay", 1, ",'priority':'life'")
+    c = region.post_fire("c", "pine", 1, ",'priority':'property'")
+    expect divertible(region, b) == "" and divertible(region, c) == ""
+    expect is_refused(divert(region.officer, "crag-1", b.id, from), 409, "not_more_urgent")
+
+    watch.wait_until(12, 30)
+    expect a.commander.post("/requests/{a.id}/close", "").status() == 200
+    expect divertible(region, c) == ""
+    expect is_refused(divert(region.officer, "crag-1", c.id, from), 409, "not_more_urgent")
+    expect divertible(region, b) == if has_arrived { "crag-1 life 40" } else { "crag-1 life" }
+
+    made = divert(region.officer, "crag-1", b.id, from)
+    expect made.status() == 201 and made.text_at("diverted_from") == a.id
+    expect region.need(a.id).text_at("status") == "closed"
+    expect since(region, watch, b) == "12:00"
   })
 }
 
