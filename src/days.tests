@@ -274,7 +274,7 @@ fn random_step(model: Board, edit rng: random.Rng) -> Step? {
   request = pick(edit rng, model.requests.size, r => model.room(r) > 0)
   offer = pick(edit rng, model.claims.size, c => model.claims[c].outcome is :waiting)
   driver = pick(edit rng, home_of.size, n => model.engines[n].place is :driving(_))
-  match rng.below(54) {
+  match rng.below(55) {
     0 | 1 => :set_area(area_of[s], model.districts[area_of[s]], rng.below(7))
     2 => :set_area(area_of[s], rng.below(4), model.minimums[area_of[s]])
     3 | 4 => :set_road(s, rng.below(area_of.size), 10 * (1 + rng.below(4)))
@@ -308,6 +308,9 @@ fn random_step(model: Board, edit rng: random.Rng) -> Step? {
     37..=40 => random_resize(model, edit rng)
     41..=43 => random_staffing(model, edit rng)
     44 => :decline(model.claims[try offer].request, model.claims[try offer].station)
+    45 => :close(
+      try model.job_of(try pick(edit rng, home_of.size, n => model.job_of(n) is not none))
+    )
     else => :make_claim(try request, s, if rng.below(3) == 0 { [e, e ^ 1] } else { [e] })
   }
 }

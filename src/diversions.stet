@@ -169,7 +169,7 @@ fn obstacle(
 
 spec fn may_go(state: State, engine: Engine, fire: Need, minutes: Int, now: Moment) -> Bool {
   (if engine.dispatch() is some(dispatch) {
-    state.needs.row(dispatch.need) is some(job) and fire.rank() < job.rank()
+    state.needs.row(dispatch.need) is some(job) and (fire.rank() < job.rank() or (fire.rank() == job.rank() and job.is_closed))
   })
     and (engine.rests_until else now) <= now
     and minutes <= (fire.max_travel_minutes else minutes)

@@ -341,8 +341,10 @@ pub fn Board.why_not_divert(self, e: Int, r: Int, from: Int?) -> Text? {
   start = (@fire_station(e) else from) else return "from_required"
   if request.is_cover { return "cover_job" }
   if @room(r) == 0 { return "not_open" }
-  if @job_of(e) is some(job) and @requests[job].priority <= request.priority {
-    return "not_more_urgent"
+  if @job_of(e) is some(job) {
+    own = @requests[job]
+    if own.priority < request.priority { return "not_more_urgent" }
+    if own.priority == request.priority and not own.is_closed { return "not_more_urgent" }
   }
 
   if engine.rested_at > @now { return "resting" }
