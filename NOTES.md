@@ -19,8 +19,8 @@
    only from a station that it has reached, and while it's open, that station stays in reach.
 8. A fire doesn't wait in a ring where no chief could send it an engine. With more than 200 open, some may.
 9. Widening for lack of help never goes past a ring that has help.
-10. An engine goes straight from one job to another only by a duty officer's recorded order, and only
-    to a more urgent fire.
+10. An engine goes straight from one job to another only by a duty officer's recorded order. It never
+    goes to a less urgent fire than its own, and to an equally urgent one only if its own is closed.
 11. A diverted engine gives up its old place as it takes the new one, and neither request has more
     than it asked for.
 12. Diverting never resets a crew's time away.

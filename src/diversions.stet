@@ -1,4 +1,4 @@
-// Sending an engine that's away straight to a more urgent fire, by a duty officer's order.
+// Sending an engine that's away straight to a fire that needs it more, by a duty officer's order.
 import error
 import json { Json }
 import server/saved_state { Tx }
@@ -157,7 +157,7 @@ fn obstacle(
   claim (result is none)
     == (distance.minutes is some(minutes) and may_go(state, engine, fire, minutes, now))
 
-  if present_job(state, engine) is some(job) and fire.rank() >= job.rank() {
+  if present_job(state, engine) is some(job) and not takes_precedence(fire, job) {
     return :not_more_urgent
   }
 
@@ -167,9 +167,14 @@ fn obstacle(
   if now + drive - engine.away_since(now) >= longest_shift { :shift_over } else { none }
 }
 
+fn takes_precedence(fire: Need, job: Need) -> Bool {
+  if job.is_closed { fire.rank() <= job.rank() } else { fire.rank() < job.rank() }
+}
+
 spec fn may_go(state: State, engine: Engine, fire: Need, minutes: Int, now: Moment) -> Bool {
   (if engine.dispatch() is some(dispatch) {
-    state.needs.row(dispatch.need) is some(job) and (fire.rank() < job.rank() or (fire.rank() == job.rank() and job.is_closed))
+    state.needs.row(dispatch.need) is some(job)
+      and (fire.rank() < job.rank() or (fire.rank() == job.rank() and job.is_closed))
   })
     and (engine.rests_until else now) <= now
     and minutes <= (fire.max_travel_minutes else minutes)

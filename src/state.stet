@@ -213,7 +213,7 @@ pub State is saved_state.Stored {
     proved require diversions_are_signed
 
     diverted_to_worse = tx.keeps_rule(
-      "an engine is diverted only to a more urgent fire",
+      "an engine is diverted only to a more urgent fire, or from a closed one to one as urgent",
       diversion_rules.diverted_to_worse(before, after),
     )
     proved require diverted_to_worse

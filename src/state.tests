@@ -653,13 +653,18 @@ test "an engine can't change jobs without a diversion, or keep its old place" {
   }).contains("two places")
 }
 
-test "an engine can't be diverted to a fire that's no more urgent than its own" {
-  (was, next) = (each(Priority.all), each(Priority.all))
+test "an engine can't be diverted to a less urgent fire, or to one as urgent unless its own is closed" {
+  (was, next, is_closed) = (each(Priority.all), each(Priority.all), each(false, true))
   var before = two_fires()
-  _ = before.needs.update("elk", need => { need.purpose = fire_near_pine(was).purpose })
+  _ = before.needs.update("elk", need => {
+    need.purpose = fire_near_pine(was).purpose
+    need.is_closed = is_closed
+  })
+
   before.needs.put("fir", fire_near_pine(next))
   broken = broken_from(before, "olga", state => divert_by(edit state, olgas_order()))
-  expect if next.rank < was.rank { broken == "" } else { broken.contains("more urgent") }
+  is_allowed = next.rank < was.rank or (is_closed and next == was)
+  expect if is_allowed { broken == "" } else { broken.contains("more urgent") }
 }
 
 test "a diversion can't reset a crew's time away, or take it to 16 hours" {

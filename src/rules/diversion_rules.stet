@@ -43,10 +43,11 @@ pub fn diverted_to_worse(before: State, after: State) -> Bool {
   all_diversions(before, after, (offer, was, _) => {
     some(:fire(fire)) = before.needs.get(offer.need)?.purpose else return false
     old_job = was.dispatch() else return true
-    match before.needs.get(old_job.need)?.purpose {
-      some(:fire(old_fire)) => is_more_urgent(fire.priority, old_fire.priority)
-      some(:cover) => true
-      none => false
+    left = before.needs.get(old_job.need) else return false
+    match left.purpose {
+      :fire(old_fire) => is_more_urgent(fire.priority, old_fire.priority)
+        or (left.is_closed and fire.priority == old_fire.priority)
+      :cover => true
     }
   })
 }
