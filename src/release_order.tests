@@ -1,5 +1,7 @@
 import server/scenarios { wait }
-import ./api/scenes { Region, approve, arrive, ask, with_region }
+import ./api/scenes {
+  Region, Watch, approve, arrive, arrive_at_fire, ask, moment_at, with_region, with_three_stations,
+}
 
 with scenarios
 
@@ -53,5 +55,57 @@ test "engines that stand in are listed only as far as their area can spare them"
     expect order(region) == ""
     region.set_minimum("valley", 5)
     expect order(region) == "crag-2 cover_not_needed"
+  })
+}
+
+fn close(region: Region, id: Str) {
+  expect region.commander.post("/requests/{id}/close", "").status() == 200
+}
+
+test "engines at closed fires go before those that are working, and then the less urgent" {
+  with_three_stations(region => {
+    a = ask(region.commander, "crag", 3, ",'priority':'life'")
+    watch = Watch { noon: moment_at(region.send("crag", a, ["crag-1"]), "made_at") }
+    watch.wait_until(12, 1)
+    _ = region.send("bay", ask(region.commander, "bay", 1), ["bay-1"])
+    watch.wait_until(12, 2)
+    c = ask(region.commander, "pine", 1, ",'priority':'property'")
+    _ = region.send("pine", c, ["pine-1"])
+    if each(false, true) {
+      expect arrive_at_fire(region.chief("pine"), "pine-1", c).status() == 200
+    }
+
+    expect order(region) == "bay-1 longest_away, pine-1 longest_away, crag-1 longest_away"
+
+    close(region, c)
+    expect order(region) == "pine-1 fire_closed, bay-1 longest_away, crag-1 longest_away"
+    watch.wait_until(28, 0)
+    expect order(region) == "crag-1 shift_over, pine-1 fire_closed, bay-1 longest_away"
+
+    // Among tired crews, only the time away counts.
+    watch.wait_until(28, 3)
+    expect order(region) == "crag-1 shift_over, bay-1 shift_over, pine-1 shift_over"
+  })
+}
+
+test "a thin home gets back the engine that can best be spared, unless one is already coming" {
+  with_three_stations(region => {
+    a = ask(region.commander, "pine", 1, ",'priority':'life'")
+    _ = region.send("pine", a, ["pine-1"])
+    wait(1m)
+    waiting = region.send("pine", ask(region.commander, "pine", 1), ["pine-2"])
+    expect approve(region.officer, waiting.text_at("id"), 0).status() == 200
+    expect order(region) == "pine-2 home_is_thin, pine-1 longest_away"
+
+    close(region, a)
+    expect order(region) == "pine-1 fire_closed, pine-2 longest_away"
+    expect region.commander.post("/engines/pine-1/release", "").status() == 200
+    expect order(region) == "pine-2 longest_away"
+
+    // A new engine counts as driving home too.
+    region.set_minimum("valley", 2)
+    expect order(region) == "pine-2 home_is_thin"
+    expect region.officer.post("/engines", `{"name":"pine-3","home":"pine"}`).status() == 201
+    expect order(region) == "pine-2 longest_away"
   })
 }
