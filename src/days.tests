@@ -14,7 +14,7 @@ import ./overrides { Consent }
 import ./people { Person, Role, administrator_rank }
 import ./places { Area, Name, Station }
 import ./reach { Distances }
-import ./release_order
+import ./release_order { Suggestion }
 import ./releases
 import ./reports
 import ./rest
@@ -367,11 +367,30 @@ fn Day.compare(self) {
   @compare_records()
   @compare_lists()
   suggested = release_order.suggest(@state, @model.now)
+  expect taken_too_soon(@state, suggested) == []
   expect suggested.map(it => (number_in(it.name), Text(it.reason.name))) == @model.release_order()
   expect suggested.all(it => it.since == @model.engines[number_in(it.name)].away_since)
   for area in 0..area_count {
     expect cover.in_area(@state, "a{area}") == @model.cover(area)
   }
+}
+
+// Each fresh crew that would be taken from a fire ahead of an engine at a closed one, or ahead
+// of one from its own area that's at a less urgent fire.
+fn taken_too_soon(state: State, order: [Suggestion]) -> List<Text> {
+  var found = List<Text>()
+  for at, first in order {
+    fire = needs.stored(state, (first.engine.dispatch() else continue).need)
+    if fire.is_closed or first.reason is :shift_over { continue }
+    for later in order[at + 1..] {
+      other = needs.stored(state, (later.engine.dispatch() else continue).need)
+      is_neighbor =
+        places.area_of(state, later.engine.home) == places.area_of(state, first.engine.home)
+      if other.is_closed or (is_neighbor and other.rank() > fire.rank()) { found.push(first.name) }
+    }
+  }
+
+  found
 }
 
 fn Day.compare_engines(self) {

@@ -482,6 +482,8 @@ fn Board.settle_jobs(edit self, area: Int) {
 
 // The release order
 
+fn Board.fire_of(self, e: Int) -> Request { @requests[@job_of(e) else panic("it has a job")] }
+
 // Each engine comes with its reason, as the board words it.
 pub fn Board.release_order(self) -> List<(Int, Text)> {
   longest_away = numbers(@engines.size).sorted_by(e => @engines[e].away_since)
@@ -494,6 +496,12 @@ pub fn Board.release_order(self) -> List<(Int, Text)> {
     if @now - @engines[e].away_since >= 16h { order.push((e, "shift_over")) }
   }
 
+  for e in at_fires {
+    if @fire_of(e).is_closed and not order.any(listed => listed.0 == e) {
+      order.push((e, "fire_closed"))
+    }
+  }
+
   var spare = numbers(area_count).map(area => @spare(area))
   for e in longest_away {
     if @engines[e].place is :standing(s) and s != home_of[e] and spare[area_of[s]] > 0 {
@@ -503,7 +511,7 @@ pub fn Board.release_order(self) -> List<(Int, Text)> {
   }
 
   var others = List<(Int, Text)>()
-  for e in at_fires {
+  for e in [2, 1, 0].flat_map(priority => at_fires.filter(n => @fire_of(n).priority == priority)) {
     if order.any(listed => listed.0 == e) { continue }
     area = area_of[home_of[e]]
     coming_home = numbers(@engines.size).count(other => {
