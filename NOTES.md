@@ -126,8 +126,15 @@
 - An override that takes an engine from an area is recorded, even if the area keeps its minimum.
 
 **Release order**
-- First come crews that have been away for 16 hours, then engines standing in that can be spared, then
-  as many engines as their home area lacks, and then the rest. Within each, the longest away is first.
+- An engine gets the first of these reasons that applies, and they're listed in this order:
+  `shift_over` (away for 16 hours), `fire_closed` (at a closed fire, or on its way to one),
+  `cover_not_needed` (standing in, and can be spared), `home_is_thin` (as many engines as their home area
+  lacks) and `longest_away` (the rest).
+- Within the first three, the longest away is first. Within the last two, engines of less urgent fires
+  are first, and then the longest away. That order also picks which are `home_is_thin`.
+- What an area lacks is reduced by its engines that are listed earlier, and by those that are driving
+  home or to its cover jobs. A new engine counts as driving home, and so does one that has gone silent
+  on its way there, for however long.
 
 **Records and limits**
 - A place's or an engine's name has up to 40 lower-case letters, digits and hyphens.

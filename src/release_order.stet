@@ -2,22 +2,33 @@
 import json { Json }
 import ./cover
 import ./engines { Engine }
+import ./needs { Need }
 import ./places
 import ./rest { longest_shift }
 import ./state { State }
 
 // The reasons, with the most pressing first.
-pub type Reason = shift_over | cover_not_needed | home_is_thin | longest_away
+pub type Reason = shift_over | fire_closed | cover_not_needed | home_is_thin | longest_away
 pub Reason is Json
 
-// `since` is when the engine left for its first fire, or began to stand in.
-pub data Suggestion { name: Text, engine: Engine, since: Moment, reason: Reason }
+// `since` is when the engine left for its first fire, or began to stand in. `fire_rank` is
+// its fire's rank, or 0 under the first three reasons, where urgency doesn't count.
+pub data Suggestion {
+  name: Text,
+  engine: Engine,
+  since: Moment,
+  reason: Reason,
+  fire_rank: Int = 0,
+}
 
 // Lists each engine that's assigned to a fire, and as many of those that stand in as their areas
-// can spare. Of those with the same reason, the one that has been away longest comes first.
+// can spare. Of those with the same reason, the ones working on less urgent fires come first, and
+// then the longest away.
 pub fn suggest(state: State, now: Moment) -> List<Suggestion> {
   var suggestions = candidates(state, now)
-  suggestions.sort_by(suggestion => (Int(suggestion.reason), suggestion.since))
+  suggestions.sort_by(
+    suggestion => (Int(suggestion.reason), -suggestion.fire_rank, suggestion.since)
+  )
 
   // Only as many engines are moved up as their home area lacks, counting those ahead of them.
   var lacking = lacking_by_area(state)
@@ -35,8 +46,10 @@ fn candidates(state: State, now: Moment) -> List<Suggestion> {
   for (name, engine) in state.engines.all().to_list() {
     if engine.dispatch() is some(dispatch) and dispatch.destination is :fire {
       since = engine.away_since(dispatch.left_at)
-      reason: Reason = if now - since >= longest_shift { :shift_over } else { :longest_away }
-      found.push(Suggestion { name, engine, since, reason })
+      fire = needs.stored(state, dispatch.need)
+      reason = reason_to_leave(fire, now - since)
+      fire_rank = if reason is :longest_away { fire.rank() } else { 0 }
+      found.push(Suggestion { name, engine, since, reason, fire_rank })
     } else if engine.is_standing_in() and engine.status is :at_station(arrival) {
       standing_in.get_or_insert(arrival.area, [])
         .push(Suggestion { name, engine, since: arrival.at, reason: :cover_not_needed })
@@ -48,6 +61,11 @@ fn candidates(state: State, now: Moment) -> List<Suggestion> {
   }
 
   found
+}
+
+fn reason_to_leave(fire: Need, time_away: Duration) -> Reason {
+  if time_away >= longest_shift { return :shift_over }
+  if fire.is_closed { :fire_closed } else { :longest_away }
 }
 
 // What each area will still lack once the engines that are driving to it have arrived.
