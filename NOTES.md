@@ -1,10 +1,7 @@
 # Notes
 
 ## Open questions
-- **What should lowering a fire below its `filled` count do?** The ticket allows any total from 1 to 100
-  and releases no engine, which there would break rule 3. So it's refused, with 409 `below_filled`.
-  Released engines still count as filled, so releasing some doesn't let the number go lower. To stop
-  more from coming, lower it to `filled`. Is that the refusal, and the name, that you want?
+None.
 
 ## Rules that must always hold
 1. No claim leaves my area below its minimum cover, unless a duty officer's override is on record.
@@ -48,6 +45,8 @@
 **Changing how many engines a fire asks for**
 - The first of these that applies is given, with 409: `cover_job`, `not_open` for a closed fire, and
   `below_filled`. Otherwise, sending the number that it already has gets 200 and changes nothing.
+- `below_filled` is for a number below the `filled` count. Released engines still count as filled, so
+  releasing some doesn't let the number go lower.
 - A fire keeps its id, priority, `posted_at` and declines, and no engine is sent or released.
 - One that stays open keeps its ring and its time to widen, even if nobody in reach can help.
 - Raising a filled fire opens it again, just as when a place reopens, even if lowering had filled it.
@@ -90,7 +89,8 @@
 - A station can help if somebody is its chief, it hasn't declined, its area has an engine to spare, and
   one of its engines could set out now, within the travel limit.
 - A station that has no chief is no help, but its engines are still cover, and cover jobs are placed as
-  if it had one.
+  if it had one. A fire that an earlier release left waiting for one widens when it's due, or sooner if
+  any change takes help away.
 - A change that leaves an open fire with no such station in reach widens it, before the change is
   answered. It goes to the nearest ring that has one, or else to everywhere, and its ten minutes start
   again. One that still has help keeps its ring and its time.

@@ -1,5 +1,7 @@
 # Reviews
 
+Findings 6, 10, 12 and 13 have since been mended. The owner chose to leave the others as they are.
+
 ## 2027-01-09, at 4abe9ff
 
 **No bug found.** I read all of the program's code, and tried these on the built server:
