@@ -152,7 +152,12 @@ fn ready_stations(state: State, now: Moment) -> Set<Text> {
   claim every station: Text { result.has(station) == is_ready(state, station, now) }
 
   var ready = Set<Text>()
-  for station in state.stations.all().keys() {
+  stations = state.stations.all().keys()
+  for done, station in stations {
+    invariant every name: Text {
+      ready.has(name) == (is_ready(state, name, now) and any i in 0..done { stations[i] == name })
+    }
+
     if has_ready_engine(state, station, now) { ready.add(station) }
   }
 
