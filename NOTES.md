@@ -1,30 +1,26 @@
 # Notes
 
-## Open questions
-None.
-
 ## Rules that must always hold
-1. No claim leaves my area below its minimum cover, unless a duty officer's override is on record.
+1. No claim leaves an area below its minimum cover, unless a duty officer's override is on record.
 2. An engine counts as cover only where it has reported arriving. One that's overdue or turned back is
    cover nowhere until it does.
-3. Accepted claims never add up to more engines than I asked for.
-4. No engine is promised to two places at once.
-5. Nobody is sent a crew that's still resting, or an engine that can't get there in time. A crew
+3. Accepted claims never add up to more engines than a request asks for, and no engine is promised to
+   two places at once. So a diverted engine gives up its old place as it takes the new one.
+4. Nobody is sent a crew that's still resting, or an engine that can't get there in time. A crew
    that's back from a fire gets its rest, and only its own chief can shorten it.
-6. An area that's short of cover has a cover job, open or under way, for each engine that it lacks.
-7. A request that isn't filled keeps widening, until every station has been asked. A chief's claim comes
-   only from a station that it has reached, and while it's open, that station stays in reach.
-8. A fire doesn't wait in a ring where no chief could send it an engine. With more than 200 open, some may.
-9. Widening for lack of help never goes past a ring that has help.
-10. An engine goes straight from one job to another only by a duty officer's recorded order. It never
-    goes to a less urgent fire than its own, and to an equally urgent one only if its own is closed.
-11. A diverted engine gives up its old place as it takes the new one, and neither request has more
-    than it asked for.
-12. Diverting never resets a crew's time away.
-13. Only a fire's commander or a duty officer changes how many engines it asks for. Its place and travel
+5. An area that's short of cover has a cover job, open or under way, for each engine that it lacks.
+6. A request that isn't filled keeps widening, until every station has been asked. It never narrows, and
+   nothing puts off its widening while it stays open, not even a change to its number of engines.
+7. A chief's claim comes only from a station that the request has reached, and while the request is
+   open, that station stays in reach.
+8. A fire doesn't wait in a ring where no chief could send it an engine, though with more than 200 open,
+   some may. Widening for lack of help never goes past a ring that has help.
+9. An engine goes straight from one job to another only by a duty officer's recorded order, which never
+   resets its crew's time away. It never goes to a less urgent fire than its own, and to an equally
+   urgent one only if its own is closed.
+10. Only a fire's commander or a duty officer changes how many engines it asks for. Its place and travel
     limit never change, and a cover job is always for one engine.
-14. Changing the number never narrows a request, and never puts off the widening of one that stays open.
-15. No override accepts a claim that its station made before it declined that request.
+11. No override accepts a claim that its station made before it declined that request.
 
 ## Other rules
 **Claims**
@@ -35,28 +31,25 @@ None.
   outlasts its chief's role.
 - Declining a request, even again, withdraws the station's waiting claim on it. A claim that's made
   afterward can be overridden. So can one that an earlier release left waiting through a decline, despite
-  rule 15, since the board has no record of which came first.
+  rule 11, since the board has no record of which came first.
 - Only minimum cover can be overridden, and never crew rest or travel time.
 - An engine stops being cover when its claim is accepted. It isn't cover at a fire, even in its own area.
 - An engine that turns back, is diverted or goes out of service leaves its claim, and its place in the
-  request reopens. One that's released still counts, even on its way to a fire, so its place doesn't.
+  request reopens. One that's released still counts as filled, even on its way to a fire. So its place
+  doesn't reopen, and releasing it doesn't let the fire's number go lower.
 - Closing a request is final, and stops new claims. Its engines stay until they're released.
 
 **Changing how many engines a fire asks for**
 - The first of these that applies is given, with 409: `cover_job`, `not_open` for a closed fire, and
-  `below_filled`. Otherwise, sending the number that it already has gets 200 and changes nothing.
-- `below_filled` is for a number below the `filled` count. Released engines still count as filled, so
-  releasing some doesn't let the number go lower.
-- A fire keeps its id, priority, `posted_at` and declines, and no engine is sent or released.
-- One that stays open keeps its ring and its time to widen, even if nobody in reach can help.
+  `below_filled` for a number below the `filled` count. Otherwise, sending the number that it already
+  has gets 200 and changes nothing.
 - Raising a filled fire opens it again, just as when a place reopens, even if lowering had filled it.
 - Lowering a fire lapses the waiting claims that it has no room for. Raising it doesn't bring them back.
 
 **Priority**
 - A fire's priority can be changed even once it's filled or closed, and its engines are judged by the
   one that it has now. A cover job has none, ranks below every fire, and gets 409 `cover_job`.
-- The unfilled list and each station's list go by priority, and then oldest first. Priority doesn't
-  affect widening or chiefs' claims.
+- The unfilled list and each station's list go by priority, and then oldest first.
 
 **Diverting**
 - An engine that's `dispatched`, `at_fire` or `returning` can be diverted. A returning one has no job,
@@ -84,8 +77,8 @@ None.
   They can't report an arrival or a breakdown.
 
 **Widening**
-- A request widens by one ring every 10 minutes, and never narrows. Its clock stops while it's filled,
-  and starts again from nothing if a place reopens. It catches up after an outage.
+- A request widens by one ring every 10 minutes. Its clock stops while it's filled, and starts again
+  from nothing if a place reopens. It catches up after an outage.
 - A station can help if somebody is its chief, it hasn't declined, its area has an engine to spare, and
   one of its engines could set out now, within the travel limit.
 - A station that has no chief is no help, but its engines are still cover, and cover jobs are placed as
@@ -107,7 +100,6 @@ None.
 **Cover**
 - A new engine, or one that was out of service, is cover once it reports arriving at home. A report
   from anywhere but the engine's destination is refused.
-- A report names only its place, and not its trip.
 - An engine whose crew is resting is cover, though it can't be claimed. After a fire, a crew rests for
   half of the time that it was away, and for 8 hours at most.
 - Going out of service and raising a minimum need no override, and post cover jobs. The audit log is
