@@ -27,32 +27,67 @@ pub fn is_refused(reply: Reply, status: Int, code: Str) -> Bool {
   reply.status() == status and reply.text_at("error") == code
 }
 
-// Three districts in a row. The numbers are minutes by road.
+// What a scene's board starts with. Each station gets a chief who has its name, and engines that
+// are numbered after it, such as pine-1 and pine-2.
+data Layout {
+  areas: List<(Text, Text, Int)>,     // name, district and minimum cover
+  stations: List<(Text, Text, Int)>,  // name, area and number of engines
+  roads: List<(Text, Int)>,           // ends and minutes
+}
+
+// Three districts in a row, with two engines at each station and no minimums.
 //
 //   north: valley (pine -10- oak) -20- ridge (crag) -40- east: lake (bay) -90- coast: dunes (surf)
-pub fn draw_map(admin: TestClient) {
-  for (area, district) in [
-    ("valley", "north"),
-    ("ridge", "north"),
-    ("lake", "east"),
-    ("dunes", "coast"),
-  ] {
-    expect admin.put("/areas/{area}", object("'district':'{district}','minimum_cover':0")).status()
+const full_layout = Layout {
+  areas: [
+    ("valley", "north", 0),
+    ("ridge", "north", 0),
+    ("lake", "east", 0),
+    ("dunes", "coast", 0),
+  ],
+  stations: [
+    ("pine", "valley", 2),
+    ("oak", "valley", 2),
+    ("crag", "ridge", 2),
+    ("bay", "lake", 2),
+    ("surf", "dunes", 2),
+  ],
+  roads: [("pine/oak", 10), ("oak/crag", 20), ("crag/bay", 40), ("bay/surf", 90)],
+}
+
+// A fire at pine has little help to choose from here.
+//
+//   north: valley (pine) -20- ridge (crag) -40- east: lake (bay) -90- coast: dunes (surf)
+const lean_layout = Layout {
+  areas: [
+    ("valley", "north", 1),
+    ("ridge", "north", 1),
+    ("lake", "east", 1),
+    ("dunes", "coast", 0),
+  ],
+  stations: [("pine", "valley", 1), ("crag", "ridge", 2), ("bay", "lake", 2), ("surf", "dunes", 1)],
+  roads: [("pine/crag", 20), ("crag/bay", 40), ("bay/surf", 90)],
+}
+
+//   north: valley (pine) -20- ridge (crag) -40- east: lake (bay)
+const three_station_layout = Layout {
+  areas: [("valley", "north", 1), ("ridge", "north", 1), ("lake", "east", 1)],
+  stations: [("pine", "valley", 2), ("crag", "ridge", 3), ("bay", "lake", 2)],
+  roads: [("pine/crag", 20), ("crag/bay", 40)],
+}
+
+// Adds the areas, stations and roads, but no minimums, people or engines.
+pub fn draw_map(admin: TestClient, layout: Layout = full_layout) {
+  for (name, district, _) in layout.areas {
+    expect admin.put("/areas/{name}", object("'district':'{district}','minimum_cover':0")).status()
       == 200
   }
 
-  stations = [
-    ("pine", "valley"),
-    ("oak", "valley"),
-    ("crag", "ridge"),
-    ("bay", "lake"),
-    ("surf", "dunes"),
-  ]
-  for (name, area) in stations {
+  for (name, area, _) in layout.stations {
     expect admin.post("/stations", object("'name':'{name}','area':'{area}'")).status() == 201
   }
 
-  for (ends, minutes) in [("pine/oak", 10), ("oak/crag", 20), ("crag/bay", 40), ("bay/surf", 90)] {
+  for (ends, minutes) in layout.roads {
     expect admin.put("/roads/{ends}", object("'minutes':{minutes}")).status() == 200
   }
 }
@@ -72,7 +107,7 @@ pub fn cover_in(client: TestClient, area: Str) -> Int {
 pub data Region { officer: TestClient, commander: TestClient, chiefs: Map<Text, TestClient> }
 
 pub fn Region.chief(self, station: Str) -> TestClient {
-  @chiefs.get(station) else panic("draw_map has no such station")
+  @chiefs.get(station) else panic("the layout has no such station")
 }
 
 // Gives a station that many engines, and returns its new chief.
@@ -87,70 +122,34 @@ fn staff_station(admin: TestClient, station: Str, count: Int) -> TestClient {
   chief
 }
 
-// The map, with a commander, and at each station a chief and two engines, such as pine-1 and
-// pine-2. No area has a minimum yet.
-pub fn set_up_region() -> Region {
-  officer = signed_in("admin")
-  draw_map(officer)
-  var chiefs = Map<Text, TestClient>()
-  for station in ["pine", "oak", "crag", "bay", "surf"] {
-    chiefs[station] = staff_station(officer, station, 2)
-  }
-
-  Region { officer, commander: enroll(officer, "cora", "'commander'"), chiefs }
-}
-
-pub fn with_region(scene: fn(Region)) { with_server(() => scene(set_up_region())) }
-
-// A board with one station in each area, and a minimum of 1 in the valley, the ridge and the lake.
-// Each of `places` has a district, an area, a station and its number of engines.
-pub fn with_board(places: [(Text, Text, Text, Int)], roads: [(Text, Int)], scene: fn(Region)) {
+// Runs a scene on a new board, with every engine at home and a commander called cora.
+fn with_board(layout: Layout, scene: fn(Region)) {
   with_server(() => {
     officer = signed_in("admin")
+    draw_map(officer, layout)
     var chiefs = Map<Text, TestClient>()
-    for (district, area, station, count) in places {
-      _ = officer.put("/areas/{area}", object("'district':'{district}','minimum_cover':0"))
-      _ = officer.post("/stations", object("'name':'{station}','area':'{area}'"))
-      chiefs[station] = staff_station(officer, station, count)
+    for (name, _, engines) in layout.stations {
+      chiefs[name] = staff_station(officer, name, engines)
     }
 
-    for (ends, minutes) in roads {
-      expect officer.put("/roads/{ends}", object("'minutes':{minutes}")).status() == 200
-    }
-
+    // The minimums come last, since an area with no engines yet would get cover jobs.
     region = Region { officer, commander: enroll(officer, "cora", "'commander'"), chiefs }
-    for area in ["valley", "ridge", "lake"] { region.set_minimum(area, 1) }
+    for (name, _, minimum) in layout.areas {
+      if minimum > 0 { region.set_minimum(name, minimum) }
+    }
+
     scene(region)
   })
 }
 
-// A board on which a fire at pine has little help to choose from. The dunes have no minimum.
-//
-//   north: valley (pine-1) -20- ridge (crag-1, crag-2) -40- east: lake (bay-1, bay-2)
-//     -90- coast: dunes (surf-1)
-pub fn with_lean_region(scene: fn(Region)) {
-  with_board(
-    [
-      ("north", "valley", "pine", 1),
-      ("north", "ridge", "crag", 2),
-      ("east", "lake", "bay", 2),
-      ("coast", "dunes", "surf", 1),
-    ],
-    [("pine/crag", 20), ("crag/bay", 40), ("bay/surf", 90)],
-    scene,
-  )
-}
+pub fn with_region(scene: fn(Region)) { with_board(full_layout, scene) }
+
+pub fn with_lean_region(scene: fn(Region)) { with_board(lean_layout, scene) }
 
 // Requests aren't delayed on this board, so a test can tell the time exactly.
-//
-//   north: valley (pine-1, pine-2) -20- ridge (crag-1 to crag-3) -40- east: lake (bay-1, bay-2)
 pub fn with_three_stations(scene: fn(Region)) {
   sim.set_max_delay(0ms)
-  with_board(
-    [("north", "valley", "pine", 2), ("north", "ridge", "crag", 3), ("east", "lake", "bay", 2)],
-    [("pine/crag", 20), ("crag/bay", 40)],
-    scene,
-  )
+  with_board(three_station_layout, scene)
 }
 
 // Posts a request, and returns its id.
