@@ -1,25 +1,19 @@
 import server/scenarios
 import ./api/scenes {
-  Region, approve, arrive, arrive_at_fire, ask, cover_in, is_refused, with_region,
+  Region, approve, arrive, arrive_at_fire, ask, cover_in, is_refused, items_of, with_region,
 }
 
 with scenarios
 
-// The id and the station of each open cover job, oldest first.
-fn open_jobs(region: Region) -> List<(Text, Text)> {
-  listed = region.officer.get("/requests")
-  var jobs = List<(Text, Text)>()
-  for i in reverse 0..listed.int_at("items.size") {
-    if listed.text_at("items.{i}.kind") == "cover"
-        and listed.text_at("items.{i}.status") == "open" {
-      jobs.push((listed.text_at("items.{i}.id"), listed.text_at("items.{i}.station")))
-    }
-  }
-
-  jobs
+// The station of each open cover job, oldest first. This goes by the record of all requests, where
+// `Region.cover_jobs` goes by the unfilled list.
+fn job_stations(region: Region) -> Text {
+  items_of(region.officer.get("/requests"))
+    .reversed()
+    .filter(need => need.text_at("kind") == "cover" and need.text_at("status") == "open")
+    .map(job => job.text_at("station"))
+    .join(" ")
 }
-
-fn job_stations(region: Region) -> Text { open_jobs(region).map(job => job.1).join(" ") }
 
 // Empties pine by an override, which leaves the valley one short. Returns the cover job's id.
 fn empty_pine(region: Region) -> Text {
@@ -28,7 +22,7 @@ fn empty_pine(region: Region) -> Text {
   expect job_stations(region) == ""
   _ = approve(region.officer, waiting.text_at("id"), 2)
   expect job_stations(region) == "pine"
-  open_jobs(region)[0].0
+  region.only_cover_job()
 }
 
 test "an emptied station gets a job, and the engine that takes it is cover once it arrives" {
@@ -150,7 +144,7 @@ test "a job moves off a station that's cut off, while its area has another" {
     expect job_stations(region) == "oak"
     _ = region.officer.put("/roads/pine/crag", `{"minutes":50}`)
     expect job_stations(region) == "pine"
-    expect region.send("crag", open_jobs(region)[0].0, ["crag-1"]).status() == 201
+    expect region.send("crag", region.only_cover_job(), ["crag-1"]).status() == 201
   })
 }
 
@@ -171,7 +165,7 @@ test "a job moves off a station whose only roads lead to areas with no engine to
     expect job_stations(region) == "oak"
     expect region.send("bay", ask(region.commander, "bay", 2), ["bay-1", "bay-2"]).status() == 201
     expect job_stations(region) == "pine"
-    expect region.send("surf", open_jobs(region)[0].0, ["surf-1"]).status() == 201
+    expect region.send("surf", region.only_cover_job(), ["surf-1"]).status() == 201
   })
 }
 
@@ -197,8 +191,5 @@ test "more jobs than one change can post are moved by the next" {
 }
 
 fn far_jobs(region: Region) -> Int {
-  listed = region.officer.get("/board/unfilled?limit=200")
-  List
-    .filled_by(listed.int_at("items.size"), i => listed.text_at("items.{i}.station"))
-    .count(station => station.ends_with("-far"))
+  region.cover_jobs().count(job => job.text_at("station").ends_with("-far"))
 }

@@ -4,8 +4,8 @@ import server/access_test { Customer }
 import server/request_search
 import server/scenarios { Reply, power_loss, start }
 import ./api/scenes {
-  Region, approve, arrive, arrive_at_fire, ask, cover_in, divert, enroll, object, resize, signed_in,
-  with_region, with_server,
+  Region, approve, arrive, arrive_at_fire, ask, cover_in, divert, enroll, items_of, object, resize,
+  signed_in, with_region, with_server,
 }
 
 with scenarios
@@ -255,8 +255,11 @@ fn set_up_district(name: Str) -> Customer {
   first = chief.post("/requests/{fire}/claims", object("'engines':['{home}1']")).text_at("id")
   expect approve(officer, first, 1).status() == 200
   _ = arrive_at_fire(crew, "{home}1", fire)
-  inbox = chief.get("/stations/{home}/requests")
-  job = inbox.text_at("items.{inbox.int_at("items.size") - 1}.request.id")
+
+  // An earlier district's cover job may be listed too, and this one's is the newest.
+  inbox = items_of(chief.get("/stations/{home}/requests"))
+  jobs = inbox.filter(item => item.text_at("request.kind") == "cover")
+  job = jobs[jobs.size - 1].text_at("request.id")
   _ = neighbor.post("/requests/{job}/claims", object("'engines':['{next}1']"))
   _ = arrive(neighbor, "{next}1", home)
   _ = neighbor.post("/requests/{fire}/claims", object("'engines':['{next}2']"))

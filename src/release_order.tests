@@ -1,16 +1,14 @@
 import server/scenarios { wait }
 import ./api/scenes {
-  Region, Watch, approve, arrive, arrive_at_fire, ask, moment_at, with_region, with_three_stations,
+  Region, Watch, approve, arrive, arrive_at_fire, ask, items_of, moment_at, with_region,
+  with_three_stations,
 }
 
 with scenarios
 
 fn order(region: Region, query: Str = "") -> Text {
-  listed = region.officer.get("/board/release-order{query}")
-  List
-    .filled_by(listed.int_at("items.size"), i => {
-      "{listed.text_at("items.{i}.engine.name")} {listed.text_at("items.{i}.reason")}"
-    })
+  items_of(region.officer.get("/board/release-order{query}"))
+    .map(item => "{item.text_at("engine.name")} {item.text_at("reason")}")
     .join(", ")
 }
 
@@ -46,9 +44,9 @@ test "engines that stand in are listed only as far as their area can spare them"
   with_region(region => {
     for (minimum, engine) in [(5, "crag-2"), (6, "crag-1")] {
       region.set_minimum("valley", minimum)
-      job = region.officer.get("/board/unfilled")
-      _ = region.send("crag", job.text_at("items.0.id"), [engine])
-      _ = arrive(region.chief("crag"), engine, job.text_at("items.0.station"))
+      job = region.only_cover_job()
+      _ = region.send("crag", job, [engine])
+      _ = arrive(region.chief("crag"), engine, region.need(job).text_at("station"))
       wait(1m)
     }
 

@@ -68,7 +68,7 @@ test "a fire keeps its ring and its time until the last crew in reach is stood d
 test "a fire widens when the engine that gave its helper one to spare is released" {
   with_fire((region, _) => {
     region.set_minimum("ridge", 3)
-    job = region.officer.get("/board/unfilled").text_at("items.1.id")
+    job = region.only_cover_job()
     expect region.send("bay", job, ["bay-1"]).status() == 201
     _ = arrive(region.chief("bay"), "bay-1", "crag")
     region.set_minimum("ridge", 2)
@@ -126,7 +126,7 @@ test "a fire widens when a slower road puts its helper past the travel limit" {
 test "a fire widens when its help goes to a cover job, but a cover job waits out its time" {
   with_fire((region, id) => {
     region.set_minimum("valley", 2)
-    job = region.officer.get("/board/unfilled").text_at("items.1.id")
+    job = region.only_cover_job()
     expect region.need(job).text_at("station") == "pine"
     expect reach_of(region, job) == "district until 10"
     if each(true, false) {

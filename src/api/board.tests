@@ -1,8 +1,8 @@
 import sim
 import server/scenarios { Reply, wait }
 import ./scenes {
-  Region, approve, arrive, arrive_at_fire, ask, cover_in, is_refused, moment_at, with_lean_region,
-  with_region,
+  Region, approve, arrive, arrive_at_fire, ask, cover_in, is_refused, moment_at, texts_of,
+  with_lean_region, with_region,
 }
 
 with scenarios
@@ -20,10 +20,10 @@ test "the board follows a claim from its override to the arrival of cover" {
 
     // The filled request is gone, and a later fire comes before the cover job.
     later = ask(region.commander, "surf", 4)
-    unfilled = officer.get("/board/unfilled")
-    expect unfilled.int_at("items.size") == 2 and unfilled.text_at("items.0.id") == later
+    job = region.only_cover_job()
+    expect texts_of(officer.get("/board/unfilled"), "id") == [later, job]
 
-    _ = region.send("crag", unfilled.text_at("items.1.id"), ["crag-1"])
+    _ = region.send("crag", job, ["crag-1"])
     expect officer.get("/board/thin-areas").json_at("items")
       == `[{"name":"valley","cover":2,"minimum_cover":3,"on_the_way":1,"open_jobs":0}]`
     _ = arrive(region.chief("crag"), "crag-1", "pine")
@@ -40,9 +40,7 @@ test "the board is for duty officers" {
   })
 }
 
-fn names_in(page: Reply) -> Text {
-  List.filled_by(page.int_at("items.size"), i => page.text_at("items.{i}.name")).join(" ")
-}
+fn names_in(page: Reply) -> Text { texts_of(page, "name").join(" ") }
 
 fn overdue(region: Region) -> Text { names_in(region.officer.get("/board/overdue")) }
 
@@ -106,7 +104,7 @@ test "overdue engines come in pages, the earliest expected first and then by nam
     for (station, engines) in sent { expect region.send(station, id, engines).status() == 201 }
 
     region.set_minimum("valley", 2)
-    job = officer.get("/board/unfilled").text_at("items.1.id")
+    job = region.only_cover_job()
     expect region.send("crag", job, ["crag-1"]).status() == 201
     wait(2h)
 

@@ -1,6 +1,6 @@
 // What declining a request does to the claims that are waiting on it.
 import server/scenarios
-import ./scenes { Region, approve, ask, cover_in, is_refused, with_three_stations }
+import ./scenes { Region, approve, ask, cover_in, is_refused, texts_of, with_three_stations }
 
 with scenarios
 
@@ -18,8 +18,7 @@ fn decline(region: Region, station: Str, id: Str) {
 fn status_at(region: Region, path: Str) -> Text { region.officer.get(path).text_at("status") }
 
 fn waiting_ids(region: Region) -> List<Text> {
-  list = region.officer.get("/board/waiting-claims")
-  List.filled_by(list.int_at("items.size"), i => list.text_at("items.{i}.claim.id"))
+  texts_of(region.officer.get("/board/waiting-claims"), "claim.id")
 }
 
 test "each decline withdraws the station's waiting claim, and a later one can be overridden" {
@@ -62,7 +61,7 @@ test "declining a cover job withdraws a waiting claim too" {
   with_three_stations(region => {
     region.set_minimum("ridge", 3)
     region.set_minimum("valley", 3)
-    job = region.officer.get("/board/unfilled").text_at("items.0.id")
+    job = region.only_cover_job()
     claim_id = offer(region, "crag", job, ["crag-1"])
     decline(region, "crag", job)
     expect status_at(region, "/claims/{claim_id}") == "withdrawn"

@@ -2,7 +2,7 @@ import tasks
 import server/scenarios
 import ./scenes {
   Incident, Region, Watch, arrive, arrive_at_fire, change_priority, divert, enroll, is_refused,
-  moment_at, object, with_crag_1_at_a_fire, with_three_stations,
+  items_of, moment_at, object, with_crag_1_at_a_fire, with_three_stations,
 }
 
 with scenarios
@@ -20,14 +20,12 @@ fn since(region: Region, watch: Watch, fire: Incident) -> Text {
 
 // Each engine's name, followed by its priority and its minutes if it has them.
 fn divertible(region: Region, fire: Incident) -> Text {
-  items = json.parse(region.officer.get("/requests/{fire.id}/divertible").body).at("items").items()
-  var lines = List<Text>()
-  for item in items {
-    var line = Text(item.at("engine").at("name").text())
-    if item.at("priority").opt_text() is some(priority) { line += " {priority}" }
-    if item.at("travel_minutes").opt_int() is some(minutes) { line += " {minutes}" }
-    lines.push(line)
-  }
+  lines = items_of(region.officer.get("/requests/{fire.id}/divertible")).map(item => {
+    var line = item.text_at("engine.name")
+    if item.contains("priority") { line += " {item.text_at("priority")}" }
+    if item.contains("travel_minutes") { line += " {item.int_at("travel_minutes")}" }
+    line
+  })
 
   lines.join(", ")
 }
@@ -75,7 +73,7 @@ test "an engine is diverted from a cover job, and the area gets another" {
     officer = region.officer
     watch.wait_until(13, 0)
     region.set_minimum("valley", 2)
-    job = officer.get("/board/unfilled").text_at("items.0.id")
+    job = region.only_cover_job()
     expect region.send("bay", job, ["bay-1"]).status() == 201
     watch.wait_until(13, 30)
     c = region.post_fire("c", "crag", 2, ",'priority':'wildland'")
@@ -227,7 +225,7 @@ test "a crew isn't sent to a fire that it would reach after 16 hours away" {
 test "a crew that was sent home while it was resting isn't diverted until it has rested" {
   with_crag_1_at_a_fire((region, watch, _) => {
     region.set_minimum("valley", 2)
-    job = region.officer.get("/board/unfilled").text_at("items.0.id")
+    job = region.only_cover_job()
     _ = region.send("bay", job, ["bay-1"])
     _ = arrive(region.chief("bay"), "bay-1", "pine")
     _ = region.chief("bay").put("/engines/bay-1/rest", `{"minutes":60}`)

@@ -1,6 +1,7 @@
 import server/scenarios
 import ./scenes {
-  Region, ask, enroll, is_refused, object, change_priority, with_crag_1_at_a_fire, with_region,
+  Region, ask, change_priority, enroll, is_refused, object, texts_of, with_crag_1_at_a_fire,
+  with_region,
 }
 
 with scenarios
@@ -51,11 +52,8 @@ test "a fire has one of three priorities, and is wildland unless it says otherwi
 
 // The ids on the unfilled list, which have to be those on bay's list too.
 fn most_urgent_first(region: Region) -> List<Text> {
-  unfilled = region.officer.get("/board/unfilled")
-  ids = List.filled_by(unfilled.int_at("items.size"), i => unfilled.text_at("items.{i}.id"))
-  inbox = region.chief("bay").get("/stations/bay/requests")
-  expect ids
-    == List.filled_by(inbox.int_at("items.size"), i => inbox.text_at("items.{i}.request.id"))
+  ids = texts_of(region.officer.get("/board/unfilled"), "id")
+  expect ids == texts_of(region.chief("bay").get("/stations/bay/requests"), "request.id")
   ids
 }
 
@@ -63,7 +61,7 @@ test "lists go by priority and then oldest first, with cover jobs last" {
   with_crag_1_at_a_fire((region, watch, _) => {
     watch.wait_until(13, 0)
     region.set_minimum("valley", 2)
-    job = region.officer.get("/board/unfilled").text_at("items.0.id")
+    job = region.only_cover_job()
     expect not region.need(job).contains("priority")
 
     watch.wait_until(13, 1)

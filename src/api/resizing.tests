@@ -2,7 +2,7 @@
 import server/scenarios { Reply, kill, start }
 import ./scenes {
   Incident, Region, Watch, approve, arrive_at_fire, divert, is_refused, moment_at, object, reach_of,
-  resize, with_three_stations,
+  resize, texts_of, with_three_stations,
 }
 
 with scenarios
@@ -23,8 +23,7 @@ fn counts(need: Reply) -> (Text, Int, Int, Int) {
 }
 
 fn unfilled_ids(region: Region) -> List<Text> {
-  list = region.officer.get("/board/unfilled")
-  List.filled_by(list.int_at("items.size"), i => list.text_at("items.{i}.id"))
+  texts_of(region.officer.get("/board/unfilled"), "id")
 }
 
 // At 12:01, crag-1 and crag-2 fill the fire.
@@ -160,7 +159,7 @@ test "a change is refused for a stranger, a bad number, a closed fire or a cover
     expect region.need(a.id).body == closed
 
     region.set_minimum("valley", 3)
-    job = unfilled_ids(region)[1]
+    job = region.only_cover_job()
     for engines in [2, 1] {
       expect is_refused(resize(region.officer, job, engines), 409, "cover_job")
     }

@@ -27,6 +27,16 @@ pub fn is_refused(reply: Reply, status: Int, code: Str) -> Bool {
   reply.status() == status and reply.text_at("error") == code
 }
 
+// Each item of a list, as if it had been the whole reply.
+pub fn items_of(list: Reply) -> List<Reply> {
+  List.filled_by(list.int_at("items.size"), i => Reply { ..list, body: list.json_at("items.{i}") })
+}
+
+// The text at `path` in each item of a list.
+pub fn texts_of(list: Reply, path: Str) -> List<Text> {
+  items_of(list).map(item => item.text_at(path))
+}
+
 // What a scene's board starts with. Each station gets a chief who has its name, and engines that
 // are numbered after it, such as pine-1 and pine-2.
 data Layout {
@@ -161,6 +171,19 @@ pub fn ask(commander: TestClient, near: Str, engines: Int, more: Str = "") -> Te
 }
 
 pub fn Region.need(self, id: Str) -> Reply { @officer.get("/requests/{id}") }
+
+// The open cover jobs, oldest first.
+pub fn Region.cover_jobs(self) -> List<Reply> {
+  items_of(@officer.get("/board/unfilled?limit=200"))
+    .filter(need => need.text_at("kind") == "cover")
+}
+
+// The id of the open cover job, on a board that has just one.
+pub fn Region.only_cover_job(self) -> Text {
+  jobs = @cover_jobs()
+  expect jobs.size == 1
+  jobs[0].text_at("id")
+}
 
 pub fn moment_at(reply: Reply, path: Str) -> Moment {
   time.parse(reply.text_at(path)) else panic("the field is a time")

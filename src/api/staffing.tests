@@ -50,7 +50,7 @@ test "a fire widens when its helper loses its last chief, and doesn't come back"
 test "removing a chief widens a fire at once, but a cover job waits out its time" {
   with_three_stations(region => {
     region.set_minimum("valley", 3)
-    job = region.officer.get("/board/unfilled").text_at("items.0.id")
+    job = region.only_cover_job()
     id = ask(region.commander, "pine", 1)
     watch = watch_from(region, job)
     watch.wait_until(12, 2)
@@ -60,8 +60,8 @@ test "removing a chief widens a fire at once, but a cover job waits out its time
 
     // A new job doesn't wait for crag.
     region.set_minimum("valley", 4)
-    later = region.officer.get("/board/unfilled").text_at("items.2.id")
-    expect reach_of(region.need(later), watch) == "neighbors until 12:12"
+    expect region.cover_jobs().map(each_job => reach_of(each_job, watch))
+      == ["district until 12:10", "neighbors until 12:12"]
   })
 }
 
@@ -71,6 +71,6 @@ test "a station that has no chief keeps its waiting claim, and gets its cover jo
     waiting = region.send("crag", id, ["crag-1", "crag-2", "crag-3"])
     remove(region, "crag")
     expect approve(region.officer, waiting.text_at("id"), 0).text_at("status") == "accepted"
-    expect region.officer.get("/board/unfilled").text_at("items.0.station") == "crag"
+    expect region.need(region.only_cover_job()).text_at("station") == "crag"
   })
 }
