@@ -1,6 +1,7 @@
 import server/scenarios
 import ./api/scenes {
-  Region, approve, arrive, arrive_at_fire, ask, cover_in, is_refused, items_of, with_region,
+  Region, approve, arrive, arrive_at_fire, ask, break_down, close_request, cover_in, is_refused,
+  items_of, object, release_engine, with_region,
 }
 
 with scenarios
@@ -30,7 +31,7 @@ test "an emptied station gets a job, and the engine that takes it is cover once 
     (job, crag) = (empty_pine(region), region.chief("crag"))
     expect region.need(job).text_at("open_to") == "district"
     expect is_refused(region.send("oak", job, ["oak-1"]), 409, "same_area")
-    expect is_refused(region.officer.post("/requests/{job}/close", ""), 409, "cover_job")
+    expect is_refused(close_request(region.officer, job), 409, "cover_job")
 
     expect region.send("crag", job, ["crag-1"]).status() == 201
     expect job_stations(region) == ""
@@ -75,7 +76,7 @@ test "jobs go to the emptiest stations, and close as engines come home" {
   with_region(region => {
     region.set_minimum("valley", 4)
     for engine in ["oak-1", "pine-1", "pine-2"] {
-      _ = region.chief(engine.cut('-').0).post("/engines/{engine}/out-of-service", "")
+      _ = break_down(region.chief(engine.cut('-').0), engine)
     }
 
     expect job_stations(region) == "oak pine pine"
@@ -99,13 +100,13 @@ test "an engine that stands in goes home once it can be spared, or by an overrid
     (officer, crag) = (region.officer, region.chief("crag"))
     _ = region.send("crag", empty_pine(region), ["crag-1"])
     _ = arrive(crag, "crag-1", "pine")
-    expect crag.post("/engines/crag-1/release", "").status() == 403
-    expect is_refused(officer.post("/engines/crag-1/release", ""), 409, "cover_needed")
+    expect release_engine(crag, "crag-1").status() == 403
+    expect is_refused(release_engine(officer, "crag-1"), 409, "cover_needed")
 
     if each(true, false) {
-      _ = officer.post("/engines/pine-1/release", "")
+      _ = release_engine(officer, "pine-1")
       _ = arrive(region.chief("pine"), "pine-1", "pine")
-      expect officer.post("/engines/crag-1/release", "").status() == 200
+      expect release_engine(officer, "crag-1").status() == 200
       expect job_stations(region) == "" and officer.get("/overrides").int_at("items.size") == 1
     } else {
       consent = `{"reason":"needed at home","cover_left":2}`
@@ -175,7 +176,7 @@ test "more jobs than one change can post are moved by the next" {
     for area in ["a", "b", "c"] {
       _ = officer.put("/areas/{area}", `{"district":"west","minimum_cover":50}`)
       for end in ["far", "near"] {
-        _ = officer.post("/stations", scenes.object("'name':'{area}-{end}','area':'{area}'"))
+        _ = officer.post("/stations", object("'name':'{area}-{end}','area':'{area}'"))
       }
     }
 

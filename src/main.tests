@@ -4,8 +4,8 @@ import server/access_test { Customer }
 import server/request_search
 import server/scenarios { Reply, power_loss, start }
 import ./api/scenes {
-  Region, approve, arrive, arrive_at_fire, ask, cover_in, divert, enroll, items_of, object, resize,
-  signed_in, with_region, with_server,
+  Region, approve, arrive, arrive_at_fire, ask, change_rest, cover_in, decline_request, divert,
+  enroll, items_of, object, resize, signed_in, turn_back, with_region, with_server,
 }
 
 with scenarios
@@ -69,7 +69,7 @@ test "a claim that's overridden as its station declines is either sent or withdr
     id = ask(region.commander, "pine", 1)
     claim_id = region.send("pine", id, ["pine-1"]).text_at("id")
     replies = simulate(only: [], () => tasks.map_index(2, i => match i {
-      0 => region.chief("pine").post("/requests/{id}/decline", "")
+      0 => decline_request(region.chief("pine"), id)
       else => approve(region.officer, claim_id, 0)
     }))
 
@@ -111,8 +111,8 @@ test "an engine that's turned back as it arrives either keeps its place or gives
     _ = region.send("pine", id, ["pine-1"])
     replies = simulate(only: [], () => tasks.map_index(3, i => match i {
       0 => arrive_at_fire(region.chief("pine"), "pine-1", id)
-      1 => region.chief("pine").post("/engines/pine-1/turn-back", "")
-      else => region.officer.post("/engines/pine-1/turn-back", "")
+      1 => turn_back(region.chief("pine"), "pine-1")
+      else => turn_back(region.officer, "pine-1")
     }))
 
     expect replies.map(reply => reply.status()).sorted() == [200, 409, 409]
@@ -127,10 +127,10 @@ test "an engine that's diverted to two fires as it turns back holds one place at
   with_region(region => {
     first = ask(region.commander, "oak", 1)
     _ = region.send("pine", first, ["pine-1"])
-    worse = ["crag", "bay"].map(near => ask(region.commander, near, 1, ",'priority':'life'"))
+    worse = ["crag", "bay"].map(near => ask(region.commander, near, 1, priority: "life"))
     replies = simulate(only: [], () => tasks.map_index(3, i => match i {
       0 | 1 => divert(region.officer, "pine-1", worse[i], "pine")
-      else => region.chief("pine").post("/engines/pine-1/turn-back", "")
+      else => turn_back(region.chief("pine"), "pine-1")
     }))
 
     expect replies[2].status() == 200 and count_accepted(replies) >= 1
@@ -179,7 +179,7 @@ test "whatever fails, a diverted engine holds its old place or its new one" {
   with_region(region => {
     first = ask(region.commander, "oak", 1)
     _ = region.send("pine", first, ["pine-1"])
-    worse = ask(region.commander, "bay", 1, ",'priority':'life'")
+    worse = ask(region.commander, "bay", 1, priority: "life")
     reply = simulate(() => divert(region.officer, "pine-1", worse, "pine"))
     power_loss()
     start([])
@@ -264,10 +264,10 @@ fn set_up_district(name: Str) -> Customer {
   _ = arrive(neighbor, "{next}1", home)
   _ = neighbor.post("/requests/{fire}/claims", object("'engines':['{next}2']"))
   _ = chief.post("/requests/{fire}/claims", object("'engines':['{home}2']"))
-  worse = ask(commander, next, 2, ",'priority':'life'")
+  worse = ask(commander, next, 2, priority: "life")
   expect resize(commander, worse, 3).status() == 200
   expect divert(officer, "{next}2", worse, next).status() == 201
-  expect neighbor.put("/engines/{next}1/rest", `{"minutes":0}`).status() == 200
+  expect change_rest(neighbor, "{next}1", 0).status() == 200
 
   Customer {
     people: [officer, commander, chief, neighbor, crew],

@@ -1,7 +1,7 @@
 import server/scenarios { wait }
 import ./api/scenes {
-  Region, Watch, approve, arrive, arrive_at_fire, ask, items_of, moment_at, with_region,
-  with_three_stations,
+  Region, Watch, approve, arrive, arrive_at_fire, ask, close_request, items_of, moment_at,
+  release_engine, with_region, with_three_stations,
 }
 
 with scenarios
@@ -35,7 +35,7 @@ test "tired crews go first, then as many as a thin home lacks, then the longest 
     expect order(region, "?request={other_fire}") == "bay-1 longest_away"
 
     // One engine on its way home is all that the valley lacks.
-    _ = region.commander.post("/engines/pine-2/release", "")
+    _ = release_engine(region.commander, "pine-2")
     expect order(region) == "surf-1 shift_over, bay-1 longest_away, pine-1 longest_away"
   })
 }
@@ -56,18 +56,14 @@ test "engines that stand in are listed only as far as their area can spare them"
   })
 }
 
-fn close(region: Region, id: Str) {
-  expect region.commander.post("/requests/{id}/close", "").status() == 200
-}
-
 test "engines at closed fires go before those that are working, and then the less urgent" {
   with_three_stations(region => {
-    a = ask(region.commander, "crag", 3, ",'priority':'life'")
+    a = ask(region.commander, "crag", 3, priority: "life")
     watch = Watch { noon: moment_at(region.send("crag", a, ["crag-1"]), "made_at") }
     watch.wait_until(12, 1)
     _ = region.send("bay", ask(region.commander, "bay", 1), ["bay-1"])
     watch.wait_until(12, 2)
-    c = ask(region.commander, "pine", 1, ",'priority':'property'")
+    c = ask(region.commander, "pine", 1, priority: "property")
     _ = region.send("pine", c, ["pine-1"])
     if each(false, true) {
       expect arrive_at_fire(region.chief("pine"), "pine-1", c).status() == 200
@@ -75,7 +71,7 @@ test "engines at closed fires go before those that are working, and then the les
 
     expect order(region) == "bay-1 longest_away, pine-1 longest_away, crag-1 longest_away"
 
-    close(region, c)
+    expect close_request(region.commander, c).status() == 200
     expect order(region) == "pine-1 fire_closed, bay-1 longest_away, crag-1 longest_away"
     watch.wait_until(28, 0)
     expect order(region) == "crag-1 shift_over, pine-1 fire_closed, bay-1 longest_away"
@@ -88,16 +84,16 @@ test "engines at closed fires go before those that are working, and then the les
 
 test "a thin home gets back the engine that can best be spared, unless one is already coming" {
   with_three_stations(region => {
-    a = ask(region.commander, "pine", 1, ",'priority':'life'")
+    a = ask(region.commander, "pine", 1, priority: "life")
     _ = region.send("pine", a, ["pine-1"])
     wait(1m)
     waiting = region.send("pine", ask(region.commander, "pine", 1), ["pine-2"])
     expect approve(region.officer, waiting.text_at("id"), 0).status() == 200
     expect order(region) == "pine-2 home_is_thin, pine-1 longest_away"
 
-    close(region, a)
+    expect close_request(region.commander, a).status() == 200
     expect order(region) == "pine-1 fire_closed, pine-2 longest_away"
-    expect region.commander.post("/engines/pine-1/release", "").status() == 200
+    expect release_engine(region.commander, "pine-1").status() == 200
     expect order(region) == "pine-2 longest_away"
 
     // A new engine counts as driving home too.

@@ -1,14 +1,17 @@
 import sim
 import server/scenarios { wait }
-import ./api/scenes { Region, approve, arrive, ask, moment_at, with_lean_region }
+import ./api/scenes {
+  Region, approve, arrive, ask, break_down, change_rest, decline_request, moment_at, release_engine,
+  with_lean_region,
+}
 
 with scenarios
 
 // Starts two minutes after a fire at pine has asked for one engine, which only crag can spare.
-fn with_fire(scene: fn(Region, Str), more: Str = "") {
+fn with_fire(scene: fn(Region, Str), travel_limit: Int? = none) {
   sim.set_max_delay(0ms)
   with_lean_region(region => {
-    id = ask(region.commander, "pine", 1, more)
+    id = ask(region.commander, "pine", 1, travel_limit: travel_limit)
     expect reach_of(region, id) == "district until 10"
     wait(2m)
     scene(region, id)
@@ -21,15 +24,6 @@ fn reach_of(region: Region, id: Str) -> Text {
   ring = need.text_at("open_to")
   if ring == "everywhere" { return ring }
   "{ring} until {(moment_at(need, "widens_at") - moment_at(need, "posted_at")) / 1m}"
-}
-
-fn break_down(region: Region, engine: Str) {
-  expect region.chief(engine.cut('-').0).post("/engines/{engine}/out-of-service", "").status()
-    == 200
-}
-
-fn stand_down(region: Region, engine: Str) {
-  expect region.chief("crag").put("/engines/{engine}/rest", `{"minutes":60}`).status() == 200
 }
 
 test "a fire widens when its last helper's spare engine goes to another" {
@@ -51,16 +45,21 @@ test "a fire widens when an override takes its last helper's engines, and not wh
 
 test "a breakdown or a raised minimum widens a fire" {
   with_fire((region, id) => {
-    if each(true, false) { break_down(region, "crag-1") } else { region.set_minimum("ridge", 2) }
+    if each(true, false) {
+      expect break_down(region.chief("crag"), "crag-1").status() == 200
+    } else {
+      region.set_minimum("ridge", 2)
+    }
+
     expect reach_of(region, id) == "neighbors until 12"
   })
 }
 
 test "a fire keeps its ring and its time until the last crew in reach is stood down" {
   with_fire((region, id) => {
-    stand_down(region, "crag-1")
+    expect change_rest(region.chief("crag"), "crag-1", 60).status() == 200
     expect reach_of(region, id) == "district until 10"
-    stand_down(region, "crag-2")
+    expect change_rest(region.chief("crag"), "crag-2", 60).status() == 200
     expect reach_of(region, id) == "neighbors until 12"
   })
 }
@@ -77,16 +76,16 @@ test "a fire widens when the engine that gave its helper one to spare is release
     id = ask(region.commander, "pine", 1)
     expect reach_of(region, id) == "district until 10"
     wait(2m)
-    expect region.officer.post("/engines/bay-1/release", "").status() == 200
+    expect release_engine(region.officer, "bay-1").status() == 200
     expect reach_of(region, id) == "neighbors until 12"
   })
 }
 
 test "a fire passes a ring that has no help, and doesn't come back" {
   with_fire((region, id) => {
-    break_down(region, "bay-1")
+    expect break_down(region.chief("bay"), "bay-1").status() == 200
     expect reach_of(region, id) == "district until 10"
-    break_down(region, "crag-1")
+    expect break_down(region.chief("crag"), "crag-1").status() == 200
     expect reach_of(region, id) == "everywhere"
     for at in ["bay", "crag"] {
       expect arrive(region.chief(at), "{at}-1", at).status() == 200
@@ -99,9 +98,9 @@ test "a fire passes a ring that has no help, and doesn't come back" {
 test "a fire doesn't wait for a station that has declined" {
   with_fire((region, id) => {
     wait(9m)
-    _ = region.chief("crag").post("/requests/{id}/decline", "")
+    _ = decline_request(region.chief("crag"), id)
     expect reach_of(region, id) == "neighbors until 20"
-    break_down(region, "bay-1")
+    expect break_down(region.chief("bay"), "bay-1").status() == 200
     expect reach_of(region, id) == "everywhere"
   })
 }
@@ -114,7 +113,7 @@ test "a fire goes everywhere when its only road closes" {
 }
 
 test "a fire widens when a slower road puts its helper past the travel limit" {
-  with_fire(more: ",'max_travel_minutes':30", scene: (region, id) => {
+  with_fire(travel_limit: 30, scene: (region, id) => {
     _ = region.officer.put("/roads/pine/bay", `{"minutes":30}`)
     _ = region.officer.put("/roads/pine/crag", `{"minutes":30}`)
     expect reach_of(region, id) == "district until 10"

@@ -1,8 +1,8 @@
 import sim
 import server/scenarios { Reply, wait }
 import ./scenes {
-  Region, approve, arrive, arrive_at_fire, ask, cover_in, is_refused, moment_at, texts_of,
-  with_lean_region, with_region,
+  Region, approve, arrive, arrive_at_fire, ask, cover_in, is_refused, moment_at, release_engine,
+  texts_of, turn_back, with_lean_region, with_region,
 }
 
 with scenarios
@@ -66,7 +66,7 @@ test "an engine is overdue ten minutes after it was expected, and may still arri
     expect cover_in(region.officer, "valley") == 1 and cover_in(region.officer, "ridge") == 1
     expect arrive_at_fire(region.chief("crag"), "crag-1", id).status() == 200
     expect overdue(region) == ""
-    expect is_refused(region.officer.post("/engines/crag-1/turn-back", ""), 409, "not_dispatched")
+    expect is_refused(turn_back(region.officer, "crag-1"), 409, "not_dispatched")
   })
 }
 
@@ -74,9 +74,9 @@ test "a duty officer replaces an overdue engine, which is cover nowhere until it
   sim.set_max_delay(0ms)
   with_lean_region(region => {
     (id, officer) = (lose_touch_with_crag_1(region), region.officer)
-    expect region.commander.post("/engines/crag-1/turn-back", "").status() == 403
+    expect turn_back(region.commander, "crag-1").status() == 403
     turned_at = Moment.from_ms(Clock.now().ms())  // The board saves whole milliseconds.
-    expect officer.post("/engines/crag-1/turn-back", "").text_at("status") == "returning"
+    expect turn_back(officer, "crag-1").text_at("status") == "returning"
     expect overdue(region) == ""
 
     need = region.need(id)
@@ -115,7 +115,7 @@ test "overdue engines come in pages, the earliest expected first and then by nam
     expect cover_in(officer, "valley") == 1
 
     // A release says that the engine is no longer needed, so its place stays filled.
-    _ = region.commander.post("/engines/oak-1/release", "")
+    _ = release_engine(region.commander, "oak-1")
     expect overdue(region) == "pine-1 oak-2 crag-1 bay-1" and region.need(id).int_at("filled") == 5
   })
 }

@@ -1,5 +1,5 @@
 import server/scenarios { wait }
-import ./scenes { approve, ask, cover_in, is_refused, with_region }
+import ./scenes { approve, ask, break_down, close_request, cover_in, is_refused, with_region }
 
 with scenarios
 
@@ -34,7 +34,7 @@ test "a claim takes only engines that stand at the chief's station, and takes al
 
 test "a station has to be in reach, and near enough by an open road" {
   with_region(region => {
-    id = ask(region.commander, "pine", 5, ",'max_travel_minutes':30")
+    id = ask(region.commander, "pine", 5, travel_limit: 30)
     expect is_refused(region.send("crag", id, ["crag-1"]), 409, "not_in_reach")
     wait(21m)
     expect region.send("crag", id, ["crag-1"]).status() == 201
@@ -49,7 +49,7 @@ test "an engine that breaks down reopens its place in the request" {
     id = ask(region.commander, "pine", 1)
     _ = region.send("pine", id, ["pine-1"])
     wait(1h)
-    _ = region.chief("pine").post("/engines/pine-1/out-of-service", "")
+    _ = break_down(region.chief("pine"), "pine-1")
     wait(1m)
     expect region.need(id).int_at("unfilled") == 1 and region.need(id).text_at("open_to") == "area"
     expect region.send("pine", id, ["pine-2"]).status() == 201
@@ -93,7 +93,7 @@ test "an override is checked against the board as it is now" {
     id = ask(region.commander, "pine", 5)
     from_pine = region.send("pine", id, ["pine-1"]).text_at("id")
     from_oak = region.send("oak", id, ["oak-1"]).text_at("id")
-    _ = region.chief("oak").post("/engines/oak-1/out-of-service", "")
+    _ = break_down(region.chief("oak"), "oak-1")
     expect is_refused(approve(region.officer, from_oak, 0), 409, "not_at_station")
     expect is_refused(approve(region.officer, from_pine, 3), 409, "cover_changed")
     expect region.officer.get("/overrides").int_at("items.size") == 0
@@ -120,7 +120,7 @@ test "a waiting claim can be refused or withdrawn, and lapses when there's no ro
     expect region.officer.get("/claims/{too_large}").text_at("status") == "lapsed"
 
     too_late = region.send("pine", id, ["pine-1"]).text_at("id")
-    _ = region.commander.post("/requests/{id}/close", "")
+    _ = close_request(region.commander, id)
     expect region.officer.get("/claims/{too_late}").text_at("status") == "lapsed"
   })
 }

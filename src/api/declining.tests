@@ -1,6 +1,8 @@
 // What declining a request does to the claims that are waiting on it.
 import server/scenarios
-import ./scenes { Region, approve, ask, cover_in, is_refused, texts_of, with_three_stations }
+import ./scenes {
+  Region, approve, ask, cover_in, decline_request, is_refused, texts_of, with_three_stations,
+}
 
 with scenarios
 
@@ -9,10 +11,6 @@ fn offer(region: Region, station: Str, id: Str, engines: [Text]) -> Text {
   reply = region.send(station, id, engines)
   expect reply.status() == 202
   reply.text_at("id")
-}
-
-fn decline(region: Region, station: Str, id: Str) {
-  expect region.chief(station).post("/requests/{id}/decline", "").status() == 200
 }
 
 fn status_at(region: Region, path: Str) -> Text { region.officer.get(path).text_at("status") }
@@ -26,7 +24,7 @@ test "each decline withdraws the station's waiting claim, and a later one can be
     id = ask(region.commander, "pine", 2)
     for _ in 0..2 {
       claim_id = offer(region, "pine", id, ["pine-1", "pine-2"])
-      decline(region, "pine", id)
+      expect decline_request(region.chief("pine"), id).status() == 200
       expect status_at(region, "/claims/{claim_id}") == "withdrawn" and waiting_ids(region) == []
       expect is_refused(approve(region.officer, claim_id, 0), 409, "not_waiting")
       expect cover_in(region.officer, "valley") == 2
@@ -49,7 +47,7 @@ test "a decline leaves accepted claims, other stations' and those for other requ
       offer(region, "pine", b, ["pine-2"]),
     ]
 
-    decline(region, "pine", a)
+    expect decline_request(region.chief("pine"), a).status() == 200
     expect status_at(region, "/claims/{declined}") == "withdrawn"
     expect waiting_ids(region) == others
     expect status_at(region, "/claims/{accepted}") == "accepted"
@@ -63,7 +61,7 @@ test "declining a cover job withdraws a waiting claim too" {
     region.set_minimum("valley", 3)
     job = region.only_cover_job()
     claim_id = offer(region, "crag", job, ["crag-1"])
-    decline(region, "crag", job)
+    expect decline_request(region.chief("crag"), job).status() == 200
     expect status_at(region, "/claims/{claim_id}") == "withdrawn"
   })
 }

@@ -1,14 +1,15 @@
 import tasks
 import server/scenarios
 import ./scenes {
-  Incident, Region, Watch, arrive, arrive_at_fire, change_priority, divert, enroll, is_refused,
-  items_of, moment_at, object, with_crag_1_at_a_fire, with_three_stations,
+  Incident, Region, Watch, arrive, arrive_at_fire, change_priority, change_rest, close_request,
+  divert, enroll, is_refused, items_of, moment_at, object, release_engine, turn_back,
+  with_crag_1_at_a_fire, with_three_stations,
 }
 
 with scenarios
 
 fn post_life_fire(region: Region, travel_limit: Int = 60) -> Incident {
-  region.post_fire("b", "bay", 1, ",'priority':'life','max_travel_minutes':{travel_limit}")
+  region.post_fire("b", "bay", 1, priority: "life", travel_limit: travel_limit)
 }
 
 fn engine(region: Region, name: Str) -> scenarios.Reply { region.officer.get("/engines/{name}") }
@@ -55,14 +56,14 @@ test "an engine at a fire goes straight to a worse one, and its old place reopen
     expect left.int_at("unfilled") == 1 and left.text_at("open_to") == "neighbors"
     expect watch.time_at(left, "widens_at") == "14:10"
     expect is_refused(arrive_at_fire(region.chief("crag"), "crag-1", a.id), 409, "not_expected")
-    expect a.commander.post("/engines/crag-1/release", "").status() == 403
+    expect release_engine(a.commander, "crag-1").status() == 403
 
     // The crew's time away runs on from noon.
     watch.wait_until(15, 0)
     expect arrive_at_fire(region.chief("crag"), "crag-1", b.id).status() == 200
     expect since(region, watch, b) == "12:00"
     watch.wait_until(17, 0)
-    expect b.commander.post("/engines/crag-1/release", "").status() == 200
+    expect release_engine(b.commander, "crag-1").status() == 200
     watch.wait_until(18, 0)
     expect watch.time_at(arrive(region.chief("crag"), "crag-1", "crag"), "rests_until") == "21:00"
   })
@@ -76,7 +77,7 @@ test "an engine is diverted from a cover job, and the area gets another" {
     job = region.only_cover_job()
     expect region.send("bay", job, ["bay-1"]).status() == 201
     watch.wait_until(13, 30)
-    c = region.post_fire("c", "crag", 2, ",'priority':'wildland'")
+    c = region.post_fire("c", "crag", 2, priority: "wildland")
     expect is_refused(divert(officer, "bay-1", c.id), 400, "from_required")
 
     made = divert(officer, "bay-1", c.id, "crag")
@@ -95,14 +96,14 @@ test "an engine is diverted from a cover job, and the area gets another" {
 test "a released engine may go to any fire, and the place that it had stays filled" {
   with_crag_1_at_a_fire((region, watch, a) => {
     watch.wait_until(14, 0)
-    _ = a.commander.post("/engines/crag-1/release", "")
-    d = region.post_fire("d", "pine", 1, ",'priority':'wildland'")
+    _ = release_engine(a.commander, "crag-1")
+    d = region.post_fire("d", "pine", 1, priority: "wildland")
     made = divert(region.officer, "crag-1", d.id, "pine")
     expect made.status() == 201 and not made.body.contains("diverted_from")
     expect [a, d].all(fire => region.need(fire.id).text_at("status") == "filled")
     expect since(region, watch, d) == "12:00"
 
-    expect region.chief("crag").post("/engines/crag-1/turn-back", "").status() == 200
+    expect turn_back(region.chief("crag"), "crag-1").status() == 200
     expect region.need(d.id).int_at("unfilled") == 1
     expect region.need(a.id).text_at("status") == "filled"
     expect region.officer.get("/claims/{made.text_at("id")}").body
@@ -113,20 +114,20 @@ test "a released engine may go to any fire, and the place that it had stays fill
 test "an engine at a closed fire may go to one that's as urgent, but not to one that's less" {
   has_arrived = each(true, false)
   with_three_stations(region => {
-    a = region.post_fire("a", "crag", 1, ",'priority':'life'")
+    a = region.post_fire("a", "crag", 1, priority: "life")
     watch = Watch { noon: moment_at(region.send("crag", a.id, ["crag-1"]), "made_at") }
     if has_arrived {
       expect arrive_at_fire(region.chief("crag"), "crag-1", a.id).status() == 200
     }
 
     from: Str? = if has_arrived { none } else { "crag" }
-    b = region.post_fire("b", "bay", 1, ",'priority':'life'")
-    c = region.post_fire("c", "pine", 1, ",'priority':'property'")
+    b = region.post_fire("b", "bay", 1, priority: "life")
+    c = region.post_fire("c", "pine", 1, priority: "property")
     expect divertible(region, b) == "" and divertible(region, c) == ""
     expect is_refused(divert(region.officer, "crag-1", b.id, from), 409, "not_more_urgent")
 
     watch.wait_until(12, 30)
-    expect a.commander.post("/requests/{a.id}/close", "").status() == 200
+    expect close_request(a.commander, a.id).status() == 200
     expect divertible(region, c) == ""
     expect is_refused(divert(region.officer, "crag-1", c.id, from), 409, "not_more_urgent")
     expect divertible(region, b) == if has_arrived { "crag-1 life 40" } else { "crag-1 life" }
@@ -181,7 +182,7 @@ test "a diversion that's refused changes nothing" {
 test "an order needs a known engine, request and station, and a reason" {
   with_crag_1_at_a_fire((region, _, a) => {
     (officer, b) = (region.officer, post_life_fire(region))
-    _ = a.commander.post("/engines/crag-1/release", "")
+    _ = release_engine(a.commander, "crag-1")
     expect divert(officer, "elm-1", b.id, "pine").status() == 404
     for name in ["crag-1", "crag-2"] {
       for id in ["nothing", "", "x".repeat(60_000)] {
@@ -214,7 +215,7 @@ test "a crew isn't sent to a fire that it would reach after 16 hours away" {
       expect divertible(region, b) == ""
 
       // On the road, it's listed until the 16 hours are up.
-      _ = region.officer.post("/engines/crag-1/release", "")
+      _ = release_engine(region.officer, "crag-1")
       expect divertible(region, b) == "crag-1"
       watch.wait_until(28, 0)
       expect divertible(region, b) == ""
@@ -228,9 +229,9 @@ test "a crew that was sent home while it was resting isn't diverted until it has
     job = region.only_cover_job()
     _ = region.send("bay", job, ["bay-1"])
     _ = arrive(region.chief("bay"), "bay-1", "pine")
-    _ = region.chief("bay").put("/engines/bay-1/rest", `{"minutes":60}`)
+    _ = change_rest(region.chief("bay"), "bay-1", 60)
     region.set_minimum("valley", 1)
-    expect region.officer.post("/engines/bay-1/release", "").status() == 200
+    expect release_engine(region.officer, "bay-1").status() == 200
 
     b = post_life_fire(region)
     expect is_refused(divert(region.officer, "bay-1", b.id, "surf"), 409, "resting")
@@ -245,25 +246,23 @@ test "a crew that was sent home while it was resting isn't diverted until it has
 fn with_three_fires(scene: fn(Region)) {
   with_crag_1_at_a_fire((region, watch, _) => {
     watch.wait_until(13, 0)
-    e = region.post_fire("e", "bay", 1, ",'priority':'property'")
+    e = region.post_fire("e", "bay", 1, priority: "property")
     _ = region.send("bay", e.id, ["bay-1"])
     _ = arrive_at_fire(region.chief("bay"), "bay-1", e.id)
-    _ = region.send("surf", region.post_fire("f", "surf", 1, ",'priority':'wildland'").id, [
-      "surf-1",
-    ])
+    _ = region.send("surf", region.post_fire("f", "surf", 1, priority: "wildland").id, ["surf-1"])
     scene(region)
   })
 }
 
 test "the divertible engines are those at fires, quickest first, and then those on the road" {
-  (terms, listed) = each(
-    (",'priority':'life'", "crag-1 wildland 20, bay-1 property 40, surf-1 wildland"),
-    (",'priority':'property'", "crag-1 wildland 20, surf-1 wildland"),
-    (",'priority':'life','max_travel_minutes':30", "crag-1 wildland 20, surf-1 wildland"),
+  (priority, travel_limit, listed) = each(
+    ("life", none, "crag-1 wildland 20, bay-1 property 40, surf-1 wildland"),
+    ("property", none, "crag-1 wildland 20, surf-1 wildland"),
+    ("life", some(30), "crag-1 wildland 20, surf-1 wildland"),
   )
 
   with_three_fires(region => {
-    g = region.post_fire("g", "crag", 1, terms)
+    g = region.post_fire("g", "crag", 1, priority, travel_limit)
     expect divertible(region, g) == listed
     expect g.commander.get("/requests/{g.id}/divertible").status() == 403
     expect region.officer.get("/requests/nothing/divertible").status() == 404
@@ -272,7 +271,7 @@ test "the divertible engines are those at fires, quickest first, and then those 
 
 test "of two engines that are diverted to one place at the same time, one stays at its fire" {
   with_three_fires(region => {
-    g = region.post_fire("g", "crag", 1, ",'priority':'life'")
+    g = region.post_fire("g", "crag", 1, priority: "life")
     officers = [region.officer, enroll(region.officer, "olga", "'duty_officer'")]
     names = ["crag-1", "bay-1"]
     replies = simulate(only: [], () => tasks.map_index(2, i => divert(officers[i], names[i], g.id)))

@@ -1,7 +1,7 @@
 import server/scenarios { wait }
 import ./scenes {
-  arrive, arrive_at_fire, ask, with_region, cover_in, draw_map, enroll, is_refused, signed_in,
-  with_server,
+  approve, arrive, arrive_at_fire, ask, break_down, change_rest, cover_in, draw_map, enroll,
+  is_refused, release_engine, signed_in, turn_back, with_region, with_server,
 }
 
 with scenarios
@@ -19,7 +19,7 @@ test "an engine is cover from its arrival until it's out of service" {
     expect arrive(crew, "pine-1", "pine").text_at("status") == "at_station"
     expect cover_in(admin, "valley") == 1 and cover_in(admin, "ridge") == 0
 
-    expect crew.post("/engines/pine-1/out-of-service", "").status() == 200
+    expect break_down(crew, "pine-1").status() == 200
     expect cover_in(admin, "valley") == 0
   })
 }
@@ -33,7 +33,7 @@ test "only an engine's crew or its own chief reports for it" {
     other_crew = enroll(admin, "crew", "\{'crew':'pine-2'}")
     for stranger in [admin, other_crew, enroll(admin, "oak", "\{'chief':'oak'}")] {
       expect arrive(stranger, "pine-1", "pine").status() == 403
-      expect stranger.post("/engines/pine-1/out-of-service", "").status() == 403
+      expect break_down(stranger, "pine-1").status() == 403
     }
 
     expect arrive(enroll(admin, "pine", "\{'chief':'pine'}"), "pine-1", "pine").status() == 200
@@ -48,14 +48,14 @@ test "a released engine is cover again only once it reports from home" {
     expect is_refused(arrive(chief, "pine-1", "oak"), 409, "not_expected")
     expect is_refused(arrive_at_fire(chief, "pine-1", "another"), 409, "not_expected")
     expect arrive_at_fire(chief, "pine-1", id).text_at("status") == "at_fire"
-    expect is_refused(chief.post("/engines/pine-1/turn-back", ""), 409, "not_dispatched")
+    expect is_refused(turn_back(chief, "pine-1"), 409, "not_dispatched")
 
     for stranger in [chief, enroll(region.officer, "carl", "'commander'")] {
-      expect stranger.post("/engines/pine-1/release", "").status() == 403
+      expect release_engine(stranger, "pine-1").status() == 403
     }
 
-    expect region.commander.post("/engines/pine-1/release", "").text_at("status") == "returning"
-    expect is_refused(region.officer.post("/engines/pine-1/release", ""), 409, "not_assigned")
+    expect release_engine(region.commander, "pine-1").text_at("status") == "returning"
+    expect is_refused(release_engine(region.officer, "pine-1"), 409, "not_assigned")
     expect is_refused(arrive_at_fire(chief, "pine-1", id), 409, "not_expected")
     expect region.need(id).text_at("status") == "filled" and cover_in(chief, "valley") == 3
     expect arrive(chief, "pine-1", "pine").status() == 200 and cover_in(chief, "valley") == 4
@@ -67,7 +67,7 @@ test "an engine that turns back reopens its place in the request" {
     id = ask(region.commander, "oak", 2)
     claim_id = region.send("pine", id, ["pine-1", "pine-2"]).text_at("id")
     client = if each(true, false) { region.chief("pine") } else { region.officer }
-    expect client.post("/engines/pine-1/turn-back", "").text_at("status") == "returning"
+    expect turn_back(client, "pine-1").text_at("status") == "returning"
     expect region.need(id).int_at("unfilled") == 1
     expect region.officer.get("/claims/{claim_id}").json_at("engines") == `["pine-2"]`
   })
@@ -79,16 +79,15 @@ test "a duty officer may turn an engine back, and gains no other report" {
     _ = region.send("pine", id, ["pine-1"])
     other_crew = enroll(officer, "crew", "\{'crew':'pine-2'}")
     for stranger in [region.commander, region.chief("oak"), other_crew] {
-      expect stranger.post("/engines/pine-1/turn-back", "").status() == 403
+      expect turn_back(stranger, "pine-1").status() == 403
     }
 
     expect arrive_at_fire(officer, "pine-1", id).status() == 403
-    expect officer.post("/engines/pine-1/out-of-service", "").status() == 403
-    expect officer.post("/engines/pine-9/turn-back", "").status() == 404
-    expect is_refused(officer.post("/engines/pine-2/turn-back", ""), 409, "not_dispatched")
+    expect break_down(officer, "pine-1").status() == 403
+    expect turn_back(officer, "pine-9").status() == 404
+    expect is_refused(turn_back(officer, "pine-2"), 409, "not_dispatched")
 
-    expect enroll(officer, "olga", "'duty_officer'").post("/engines/pine-1/turn-back", "").status()
-      == 200
+    expect turn_back(enroll(officer, "olga", "'duty_officer'"), "pine-1").status() == 200
     expect arrive(officer, "pine-1", "pine").status() == 403
   })
 }
@@ -98,14 +97,14 @@ test "a crew rests for half of its time away, and is cover meanwhile" {
     (id, chief) = (ask(region.commander, "oak", 5), region.chief("pine"))
     _ = region.send("pine", id, ["pine-1"])
     wait(3h)
-    _ = region.commander.post("/engines/pine-1/release", "")
-    expect is_refused(chief.put("/engines/pine-1/rest", `{"minutes":0}`), 409, "not_at_station")
+    _ = release_engine(region.commander, "pine-1")
+    expect is_refused(change_rest(chief, "pine-1", 0), 409, "not_at_station")
     wait(1h)
     _ = arrive(chief, "pine-1", "pine")
     expect cover_in(chief, "valley") == 4
 
     // A spell out of service doesn't cut the rest short.
-    _ = chief.post("/engines/pine-1/out-of-service", "")
+    _ = break_down(chief, "pine-1")
     _ = arrive(chief, "pine-1", "pine")
     wait(119m)
     expect is_refused(region.send("pine", id, ["pine-1"]), 409, "resting")
@@ -119,10 +118,10 @@ test "a chief stands a crew down, which no override lifts, or puts a fresh one o
     region.set_minimum("valley", 4)
     (id, chief) = (ask(region.commander, "oak", 5), region.chief("pine"))
     claim_id = region.send("pine", id, ["pine-1"]).text_at("id")
-    expect region.chief("oak").put("/engines/pine-1/rest", `{"minutes":60}`).status() == 403
-    expect chief.put("/engines/pine-1/rest", `{"minutes":60}`).status() == 200
-    expect is_refused(scenes.approve(region.officer, claim_id, 0), 409, "resting")
-    _ = chief.put("/engines/pine-1/rest", `{"minutes":0}`)
-    expect scenes.approve(region.officer, claim_id, 0).status() == 200
+    expect change_rest(region.chief("oak"), "pine-1", 60).status() == 403
+    expect change_rest(chief, "pine-1", 60).status() == 200
+    expect is_refused(approve(region.officer, claim_id, 0), 409, "resting")
+    _ = change_rest(chief, "pine-1", 0)
+    expect approve(region.officer, claim_id, 0).status() == 200
   })
 }

@@ -1,5 +1,7 @@
 import server/scenarios { kill, start, wait }
-import ./scenes { Region, ask, is_refused, with_region }
+import ./scenes {
+  Region, approve, ask, change_rest, close_request, decline_request, is_refused, with_region,
+}
 
 with scenarios
 
@@ -23,7 +25,7 @@ test "a request widens by one ring every ten minutes" {
     expect region.chief("surf").get("/stations/surf/requests").int_at("items.0.travel_minutes")
       == 160
 
-    _ = region.commander.post("/requests/{id}/close", "")
+    _ = close_request(region.commander, id)
     expect stations_asked(region, id) == ""
   })
 }
@@ -42,14 +44,14 @@ test "a request catches up on the time that the server was down" {
 test "a request widens at once when everyone in reach has declined or sent all that they have" {
   with_region(region => {
     id = ask(region.commander, "pine", 5)
-    expect is_refused(region.chief("crag").post("/requests/{id}/decline", ""), 409, "not_in_reach")
-    expect region.chief("oak").post("/requests/{id}/decline", "").text_at("open_to") == "area"
+    expect is_refused(decline_request(region.chief("crag"), id), 409, "not_in_reach")
+    expect decline_request(region.chief("oak"), id).text_at("open_to") == "area"
     _ = region.send("pine", id, ["pine-1", "pine-2"])
     expect region.need(id).text_at("open_to") == "district"
 
     // The new ring gets its full ten minutes.
     wait(9m)
-    expect region.chief("crag").post("/requests/{id}/decline", "").text_at("open_to") == "neighbors"
+    expect decline_request(region.chief("crag"), id).text_at("open_to") == "neighbors"
     wait(9m)
     expect region.need(id).text_at("open_to") == "neighbors"
     expect region.send("oak", id, ["oak-1"]).status() == 201
@@ -59,13 +61,13 @@ test "a request widens at once when everyone in reach has declined or sent all t
 test "nobody waits for stations that are at their minimum, or whose crews are resting" {
   with_region(region => {
     region.set_minimum("valley", 4)
-    _ = region.chief("crag").put("/engines/crag-1/rest", `{"minutes":60}`)
+    _ = change_rest(region.chief("crag"), "crag-1", 60)
     expect region.need(ask(region.commander, "pine", 5)).text_at("open_to") == "district"
     inbox = region.chief("crag").get("/stations/crag/requests")
     expect inbox.json_at("items.0.ready") == `["crag-2"]` and inbox.int_at("items.0.spare") == 2
     expect inbox.text_at("items.0.held.crag-1") == "resting"
 
-    _ = region.chief("crag").put("/engines/crag-2/rest", `{"minutes":60}`)
+    _ = change_rest(region.chief("crag"), "crag-2", 60)
     expect region.need(ask(region.commander, "pine", 5)).text_at("open_to") == "neighbors"
   })
 }
@@ -82,7 +84,7 @@ test "a station that has been asked can still send its engines after the map cha
     // The fire closes the direct road, and bay's engines can go round by surf.
     expect officer.delete("/roads/crag/bay").status() == 204
     expect stations_asked(region, id) == "pine oak crag bay surf"
-    expect scenes.approve(officer, waiting, 1).status() == 200
+    expect approve(officer, waiting, 1).status() == 200
 
     later = ask(region.commander, "pine", 5)
     wait(11m)

@@ -1,7 +1,7 @@
 import server/scenarios
 import ./scenes {
-  Region, ask, change_priority, enroll, is_refused, object, texts_of, with_crag_1_at_a_fire,
-  with_region,
+  Region, ask, change_priority, close_request, enroll, is_refused, object, texts_of,
+  with_crag_1_at_a_fire, with_region,
 }
 
 with scenarios
@@ -14,12 +14,12 @@ test "a commander posts a request, and only they or a duty officer can close it"
 
     other_commander = enroll(region.officer, "carl", "'commander'")
     for stranger in [other_commander, region.chief("pine")] {
-      expect stranger.post("/requests/{id}/close", "").status() == 403
+      expect close_request(stranger, id).status() == 403
     }
 
-    expect region.commander.post("/requests/{id}/close", "").text_at("status") == "closed"
+    expect close_request(region.commander, id).text_at("status") == "closed"
     later = ask(other_commander, "bay", 1)
-    expect region.officer.post("/requests/{later}/close", "").int_at("unfilled") == 0
+    expect close_request(region.officer, later).int_at("unfilled") == 0
     expect region.officer.get("/requests").text_at("items.0.id") == later
   })
 }
@@ -41,7 +41,7 @@ test "a fire has one of three priorities, and is wildland unless it says otherwi
   with_region(region => {
     expect region.need(ask(region.commander, "pine", 1)).text_at("priority") == "wildland"
     for priority in ["life", "property", "wildland"] {
-      id = ask(region.commander, "pine", 1, ",'priority':'{priority}'")
+      id = ask(region.commander, "pine", 1, priority)
       expect region.need(id).text_at("priority") == priority
     }
 
@@ -65,11 +65,11 @@ test "lists go by priority and then oldest first, with cover jobs last" {
     expect not region.need(job).contains("priority")
 
     watch.wait_until(13, 1)
-    p = region.post_fire("p", "bay", 1, ",'priority':'wildland'")
+    p = region.post_fire("p", "bay", 1, priority: "wildland")
     watch.wait_until(13, 2)
-    q = region.post_fire("q", "bay", 1, ",'priority':'life'")
+    q = region.post_fire("q", "bay", 1, priority: "life")
     watch.wait_until(13, 3)
-    r = region.post_fire("r", "bay", 1, ",'priority':'property'")
+    r = region.post_fire("r", "bay", 1, priority: "property")
     expect most_urgent_first(region) == [q.id, r.id, p.id, job]
 
     watch.wait_until(13, 4)
@@ -89,7 +89,7 @@ test "a fire's priority can be changed once it's filled or closed" {
   with_crag_1_at_a_fire((region, _, fire) => {
     filled = change_priority(fire.commander, fire.id, "life")
     expect filled.text_at("status") == "filled" and filled.text_at("priority") == "life"
-    _ = fire.commander.post("/requests/{fire.id}/close", "")
+    _ = close_request(fire.commander, fire.id)
     closed = change_priority(region.officer, fire.id, "property")
     expect closed.text_at("status") == "closed" and closed.text_at("priority") == "property"
   })

@@ -1,8 +1,9 @@
 // Changing how many engines a fire asks for.
 import server/scenarios { Reply, kill, start }
 import ./scenes {
-  Incident, Region, Watch, approve, arrive_at_fire, divert, is_refused, moment_at, object, reach_of,
-  resize, texts_of, with_three_stations,
+  Incident, Region, Watch, approve, arrive_at_fire, close_request, decline_request, divert,
+  is_refused, moment_at, object, reach_of, release_engine, resize, texts_of, turn_back,
+  with_three_stations,
 }
 
 with scenarios
@@ -107,7 +108,7 @@ test "a commander gets a relief for a released engine by asking for one more" {
     fill(region, watch, a)
     both_arrive(region, a)
     watch.wait_until(13, 0)
-    expect a.commander.post("/engines/crag-1/release", "").status() == 200
+    expect release_engine(a.commander, "crag-1").status() == 200
     expect region.need(a.id).text_at("status") == "filled"
     expect counts(resize(a.commander, a.id, 3)) == ("open", 3, 2, 1)
   })
@@ -118,7 +119,7 @@ test "a fire that a diversion has filled takes another once it's raised" {
     fill(region, watch, a)
     both_arrive(region, a)
     watch.wait_until(13, 0)
-    c = region.post_fire("c", "bay", 1, ",'priority':'life'")
+    c = region.post_fire("c", "bay", 1, priority: "life")
     expect divert(region.officer, "crag-1", c.id).status() == 201
     expect is_refused(divert(region.officer, "crag-2", c.id), 409, "not_open")
 
@@ -151,7 +152,7 @@ test "a change is refused for a stranger, a bad number, a closed fire or a cover
     expect resize(a.commander, "nothing", 3).status() == 404
     expect region.need(a.id).body == before
 
-    closed = a.commander.post("/requests/{a.id}/close", "").body
+    closed = close_request(a.commander, a.id).body
     for engines in [3, 2] {
       expect is_refused(resize(a.commander, a.id, engines), 409, "not_open")
     }
@@ -173,12 +174,12 @@ test "a fire can't be lowered below its accepted claims, even if their engines w
     fill(region, watch, a)
     before = region.need(a.id).body
     expect is_refused(resize(a.commander, a.id, 1), 409, "below_filled")
-    expect a.commander.post("/engines/crag-1/release", "").status() == 200
+    expect release_engine(a.commander, "crag-1").status() == 200
     expect is_refused(resize(region.officer, a.id, 1), 409, "below_filled")
     expect resize(a.commander, a.id, 2).body == before
 
     // An engine that turns back gives up its place.
-    expect region.chief("crag").post("/engines/crag-2/turn-back", "").status() == 200
+    expect turn_back(region.chief("crag"), "crag-2").status() == 200
     expect counts(resize(a.commander, a.id, 1)) == ("filled", 1, 1, 0)
   })
 }
@@ -187,7 +188,7 @@ test "a fire that opens again keeps its declines, and doesn't wait for those sta
   with_fire_at_crag((region, watch, a) => {
     fill(region, watch, a)
     _ = resize(a.commander, a.id, 3)
-    declined = region.chief("pine").post("/requests/{a.id}/decline", "")
+    declined = decline_request(region.chief("pine"), a.id)
     expect reach_of(declined, watch) == "neighbors until 12:11"
     _ = resize(a.commander, a.id, 2)
     region.set_minimum("lake", 2)

@@ -110,6 +110,22 @@ pub fn arrive_at_fire(client: TestClient, engine: Str, id: Str) -> Reply {
   client.post("/engines/{engine}/arrival", object("'at':\{'fire':'{id}'}"))
 }
 
+pub fn turn_back(client: TestClient, engine: Str) -> Reply {
+  client.post("/engines/{engine}/turn-back", "")
+}
+
+pub fn break_down(client: TestClient, engine: Str) -> Reply {
+  client.post("/engines/{engine}/out-of-service", "")
+}
+
+pub fn release_engine(client: TestClient, engine: Str) -> Reply {
+  client.post("/engines/{engine}/release", "")
+}
+
+pub fn change_rest(client: TestClient, engine: Str, minutes: Int) -> Reply {
+  client.put("/engines/{engine}/rest", object("'minutes':{minutes}"))
+}
+
 pub fn cover_in(client: TestClient, area: Str) -> Int {
   client.get("/areas/{area}").int_at("cover")
 }
@@ -162,12 +178,26 @@ pub fn with_three_stations(scene: fn(Region)) {
   with_board(three_station_layout, scene)
 }
 
-// Posts a request, and returns its id.
-pub fn ask(commander: TestClient, near: Str, engines: Int, more: Str = "") -> Text {
-  commander.post(
-    "/requests",
-    object("'incident':'Elk Fire','near':'{near}','engines':{engines}{more}"),
-  ).text_at("id")
+// Posts a request, and returns its id. A priority or a travel limit that's none isn't sent.
+pub fn ask(
+  commander: TestClient,
+  near: Str,
+  engines: Int,
+  priority: Str? = none,
+  travel_limit: Int? = none,
+) -> Text {
+  var members = "'incident':'Elk Fire','near':'{near}','engines':{engines}"
+  if priority is some(given) { members += ",'priority':'{given}'" }
+  if travel_limit is some(minutes) { members += ",'max_travel_minutes':{minutes}" }
+  commander.post("/requests", object(members)).text_at("id")
+}
+
+pub fn close_request(client: TestClient, id: Str) -> Reply {
+  client.post("/requests/{id}/close", "")
+}
+
+pub fn decline_request(client: TestClient, id: Str) -> Reply {
+  client.post("/requests/{id}/decline", "")
 }
 
 pub fn Region.need(self, id: Str) -> Reply { @officer.get("/requests/{id}") }
@@ -211,9 +241,16 @@ pub fn approve(client: TestClient, claim_id: Str, cover_left: Int) -> Reply {
 pub data Incident { id: Text, commander: TestClient }
 
 // Posts a fire that has a commander of its own.
-pub fn Region.post_fire(self, name: Str, near: Str, engines: Int, more: Str = "") -> Incident {
+pub fn Region.post_fire(
+  self,
+  name: Str,
+  near: Str,
+  engines: Int,
+  priority: Str? = none,
+  travel_limit: Int? = none,
+) -> Incident {
   commander = enroll(@officer, "commander-{name}", "'commander'")
-  Incident { id: ask(commander, near, engines, more), commander }
+  Incident { id: ask(commander, near, engines, priority, travel_limit), commander }
 }
 
 pub fn change_priority(client: TestClient, id: Str, priority: Str) -> Reply {

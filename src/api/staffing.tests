@@ -22,7 +22,7 @@ fn watch_from(region: Region, id: Str) -> Watch {
 test "a fire doesn't wait for a station that has no chief, whose engines are still cover" {
   with_three_stations(region => {
     remove(region, "crag")
-    id = ask(region.commander, "crag", 1, ",'priority':'life'")
+    id = ask(region.commander, "crag", 1, priority: "life")
     expect reach_of(region.need(id), watch_from(region, id)) == "district until 12:10"
     expect region.send("pine", id, ["pine-1"]).text_at("status") == "accepted"
     expect cover_in(region.officer, "ridge") == 3
