@@ -2,8 +2,7 @@
 import server/scenarios { Reply, kill, start }
 import ./scenes {
   Incident, Region, Watch, approve, arrive_at_fire, close_request, decline_request, divert,
-  is_refused, moment_at, object, reach_of, release_engine, resize, texts_of, turn_back,
-  with_three_stations,
+  is_refused, object, reach_of, release_engine, resize, texts_of, turn_back, with_three_stations,
 }
 
 with scenarios
@@ -12,7 +11,7 @@ with scenarios
 fn with_fire_at_crag(scene: fn(Region, Watch, Incident)) {
   with_three_stations(region => {
     fire = region.post_fire("a", "crag", 2)
-    watch = Watch { noon: moment_at(region.need(fire.id), "posted_at") }
+    watch = region.watch_from(fire.id)
     expect reach_of(region.need(fire.id), watch) == "area until 12:10"
     scene(region, watch, fire)
   })

@@ -266,8 +266,13 @@ pub fn divert(client: TestClient, engine: Str, id: Str, from: Str? = none) -> Re
   client.post("/engines/{engine}/divert", object("'request':'{id}','reason':'a school'{start}"))
 }
 
-// Tells the time from noon, when the day's first engine sets out.
+// Tells the time of day. A scene picks the event that it calls noon.
 pub data Watch { noon: Moment }
+
+// A watch by which the request was posted at noon.
+pub fn Region.watch_from(self, id: Str) -> Watch {
+  Watch { noon: moment_at(@need(id), "posted_at") }
+}
 
 // The hours go on past 24. The reply that gave `noon` dropped its fraction of a millisecond.
 pub fn Watch.wait_until(self, hour: Int, minute: Int) {
@@ -279,9 +284,11 @@ pub fn Watch.time_at(self, reply: Reply, path: Str) -> Text {
   "{minutes / 60}:{(minutes % 60).zero_pad(2)}"
 }
 
-// A request's ring, and when it next widens.
+// A request's ring, and when it next widens, unless it's open to everywhere.
 pub fn reach_of(need: Reply, watch: Watch) -> Text {
-  "{need.text_at("open_to")} until {watch.time_at(need, "widens_at")}"
+  ring = need.text_at("open_to")
+  if ring == "everywhere" { return ring }
+  "{ring} until {watch.time_at(need, "widens_at")}"
 }
 
 // The lean region at 12:20, when crag-1 has just reached a wildland fire near pine.

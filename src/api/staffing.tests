@@ -1,8 +1,6 @@
 // Stations that have no chief.
 import server/scenarios
-import ./scenes {
-  Region, Watch, approve, ask, cover_in, enroll, moment_at, object, reach_of, with_three_stations,
-}
+import ./scenes { Region, approve, ask, cover_in, enroll, object, reach_of, with_three_stations }
 
 with scenarios
 
@@ -15,15 +13,11 @@ fn set_role(region: Region, person: Str, role: Str) {
   expect region.officer.put("/people/{person}/role", object("'role':{role}")).status() == 200
 }
 
-fn watch_from(region: Region, id: Str) -> Watch {
-  Watch { noon: moment_at(region.need(id), "posted_at") }
-}
-
 test "a fire doesn't wait for a station that has no chief, whose engines are still cover" {
   with_three_stations(region => {
     remove(region, "crag")
     id = ask(region.commander, "crag", 1, priority: "life")
-    expect reach_of(region.need(id), watch_from(region, id)) == "district until 12:10"
+    expect reach_of(region.need(id), region.watch_from(id)) == "district until 12:10"
     expect region.send("pine", id, ["pine-1"]).text_at("status") == "accepted"
     expect cover_in(region.officer, "ridge") == 3
   })
@@ -33,7 +27,7 @@ test "a fire widens when its helper loses its last chief, and doesn't come back"
   with_three_stations(region => {
     _ = enroll(region.officer, "cleo", "\{'chief':'crag'}")
     id = ask(region.commander, "crag", 1)
-    watch = watch_from(region, id)
+    watch = region.watch_from(id)
     watch.wait_until(12, 2)
     remove(region, "crag")
     expect reach_of(region.need(id), watch) == "area until 12:10"
@@ -52,7 +46,7 @@ test "removing a chief widens a fire at once, but a cover job waits out its time
     region.set_minimum("valley", 3)
     job = region.only_cover_job()
     id = ask(region.commander, "pine", 1)
-    watch = watch_from(region, job)
+    watch = region.watch_from(job)
     watch.wait_until(12, 2)
     remove(region, "crag")
     expect reach_of(region.need(id), watch) == "neighbors until 12:12"
