@@ -103,3 +103,28 @@ test "a thin home gets back the engine that can best be spared, unless one is al
     expect order(region) == "pine-2 longest_away"
   })
 }
+
+test "engines that set out together go by name, and an unknown request has no order" {
+  with_three_stations(region => {
+    id = ask(region.commander, "crag", 2)
+    expect region.send("crag", id, ["crag-2", "crag-1"]).status() == 201
+    expect order(region) == "crag-1 longest_away, crag-2 longest_away"
+    expect region.officer.get("/board/release-order?request=nothing").status() == 404
+  })
+}
+
+test "urgency doesn't count among closed fires, and closing one again changes nothing" {
+  with_three_stations(region => {
+    a = ask(region.commander, "crag", 1, priority: "life")
+    expect region.send("crag", a, ["crag-1"]).status() == 201
+    wait(1m)
+    b = ask(region.commander, "bay", 1)
+    expect region.send("bay", b, ["bay-1"]).status() == 201
+
+    closed = close_request(region.commander, a)
+    expect closed.status() == 200 and close_request(region.commander, b).status() == 200
+    expect order(region) == "crag-1 fire_closed, bay-1 fire_closed"
+    again = close_request(region.commander, a)
+    expect again.status() == 200 and again.body == closed.body
+  })
+}

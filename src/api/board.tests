@@ -1,8 +1,9 @@
 import sim
 import server/scenarios { Reply, wait }
 import ./scenes {
-  Region, approve, arrive, arrive_at_fire, ask, cover_in, is_refused, moment_at, release_engine,
-  texts_of, turn_back, with_lean_region, with_region,
+  Region, approve, arrive, arrive_at_fire, ask, break_down, cover_in, is_refused, items_of,
+  moment_at, release_engine, texts_of, turn_back, with_lean_region, with_region,
+  with_three_stations,
 }
 
 with scenarios
@@ -118,4 +119,21 @@ test "overdue engines come in pages, the earliest expected first and then by nam
     _ = release_engine(region.commander, "oak-1")
     expect overdue(region) == "pine-1 oak-2 crag-1 bay-1" and region.need(id).int_at("filled") == 5
   })
+}
+
+test "a waiting claim's cover_left doesn't count an engine that has gone since" {
+  with_three_stations(region => {
+    id = ask(region.commander, "crag", 3)
+    waiting = region.send("crag", id, ["crag-1", "crag-2", "crag-3"])
+    expect waiting.status() == 202
+    expect waiting_claims(region) == [(waiting.text_at("id"), 0)]
+    expect break_down(region.chief("crag"), "crag-3").status() == 200
+    expect waiting_claims(region) == [(waiting.text_at("id"), 0)]
+  })
+}
+
+// Each one's id and `cover_left`.
+fn waiting_claims(region: Region) -> List<(Text, Int)> {
+  items_of(region.officer.get("/board/waiting-claims"))
+    .map(item => (item.text_at("claim.id"), item.int_at("cover_left")))
 }

@@ -1,7 +1,7 @@
 import server/scenarios { wait }
 import ./scenes {
   approve, arrive, arrive_at_fire, ask, break_down, change_rest, cover_in, draw_map, enroll,
-  is_refused, release_engine, signed_in, turn_back, with_region, with_server,
+  is_refused, release_engine, signed_in, turn_back, with_region, with_server, with_three_stations,
 }
 
 with scenarios
@@ -123,5 +123,22 @@ test "a chief stands a crew down, which no override lifts, or puts a fresh one o
     expect is_refused(approve(region.officer, claim_id, 0), 409, "resting")
     _ = change_rest(chief, "pine-1", 0)
     expect approve(region.officer, claim_id, 0).status() == 200
+  })
+}
+
+test "a late copy of an arrival, with the same key, doesn't put a broken engine back as cover" {
+  with_three_stations(region => {
+    chief = region.chief("crag")
+    expect break_down(chief, "crag-1").status() == 200
+    first = arrive(chief.with_header("idempotency-key", "k1"), "crag-1", "crag")
+    expect first.status() == 200 and break_down(chief, "crag-1").status() == 200
+
+    late = arrive(chief.with_header("idempotency-key", "k1"), "crag-1", "crag")
+    expect late.status() == 200 and late.body == first.body
+    expect chief.get("/engines/crag-1").text_at("status") == "out_of_service"
+    expect cover_in(chief, "ridge") == 2
+
+    fresh = arrive(chief.with_header("idempotency-key", "k2"), "crag-1", "crag")
+    expect fresh.text_at("status") == "at_station" and cover_in(chief, "ridge") == 3
   })
 }

@@ -1,6 +1,7 @@
 import server/scenarios { kill, start, wait }
 import ./scenes {
-  Region, approve, ask, change_rest, close_request, decline_request, is_refused, with_region,
+  Region, approve, ask, change_rest, close_request, decline_request, is_refused, texts_of,
+  with_region, with_three_stations,
 }
 
 with scenarios
@@ -90,5 +91,24 @@ test "a station that has been asked can still send its engines after the map cha
     wait(11m)
     _ = officer.put("/areas/ridge", `{"district":"east","minimum_cover":0}`)
     expect region.send("crag", later, ["crag-1"]).status() == 201
+  })
+}
+
+test "a station's list says which engines are too far away, and which have no route" {
+  with_three_stations(region => {
+    id = ask(region.commander, "pine", 1, travel_limit: 19)
+    expect decline_request(region.chief("pine"), id).text_at("open_to") == "everywhere"
+    expect region.officer.delete("/roads/crag/bay").status() == 204
+
+    crag = region.chief("crag").get("/stations/crag/requests")
+    expect texts_of(crag, "request.id") == [id] and crag.int_at("items.0.travel_minutes") == 20
+    expect crag.json_at("items.0.ready") == "[]"
+    expect crag.json_at("items.0.held")
+      == `{"crag-1":"too_far","crag-2":"too_far","crag-3":"too_far"}`
+
+    bay = region.chief("bay").get("/stations/bay/requests")
+    expect texts_of(bay, "request.id") == [id] and not bay.contains(`"travel_minutes"`)
+    expect bay.json_at("items.0.ready") == "[]"
+    expect bay.json_at("items.0.held") == `{"bay-1":"no_route","bay-2":"no_route"}`
   })
 }

@@ -1,7 +1,7 @@
 import server/scenarios
 import ./scenes {
-  Region, ask, change_priority, close_request, enroll, is_refused, object, texts_of,
-  with_crag_1_at_a_fire, with_region,
+  Region, ask, change_priority, close_request, enroll, is_refused, object, release_engine, texts_of,
+  with_crag_1_at_a_fire, with_region, with_three_stations,
 }
 
 with scenarios
@@ -92,5 +92,33 @@ test "a fire's priority can be changed once it's filled or closed" {
     _ = close_request(fire.commander, fire.id)
     closed = change_priority(region.officer, fire.id, "property")
     expect closed.text_at("status") == "closed" and closed.text_at("priority") == "property"
+  })
+}
+
+test "a commander has no say over their own fire while they have another role" {
+  with_three_stations(region => {
+    cora = region.commander
+    id = ask(cora, "crag", 2)
+    expect region.send("crag", id, ["crag-1"]).status() == 201
+    region.set_role("cora", "\{'chief':'bay'}")
+    expect close_request(cora, id).status() == 403
+    expect change_priority(cora, id, "life").status() == 403
+    expect release_engine(cora, "crag-1").status() == 403
+
+    region.set_role("cora", "'commander'")
+    expect close_request(cora, id).text_at("status") == "closed"
+  })
+}
+
+test "a page has 50 requests, unless it asks for 1 to 200" {
+  with_three_stations(region => {
+    cora = region.commander
+    newest_first = List.filled_by(51, _ => ask(cora, "crag", 1)).reversed()
+    first = cora.get("/requests")
+    expect texts_of(first, "id") == newest_first[..50]
+    last = cora.get("/requests?from={first.text_at("next")}")
+    expect texts_of(last, "id") == newest_first[50..] and last.json_at("next") == "null"
+    expect [200, 0, 201].map(limit => cora.get("/requests?limit={limit}").status())
+      == [200, 400, 400]
   })
 }

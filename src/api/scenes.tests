@@ -231,6 +231,10 @@ pub fn Region.set_minimum(self, area: Str, minimum: Int) {
     == 200
 }
 
+pub fn Region.set_role(self, person: Str, role: Str) {
+  expect @officer.put("/people/{person}/role", object("'role':{role}")).status() == 200
+}
+
 pub fn approve(client: TestClient, claim_id: Str, cover_left: Int) -> Reply {
   client.post(
     "/claims/{claim_id}/override",

@@ -1,16 +1,12 @@
 // Stations that have no chief.
 import server/scenarios
-import ./scenes { Region, approve, ask, cover_in, enroll, object, reach_of, with_three_stations }
+import ./scenes { Region, approve, ask, cover_in, enroll, reach_of, with_three_stations }
 
 with scenarios
 
 // A station's first chief has its name.
 fn remove(region: Region, person: Str) {
   expect region.officer.delete("/people/{person}").status() == 204
-}
-
-fn set_role(region: Region, person: Str, role: Str) {
-  expect region.officer.put("/people/{person}/role", object("'role':{role}")).status() == 200
 }
 
 test "a fire doesn't wait for a station that has no chief, whose engines are still cover" {
@@ -33,10 +29,10 @@ test "a fire widens when its helper loses its last chief, and doesn't come back"
     expect reach_of(region.need(id), watch) == "area until 12:10"
 
     watch.wait_until(12, 4)
-    set_role(region, "cleo", each("'commander'", "\{'chief':'bay'}", "\{'crew':'crag-1'}"))
+    region.set_role("cleo", each("'commander'", "\{'chief':'bay'}", "\{'crew':'crag-1'}"))
     expect reach_of(region.need(id), watch) == "district until 12:14"
     watch.wait_until(12, 5)
-    set_role(region, "cleo", "\{'chief':'crag'}")
+    region.set_role("cleo", "\{'chief':'crag'}")
     expect reach_of(region.need(id), watch) == "district until 12:14"
   })
 }
