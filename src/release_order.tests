@@ -3,6 +3,8 @@ import ./api/scenes {
   Region, Watch, approve, arrive, arrive_at_fire, ask, close_request, items_of, moment_at,
   release_engine, with_region, with_three_stations,
 }
+import ./arrivals { Arrival }
+import ./places { Area, Station }
 
 with scenarios
 
@@ -127,4 +129,19 @@ test "urgency doesn't count among closed fires, and closing one again changes no
     again = close_request(region.commander, a)
     expect again.status() == 200 and again.body == closed.body
   })
+}
+
+test "engines that began to stand in at the same moment go area by area, and then by name" {
+  var state = State {}
+  for place in ["home", "east", "west"] {
+    state.areas.insert(place, Area { district: "north", minimum_cover: 0 })
+    state.stations.insert(place, Station { area: place })
+  }
+
+  for (name, host) in [("a", "west"), ("b", "east"), ("c", "west")] {
+    arrival = Arrival(host, host, "crew", Moment.epoch())
+    state.engines.insert(name, Engine { home: "home", status: :at_station(arrival) })
+  }
+
+  expect suggest(state, Moment.epoch()).map(it => it.name) == ["a", "c", "b"]
 }

@@ -2,7 +2,7 @@ import sim
 import server/scenarios { wait }
 import ./api/scenes {
   Region, Watch, approve, arrive, ask, break_down, change_rest, decline_request, reach_of,
-  release_engine, with_lean_region,
+  release_engine, turn_back, with_lean_region, with_three_stations,
 }
 
 with scenarios
@@ -132,5 +132,20 @@ test "a fire widens when its help goes to a cover job, but a cover job waits out
       wait(65s)
       expect reach_of(region.need(job), watch) == "neighbors until 12:22"
     }
+  })
+}
+
+test "a cover job doesn't count its own area as help, even once that has an engine to spare" {
+  with_three_stations(region => {
+    region.set_minimum("valley", 3)
+    job = region.only_cover_job()
+    expect region.send("crag", job, ["crag-1"]).status() == 201
+    expect region.need(job).text_at("open_to") == "district"
+    region.set_minimum("valley", 1)
+    region.set_minimum("ridge", 2)
+
+    // The job reopens, and looks for help, before the review that closes it.
+    expect turn_back(region.chief("crag"), "crag-1").status() == 200
+    expect ["status", "open_to"].map(it => region.need(job).text_at(it)) == ["closed", "neighbors"]
   })
 }
