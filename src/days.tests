@@ -6,6 +6,7 @@ import server/saved_state { Tx }
 import ./access
 import ./claims { EngineNames }
 import ./cover
+import ./declines
 import ./diversions
 import ./engines
 import ./model { Board, Step, area_count, area_of, home_of, numbers, priorities }
@@ -91,7 +92,7 @@ fn perform(edit state: State, edit tx: Tx, step: Step) {
     :close(r) => needs.close_fire(edit state, request_id(state, r))
     :decline(r, s) => {
       access.require_chief_of(state, tx.user_id, "s{s}")
-      widening.decline(edit state, tx.now, request_id(state, r), "s{s}")
+      declines.decline(edit state, tx.now, request_id(state, r), "s{s}")
     }
     :make_claim(r, s, chosen) => {
       access.require_chief_of(state, tx.user_id, "s{s}")

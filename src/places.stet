@@ -3,8 +3,8 @@ import error
 import server/saved_state { Tx }
 import server/store
 import ./cover_jobs
+import ./map_changes
 import ./state { State }
-import ./widening
 
 const name_bytes = ascii_set_where(c => c is 'a'..='z' | '0'..='9' | '-')
 
@@ -33,7 +33,7 @@ pub fn put_area(edit state: State, edit tx: Tx, name: Name, take area: Area) {
   }
 
   if state.areas.get(name) is some(was) and was.district != area.district {
-    widening.before_moving_area(edit state, name)
+    map_changes.before_moving_area(edit state, name)
   }
 
   state.areas.put(name, area)

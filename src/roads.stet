@@ -3,9 +3,9 @@ import error
 import server/saved_state { Tx }
 import ./cover_jobs
 import ./effects
+import ./map_changes
 import ./places { Name }
 import ./state { State }
-import ./widening
 
 pub type RoadMinutes = Int where 1 <= it <= 1_440
 
@@ -43,6 +43,6 @@ pub fn close_road(edit state: State, edit tx: Tx, one_end: Str, other_end: Str) 
   key = road_key(one_end, other_end)
   _ = error.found(state.roads.get(key))
   state.roads.remove(key)
-  widening.after_closing_road(edit state, key)
+  map_changes.after_closing_road(edit state, key)
   cover_jobs.review(edit state, edit tx, none)
 }

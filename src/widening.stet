@@ -1,12 +1,10 @@
 // Opening a need to stations that are farther away. A need never narrows again.
-import error
 import server/saved_state { Tx }
-import ./claims
 import ./cover
 import ./eligibility
 import ./needs { Need }
 import ./people
-import ./places { Name }
+import ./places
 import ./reach { Atlas, Distance, Distances, Ring }
 import ./state { State }
 
@@ -29,23 +27,6 @@ pub fn on_time(edit state: State, edit tx: Tx, id: Str) {
   need.ring = need.ring.wider else panic("a need that's due has a wider ring")
   need.ring = ring_with_help(state, need, tx.now)
   state.needs.put(id, need)
-}
-
-// This withdraws the station's waiting claim, but it may still change its mind and claim again.
-pub fn decline(edit state: State, now: Moment, id: Str, station: Name) {
-  claim if succeeds {
-    every claim_id: Text {
-      claims.follows_decline(old state, state, claim_id, id, station)
-    }
-  }
-
-  var need = error.found(state.needs.get(id))
-  needs.require_open(need)
-  needs.require_reached(need, Distances(state, station).to(need.station))
-  need.declined_by.push_unique(station)
-  state.needs.put(id, need)
-  claims.withdraw_waiting(edit state, id, station)
-  if_nobody_can_help(edit state, now, id)
 }
 
 // Widens a need at once, if no station that it has reached is worth waiting for.
@@ -226,52 +207,6 @@ spec fn is_ready(state: State, station: Text, now: Moment) -> Bool {
         and arrival.station == station
         and (engine.rests_until else now) <= now
     }
-}
-
-// Rings follow the map, so a change to it could take a need away from stations that it has reached.
-// The next two functions open such a need to everywhere instead.
-
-// Two districts stop being neighbors when the last road between them closes.
-pub fn after_closing_road(edit state: State, ends: (Text, Text)) {
-  if Distances(state, ends.0).to(ends.1).ring is not :everywhere { return }
-  parted = [district_of(state, ends.0), district_of(state, ends.1)]
-  open_to_everywhere(edit state, needs_where(state, need => {
-    need.ring is :neighbors and parted.has(district_of(state, need.station))
-  }))
-}
-
-// A need could lose the area's stations, or a district that only the area's roads lead to.
-pub fn before_moving_area(edit state: State, area: Str) {
-  [station, ..] = state.stations.all_with_key(it => it.area, area).keys() else return
-  distances = Distances(state, station)
-  open_to_everywhere(edit state, needs_where(state, need => {
-    need.ring is not :area and need.has_reached(distances.to(need.station))
-  }))
-}
-
-fn district_of(state: State, station: Str) -> Name {
-  places.area_named(state, places.area_of(state, station)).district
-}
-
-// This looks only at the needs that are still widening.
-fn needs_where(state: State, is_chosen: fn(Need) -> Bool) -> List<Text> {
-  state.needs
-    .all_by(it => it.widens.index)
-    .to_list()
-    .filter_map(((id, need)) => if is_chosen(need) { some(id) } else { none })
-}
-
-fn open_to_everywhere(edit state: State, ids: [Text]) {
-  claim state.needs.has_same_origin((old state).needs)
-  claim every id: Text {
-    identical(state.needs.row(id), (old state).needs.row(id))
-      or ((old state).needs.row(id) is some(was)
-        and identical(state.needs.row(id), some(Need { ..was, ring: :everywhere })))
-  }
-
-  for id in ids {
-    state.needs.put(id, Need { ..needs.stored(state, id), ring: :everywhere })
-  }
 }
 
 // The nearest ring, from the need's own outward, that takes in a station which could help.

@@ -4,11 +4,11 @@ import json { Json }
 import server/http { Created, Reply, Request, Response, SignedIn }
 import server/verbs { Verbs }
 import ../access
+import ../declines
 import ../needs { EngineCount, Need, Order, Priority, Progress }
 import ../places { Name }
 import ../reach { Ring }
 import ../state { State, database }
-import ../widening
 import ./paging { Page, Paging }
 
 pub fn add_routes(edit router: http.Router<Text>) {
@@ -119,7 +119,7 @@ fn close(caller: SignedIn<Text>, request: Request, id: Str) -> Response {
 
 fn decline(caller: SignedIn<Text>, request: Request, id: Str) -> Response {
   database.write(request, caller, (state, tx) => {
-    widening.decline(edit state, tx.now, id, access.own_station(state, tx.user_id))
+    declines.decline(edit state, tx.now, id, access.own_station(state, tx.user_id))
     http.json_of(200, find_view(state, id))
   })
 }
