@@ -5,11 +5,11 @@ import ./claims
 import ./cover
 import ./effects
 import ./engines { Engine }
+import ./help { Survey }
 import ./needs { Need }
 import ./places { Name }
 import ./state { State }
 import ./supply
-import ./widening { Survey }
 
 // Call this after any change to an area's engines, stations or minimum, or with none for a road.
 // Such a change can also cut off another area's jobs from the engines that could take them.
@@ -94,7 +94,7 @@ fn post(edit state: State, edit tx: Tx, station: Name, survey: Survey) {
     ring_since: tx.now,
   }
 
-  state.needs.insert(tx.new_id(), Need { ..job, ring: survey.first_ring(job) })
+  state.needs.insert(tx.new_id(), Need { ..job, ring: survey.nearest_ring(job) })
 }
 
 // Of stations that are equally empty, this is the one that usually has the most engines.
