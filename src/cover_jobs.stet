@@ -21,11 +21,16 @@ pub fn review(edit state: State, edit tx: Tx, changed: Str?) {
   has_jobs = not state.needs.all_by(it => it.cover_area).limit(1).keys().is_empty()
   if not has_jobs and not (changed is some(area) and lacking(state, area) > 0) { return }
 
+  // An area that has no station yet gets its jobs along with the first.
   best_placed = supply.best_placed(state)
-  var survey: Survey? = none  // It's taken for the first job that's posted, if any is.
-  for name in areas_to_settle(state, changed, best_placed) {
-    // An area that has no station yet gets its jobs along with the first.
-    settle(edit state, edit tx, name, best_placed.get(name) else continue, edit survey)
+  areas = areas_to_settle(state, changed, best_placed).filter(area => best_placed.has(area))
+  for area in areas { close_unwanted(edit state, area, best_placed[area]) }
+
+  // Most reviews post nothing, and needn't pay for a survey.
+  if areas.all(area => jobs_missing(state, area) == 0) { return }
+  survey = Survey(state, tx.now)
+  for area in areas {
+    post_missing(edit state, edit tx, area, best_placed[area], survey)
   }
 }
 
@@ -64,17 +69,27 @@ fn areas_to_settle(state: State, changed: Str?, best_placed: Map<Text, List<Text
   areas.sorted()
 }
 
-// Posts or closes jobs, until the area has an open one at `stations` for each engine that it lacks.
-fn settle(edit state: State, edit tx: Tx, area: Str, stations: [Text], edit survey: Survey?) {
+// Closes the area's jobs that aren't at `stations`, and those that it no longer needs.
+fn close_unwanted(edit state: State, area: Str, stations: [Text]) {
   claim every id: Text { claims.has_only_lapsed(old state, state, id) }
-  claim every id: Text { has_only_settled(old state, state, id, tx.now) }
+  claim every id: Text, now: Moment { has_only_settled(old state, state, id, now) }
   claim effects.places_add_up(old state, state)
 
   wanted = lacking(state, area)
   while unwanted_job(state, area, stations, wanted) is some(id) { needs.close(edit state, id) }
-  for _ in state.needs.count_by(it => it.cover_area, area)..wanted {
-    if survey is none { survey = Survey(state, tx.now) }
-    post(edit state, edit tx, emptiest(state, stations), survey else panic("it was just taken"))
+}
+
+fn jobs_missing(state: State, area: Str) -> Int {
+  lacking(state, area) - state.needs.count_by(it => it.cover_area, area)
+}
+
+// Posts jobs at `stations`, until the area has an open one for each engine that it lacks.
+fn post_missing(edit state: State, edit tx: Tx, area: Str, stations: [Text], survey: Survey) {
+  claim every id: Text { has_only_settled(old state, state, id, tx.now) }
+  claim effects.places_add_up(old state, state)
+
+  for _ in 0..jobs_missing(state, area) {
+    post(edit state, edit tx, emptiest(state, stations), survey)
   }
 }
 
