@@ -23,6 +23,12 @@ pub fn heading_for(state: State, area: Str) -> Int {
   state.engines.count_by(it => it.heads_for_area, area)
 }
 
+// How many more engines the area needs. One that has taken its cover job is counted on. One that's
+// merely on its way home isn't, since it may be hours away.
+pub fn lacking(state: State, area: Str) -> Int {
+  max(shortfall(state, area) - heading_for(state, area), 0)
+}
+
 // Whether the area would still have its minimum if that many engines left.
 pub fn can_spare(state: State, area: Str, engines: Size) -> Bool {
   in_area(state, area) - engines >= minimum(state, area)

@@ -19,7 +19,7 @@ pub fn review(edit state: State, edit tx: Tx, changed: Str?) {
   claim effects.places_add_up(old state, state)
 
   has_jobs = not state.needs.all_by(it => it.cover_area).limit(1).keys().is_empty()
-  if not has_jobs and not (changed is some(area) and lacking(state, area) > 0) { return }
+  if not has_jobs and not (changed is some(area) and cover.lacking(state, area) > 0) { return }
 
   // An area that has no station yet gets its jobs along with the first.
   best_placed = supply.best_placed(state)
@@ -44,12 +44,6 @@ spec fn has_only_settled(before: State, after: State, id: Text, now: Moment) -> 
   }
 }
 
-// An engine that has taken a job stands in for that job. One that's merely on its way home doesn't,
-// since it may be hours away.
-fn lacking(state: State, area: Str) -> Int {
-  max(cover.shortfall(state, area) - cover.heading_for(state, area), 0)
-}
-
 // Other writers wait while a change posts its jobs. This is enough for any two areas, and jobs that
 // don't fit are moved by later reviews.
 const max_jobs_per_change = 100
@@ -61,7 +55,8 @@ fn areas_to_settle(state: State, changed: Str?, best_placed: Map<Text, List<Text
   for area, stations in best_placed {
     well_placed = stations.sum(station => state.needs.count_by(it => it.cover_station, station))
     if well_placed == state.needs.count_by(it => it.cover_area, area) { continue }
-    if areas.sum(other => lacking(state, other)) + lacking(state, area) <= max_jobs_per_change {
+    if areas.sum(other => cover.lacking(state, other)) + cover.lacking(state, area)
+        <= max_jobs_per_change {
       areas.push_unique(area)
     }
   }
@@ -75,12 +70,12 @@ fn close_unwanted(edit state: State, area: Str, stations: [Text]) {
   claim every id: Text, now: Moment { has_only_settled(old state, state, id, now) }
   claim effects.places_add_up(old state, state)
 
-  wanted = lacking(state, area)
+  wanted = cover.lacking(state, area)
   while unwanted_job(state, area, stations, wanted) is some(id) { needs.close(edit state, id) }
 }
 
 fn jobs_missing(state: State, area: Str) -> Int {
-  lacking(state, area) - state.needs.count_by(it => it.cover_area, area)
+  cover.lacking(state, area) - state.needs.count_by(it => it.cover_area, area)
 }
 
 // Posts jobs at `stations`, until the area has an open one for each engine that it lacks.
