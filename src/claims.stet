@@ -1,5 +1,6 @@
-// A chief's claim of all or part of a need, for engines that stand at their station. A diversion is
-// recorded as a claim too.
+// A chief's claim of all or part of a need, for engines that stand at their station, from when it's
+// made until it's decided. A diversion is recorded as a claim too. dispatching.stet sends the
+// engines of one that's accepted.
 import error
 import json { Json }
 import server/saved_state { Tx }
@@ -7,16 +8,19 @@ import server/store
 import ./access
 import ./cover
 import ./cover_jobs
-import ./effects { has_given_up, have_set_out, needs_have_followed, places_add_up }
+import ./dispatching
+import ./effects {
+  could_be_accepted, follows_decline, has_only_lapsed, have_set_out, needs_have_followed,
+  places_add_up,
+}
 import ./eligibility
-import ./engines { Dispatch }
+import ./engines
 import ./needs { Need, Remark }
 import ./overrides { Consent }
 import ./places { Name }
 import ./reach { Distance, Distances, rings_apart }
 import ./road_map
 import ./state { State }
-import ./widening
 
 pub type EngineNames = List<Name>
   where 1 <= it.size <= 100 and Set.of(it).size == it.size, "must name 1 to 100 different engines"
@@ -41,6 +45,7 @@ pub data Claim {
   diversion: Diversion? = none,
 }
 
+// This was `chief` until there were diversions, and saved data still has it by that name.
 pub Claim is store.Row { made_by as "chief" }
 
 pub data ClaimIndexes { need: store.Index<Text>, waiting_for: store.Index<Text> }
@@ -108,7 +113,7 @@ pub fn make(
   id = tx.new_id()
   state.claims.insert(id, offer)
   if not needs_override {
-    accept(edit state, tx, id, offer, distance)
+    dispatching.accept(edit state, tx, id, offer, distance)
     cover_jobs.review(edit state, edit tx, offer.area)
   }
 
@@ -150,7 +155,7 @@ pub fn override(edit state: State, edit tx: Tx, id: Str, consent: Consent) {
 
   offer = find_waiting(state, id)
   distance = check(state, offer, tx.now)
-  accept(edit state, tx, id, offer, distance)
+  dispatching.accept(edit state, tx, id, offer, distance)
   cover_jobs.review(edit state, edit tx, offer.area)
   overrides.record(edit state, edit tx, offer.area, offer.engines, Text(id), consent)
 }
@@ -199,48 +204,8 @@ pub fn lapse_excess(edit state: State, need_id: Str) {
   }
 }
 
-// The claim is as it was, unless it was waiting and has lapsed.
-pub spec fn has_only_lapsed(before: State, after: State, id: Str) -> Bool {
-  identical(after.claims.row(id), before.claims.row(id))
-    or (before.claims.row(id) is some(was)
-      and was.outcome is :waiting
-      and identical(after.claims.row(id), some(Claim { ..was, outcome: :lapsed })))
-}
-
-// The claim is withdrawn if it was that station's and was waiting on that need, and otherwise is as
-// it was.
-pub spec fn follows_decline(
-  before: State,
-  after: State,
-  id: Str,
-  need_id: Str,
-  station: Str,
-) -> Bool {
-  if before.claims.row(id) is some(was)
-      and was.outcome is :waiting
-      and was.need == need_id
-      and was.station == station {
-    identical(after.claims.row(id), some(Claim { ..was, outcome: :withdrawn }))
-  } else {
-    identical(after.claims.row(id), before.claims.row(id))
-  }
-}
-
-// The need is open to a chief's claim, whose engines stand rested at its station.
-spec fn could_be_accepted(state: State, offer: Claim, now: Moment) -> Bool {
-  state.needs.row(offer.need) is some(need)
-    and not need.is_closed
-    and rings_apart(state, offer.station, need.station) <= need.ring.rank
-    and every name in offer.engines {
-      state.engines.row(name) is some(engine)
-        and engine.status is :at_station(arrival)
-        and arrival.station == offer.station
-        and arrival.area == offer.area
-        and (engine.rests_until else now) <= now
-    }
-}
-
-fn stored(state: State, id: Str) -> Claim {
+// Looks up a claim that a stored row or an index names.
+pub fn stored(state: State, id: Str) -> Claim {
   state.claims.get(id) else panic("claims are never removed")
 }
 
@@ -290,94 +255,4 @@ fn check(state: State, offer: Claim, now: Moment) -> Distance {
   }
 
   distance
-}
-
-// Sends the claim's engines. The caller then reviews the cover jobs of any area that has lost them.
-pub fn accept(edit state: State, tx: Tx, id: Str, offer: Claim, distance: Distance) {
-  proved require state.needs.row(offer.need) is some(row)
-    and row.filled + offer.engines.size <= row.wanted
-    and (offer.engines.is_empty() or eligibility.on_the_road(row, distance) is none)
-  proved require state.claims.row(id)?.outcome is some(:waiting)
-  claim identical(state.claims.row(id), some(Claim { ..offer, outcome: :accepted }))
-  claim every other: Text { other == id or has_only_lapsed(old state, state, other) }
-  claim places_add_up(old state, state)
-  claim distance.minutes is some(minutes)
-    and have_set_out(old state, state, id, offer, minutes, tx.now)
-  claim state.engines.count_by(it => it.covers, offer.area)
-    >= (old state).engines.count_by(it => it.covers, offer.area) - offer.engines.size
-
-  claim state.needs.differs_only_at((old state).needs, offer.need)
-  claim (old state).needs.row(offer.need) is some(was)
-    and state.needs.row(offer.need) is some(need)
-    and identical(need, Need {
-      ..was,
-      filled: was.filled + offer.engines.size,
-      ring: need.ring,
-      ring_since: need.ring_since,
-    })
-    and need.ring.rank >= was.ring.rank
-    and need.ring_since == if need.ring == was.ring { was.ring_since } else { tx.now }
-
-  var need = needs.stored(state, offer.need)
-  dispatch = Dispatch {
-    claim_id: id,
-    need: offer.need,
-    destination: need.destination(),
-    left_at: tx.now,
-    travel_minutes: distance.minutes else panic("`check` found a route"),
-  }
-
-  send(edit state, offer, dispatch)
-  need.filled += offer.engines.size
-  state.needs.put(offer.need, need)
-  state.claims.put(id, Claim { ..offer, outcome: :accepted })
-  lapse_excess(edit state, offer.need)
-  widening.if_nobody_can_help(edit state, tx.now, offer.need)
-}
-
-fn send(edit state: State, offer: Claim, dispatch: Dispatch) {
-  claim state.engines.count_by(it => it.covers, offer.area)
-    >= (old state).engines.count_by(it => it.covers, offer.area) - offer.engines.size
-  claim every name: Text {
-    if offer.engines.any(listed => listed == name) {
-      (old state).engines.row(name) is some(was)
-        and identical(state.engines.row(name), some(was.setting_out(dispatch)))
-    } else {
-      identical(state.engines.row(name), (old state).engines.row(name))
-    }
-  }
-
-  for name in offer.engines {
-    engine = engines.stored(state, name).setting_out(dispatch)
-
-    // Each engine takes at most one from the area's cover.
-    spec covering = state.engines.rows_with(it => it.covers, offer.area).size()
-    state.engines.put(name, engine)
-    prove state.engines.rows_with(it => it.covers, offer.area).size() >= covering - 1
-  }
-}
-
-// Takes an engine that leaves its job out of its claim, so that another may be sent instead.
-pub fn drop_engine(edit state: State, tx: Tx, name: Str, dispatch: Dispatch) {
-  claim has_given_up(old state, state, dispatch.claim_id, name)
-  claim state.claims.differs_only_at((old state).claims, dispatch.claim_id)
-  claim needs_have_followed(old state, state, tx.now)
-  claim places_add_up(old state, state)
-  claim every id: Text {
-    state.needs.row(id)?.is_closed == (old state).needs.row(id)?.is_closed
-      and (state.needs.row(id)?.filled else 0) <= ((old state).needs.row(id)?.filled else 0)
-  }
-
-  var offer = stored(state, dispatch.claim_id)
-  if offer.outcome is not :accepted { panic("only an accepted claim sends an engine") }
-  count = offer.engines.size
-  offer.engines.retain(listed => listed != name)
-  if offer.engines.size != count - 1 { panic("its claim lists it once") }
-
-  var need = needs.stored(state, offer.need)
-  if not need.is_open() { need.ring_since = tx.now }
-  need.filled -= 1
-  state.needs.put(offer.need, need)
-  state.claims.put(dispatch.claim_id, offer)
-  widening.if_nobody_can_help(edit state, tx.now, dispatch.need)
 }

@@ -1,7 +1,6 @@
 // Jobs to move an engine into an area that's below its minimum. Each is a need for one engine at
 // one station, which widens and is claimed like any other.
 import server/saved_state { Tx }
-import ./claims
 import ./cover
 import ./effects
 import ./engines { Engine }
@@ -14,7 +13,7 @@ import ./supply
 // Call this after any change to an area's engines, stations or minimum, or with none for a road.
 // Such a change can also cut off another area's jobs from the engines that could take them.
 pub fn review(edit state: State, edit tx: Tx, changed: Str?) {
-  claim every id: Text { claims.has_only_lapsed(old state, state, id) }
+  claim every id: Text { effects.has_only_lapsed(old state, state, id) }
   claim every id: Text { has_only_settled(old state, state, id, tx.now) }
   claim effects.places_add_up(old state, state)
 
@@ -66,7 +65,7 @@ fn areas_to_settle(state: State, changed: Str?, best_placed: Map<Text, List<Text
 
 // Closes the area's jobs that aren't at `stations`, and those that it no longer needs.
 fn close_unwanted(edit state: State, area: Str, stations: [Text]) {
-  claim every id: Text { claims.has_only_lapsed(old state, state, id) }
+  claim every id: Text { effects.has_only_lapsed(old state, state, id) }
   claim every id: Text, now: Moment { has_only_settled(old state, state, id, now) }
   claim effects.places_add_up(old state, state)
 

@@ -1,6 +1,7 @@
 // A station's answer that it won't send engines for a need.
 import error
 import ./claims
+import ./effects
 import ./needs
 import ./places { Name }
 import ./reach { Distances }
@@ -11,7 +12,7 @@ import ./widening
 pub fn decline(edit state: State, now: Moment, id: Str, station: Name) {
   claim if succeeds {
     every claim_id: Text {
-      claims.follows_decline(old state, state, claim_id, id, station)
+      effects.follows_decline(old state, state, claim_id, id, station)
     }
   }
 

@@ -5,6 +5,7 @@ import server/saved_state { Tx }
 import ./access
 import ./claims { Claim, Diversion }
 import ./cover_jobs
+import ./dispatching
 import ./effects
 import ./eligibility { Obstacle }
 import ./engines { Engine }
@@ -51,7 +52,7 @@ pub fn divert(edit state: State, edit tx: Tx, name: Name, order: Order) -> Text 
       if (old state).engines.row(name)?.dispatch()?.claim_id == some(id) {
         effects.has_given_up(old state, state, id, name)
       } else {
-        id == result or claims.has_only_lapsed(old state, state, id)
+        id == result or effects.has_only_lapsed(old state, state, id)
       }
     }
   }
@@ -78,10 +79,13 @@ pub fn divert(edit state: State, edit tx: Tx, name: Name, order: Order) -> Text 
     diversion: Diversion { reason: order.reason, old_need: engine.dispatch()?.need },
   }
 
-  if engine.dispatch() is some(dispatch) { claims.drop_engine(edit state, tx, name, dispatch) }
+  if engine.dispatch() is some(dispatch) { dispatching.drop_engine(edit state, tx, name, dispatch) }
+
+  // `accept` is the only way to send an engine, and it takes a claim that's saved and waiting. This
+  // one is accepted in the same change, so nobody sees it wait.
   id = tx.new_id()
   state.claims.insert(id, offer)
-  claims.accept(edit state, tx, id, offer, distance)
+  dispatching.accept(edit state, tx, id, offer, distance)
   cover_jobs.review_without(edit state, edit tx, engine)
   id
 }

@@ -1,7 +1,8 @@
-// What a change does to the tables, in terms for proofs. The functions that send and drop engines
+// What a change does to the tables, in terms for proofs. The functions that edit needs and claims
 // claim these, since the proofs of `State.rules` are too long if they have to follow that code.
 import ./claims { Claim }
 import ./needs { Need }
+import ./reach { rings_apart }
 import ./state { State }
 
 // How many more engines the need's accepted claims list than they did.
@@ -76,4 +77,45 @@ pub spec fn has_given_up(before: State, after: State, id: Str, name: Str) -> Boo
     and offer.engines.size == was.engines.size - 1
     and (every listed in offer.engines { listed != name })
     and every listed in was.engines { listed == name or offer.engines.has(listed) }
+}
+
+// The claim is as it was, unless it was waiting and has lapsed.
+pub spec fn has_only_lapsed(before: State, after: State, id: Str) -> Bool {
+  identical(after.claims.row(id), before.claims.row(id))
+    or (before.claims.row(id) is some(was)
+      and was.outcome is :waiting
+      and identical(after.claims.row(id), some(Claim { ..was, outcome: :lapsed })))
+}
+
+// The claim is withdrawn if it was that station's and was waiting on that need, and otherwise is as
+// it was.
+pub spec fn follows_decline(
+  before: State,
+  after: State,
+  id: Str,
+  need_id: Str,
+  station: Str,
+) -> Bool {
+  if before.claims.row(id) is some(was)
+      and was.outcome is :waiting
+      and was.need == need_id
+      and was.station == station {
+    identical(after.claims.row(id), some(Claim { ..was, outcome: :withdrawn }))
+  } else {
+    identical(after.claims.row(id), before.claims.row(id))
+  }
+}
+
+// The need is open to a chief's claim, whose engines stand rested at its station.
+pub spec fn could_be_accepted(state: State, offer: Claim, now: Moment) -> Bool {
+  state.needs.row(offer.need) is some(need)
+    and not need.is_closed
+    and rings_apart(state, offer.station, need.station) <= need.ring.rank
+    and every name in offer.engines {
+      state.engines.row(name) is some(engine)
+        and engine.status is :at_station(arrival)
+        and arrival.station == offer.station
+        and arrival.area == offer.area
+        and (engine.rests_until else now) <= now
+    }
 }

@@ -216,7 +216,7 @@ pub fn resize(edit state: State, now: Moment, id: Str, wanted: EngineCount) {
 
   claim state.needs.differs_only_at((old state).needs, id)
   claim identical(state.engines, (old state).engines)
-  claim every other: Text { claims.has_only_lapsed(old state, state, other) }
+  claim every other: Text { effects.has_only_lapsed(old state, state, other) }
   claim effects.places_add_up(old state, state)
 
   need = error.found(state.needs.get(id))

@@ -2,8 +2,8 @@
 import error
 import server/saved_state { Tx }
 import ./arrivals { Arrival }
-import ./claims
 import ./cover_jobs
+import ./dispatching
 import ./effects
 import ./engines { Engine, Status }
 import ./places
@@ -80,6 +80,6 @@ fn drop_out(edit state: State, edit tx: Tx, name: Str, status: Status) {
 
   engine = error.found(state.engines.get(name))
   state.engines.put(name, Engine { ..engine, status })
-  if engine.dispatch() is some(dispatch) { claims.drop_engine(edit state, tx, name, dispatch) }
+  if engine.dispatch() is some(dispatch) { dispatching.drop_engine(edit state, tx, name, dispatch) }
   cover_jobs.review_without(edit state, edit tx, engine)
 }
