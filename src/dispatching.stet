@@ -92,10 +92,7 @@ pub fn drop_engine(edit state: State, tx: Tx, name: Str, dispatch: Dispatch) {
   offer.engines.retain(listed => listed != name)
   if offer.engines.size != count - 1 { panic("its claim lists it once") }
 
-  var need = needs.stored(state, offer.need)
-  if not need.is_open() { need.ring_since = tx.now }
-  need.filled -= 1
-  state.needs.put(offer.need, need)
   state.claims.put(dispatch.claim_id, offer)
-  widening.if_nobody_can_help(edit state, tx.now, dispatch.need)
+  need = needs.stored(state, offer.need)
+  needs.reopen(edit state, tx.now, offer.need, Need { ..need, filled: need.filled - 1 })
 }

@@ -238,9 +238,16 @@ pub fn resize(edit state: State, now: Moment, id: Str, wanted: EngineCount) {
     claims.lapse_excess(edit state, id)
   } else {
     // It was filled, so this is a raise, which opens it again.
-    state.needs.put(id, Need { ..need, wanted, ring_since: now })
-    widening.if_nobody_can_help(edit state, now, id)
+    reopen(edit state, now, id, Need { ..need, wanted })
   }
+}
+
+// Saves a need that has gained a free place. Its clock starts again if it had stopped, and it
+// widens at once if nobody in reach can help.
+pub fn reopen(edit state: State, now: Moment, id: Str, take need: Need) {
+  if not stored(state, id).is_open() { need.ring_since = now }
+  state.needs.put(id, need)
+  widening.if_nobody_can_help(edit state, now, id)
 }
 
 pub fn close_fire(edit state: State, id: Str) {
