@@ -51,7 +51,7 @@ pub fn require_may_turn_back(state: State, user_id: Str, name: Str) {
   }
 }
 
-pub fn require_may_order(state: State, user_id: Str) {
+pub fn require_may_ask(state: State, user_id: Str) {
   if person(state, user_id).role is not (:commander | :duty_officer) {
     fail error.forbidden("Only a commander or a duty officer may ask for engines.")
   }

@@ -10,7 +10,7 @@ import ./declines
 import ./diversions
 import ./engines
 import ./model { Board, Step, area_count, area_of, home_of, numbers, priorities }
-import ./needs { Order, Priority, TravelLimit }
+import ./needs { NewFire, Priority, TravelLimit }
 import ./overrides { Consent }
 import ./people { Person, Role, administrator_rank }
 import ./places { Area, Name, Station }
@@ -72,7 +72,7 @@ fn perform(edit state: State, edit tx: Tx, step: Step) {
     :remove(p) => state.people.remove("p{p}")
     :ask(s, engines, limit, p) => {
       max_travel_minutes = limit.map(minutes => TravelLimit(minutes))
-      order = Order {
+      new = NewFire {
         incident: "Elk",
         near: "s{s}",
         engines,
@@ -80,7 +80,7 @@ fn perform(edit state: State, edit tx: Tx, step: Step) {
         priority: priority_at(p),
       }
 
-      _ = needs.post_fire(edit state, edit tx, order)
+      _ = needs.post_fire(edit state, edit tx, new)
     }
     :set_priority(r, p) => needs.set_priority(edit state, request_id(state, r), priority_at(p))
     :resize(r, wanted) => needs.resize(edit state, tx.now, request_id(state, r), wanted)

@@ -1,4 +1,5 @@
-// Sending an engine that's away straight to a fire that needs it more, by a duty officer's order.
+// Sending an engine that's away straight to a fire, by a duty officer's order. The fire has to be
+// more urgent than any job that the engine has, or as urgent if that job is a closed fire.
 import error
 import json { Json }
 import server/saved_state { Tx }

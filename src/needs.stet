@@ -138,7 +138,7 @@ pub fn stored(state: State, id: Str) -> Need {
 
 pub const max_open_per_commander = 100
 
-pub data Order {
+pub data NewFire {
   incident: Remark,
   near: Name,
   engines: EngineCount,
@@ -146,35 +146,31 @@ pub data Order {
   priority: Priority = :wildland,
 }
 
-pub Order is Json
+pub NewFire is Json
 
 // Returns the new need's id.
-pub fn post_fire(edit state: State, edit tx: Tx, order: Order) -> Text {
+pub fn post_fire(edit state: State, edit tx: Tx, new: NewFire) -> Text {
   claim if succeeds {
     state.needs.row(result) is some(need)
-      and need.station == order.near
-      and need.wanted == order.engines
-      and need.max_travel_minutes == order.max_travel_minutes
-      and need.priority() == some(order.priority)
+      and need.station == new.near
+      and need.wanted == new.engines
+      and need.max_travel_minutes == new.max_travel_minutes
+      and need.priority() == some(new.priority)
       and need.filled == 0
   }
 
-  area = places.known_station(state, order.near).area
+  area = places.known_station(state, new.near).area
   if state.needs.count_by(it => it.open_for, tx.user_id) >= max_open_per_commander {
     fail error.conflict("You have too many open requests.", code: "too_many")
   }
 
   id = tx.new_id()
   state.needs.insert(id, Need {
-    purpose: :fire(Fire {
-      incident: order.incident,
-      commander: tx.user_id,
-      priority: order.priority,
-    }),
-    station: order.near,
+    purpose: :fire(Fire { incident: new.incident, commander: tx.user_id, priority: new.priority }),
+    station: new.near,
     area,
-    wanted: order.engines,
-    max_travel_minutes: order.max_travel_minutes,
+    wanted: new.engines,
+    max_travel_minutes: new.max_travel_minutes,
     posted_at: tx.now,
     ring_since: tx.now,
   })

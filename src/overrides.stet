@@ -1,4 +1,6 @@
-// The record of each time that a duty officer let an area fall below its minimum cover.
+// The record of each time that a duty officer's override took engines from an area. The area
+// needn't have fallen below its minimum, so compare a record's `cover_left` with its
+// `minimum_cover`.
 import error
 import json { Json }
 import server/saved_state { Tx }

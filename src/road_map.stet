@@ -115,6 +115,7 @@ fn RoadMap.paths_from(self, start: Size) -> graph.ShortestPaths {
     }
   }
 
+  // allow(slow-guard): the guard's loop is over the list of starts, which has one item.
   @network.shortest_paths([start], @minutes)
 }
 

@@ -212,11 +212,11 @@ pub State is saved_state.Stored {
     )
     proved require diversions_are_signed
 
-    diverted_to_worse = tx.keeps_rule(
+    diverted_by_urgency = tx.keeps_rule(
       "an engine is diverted only to a more urgent fire, or from a closed one to one as urgent",
-      diversion_rules.diverted_to_worse(before, after),
+      diversion_rules.diverted_by_urgency(before, after),
     )
-    proved require diverted_to_worse
+    proved require diverted_by_urgency
 
     diverted_within_shift = tx.keeps_rule(
       "a diverted crew arrives before its shift is over",

@@ -1,4 +1,5 @@
-// Duty officers' orders that send an engine straight to a worse fire.
+// Duty officers' orders that send an engine that's away straight to a fire. diversions.stet says
+// which fires it may go to.
 import error
 import json { Json }
 import server/http { Created, Reply, Request, Response, SignedIn }

@@ -5,7 +5,7 @@ import server/http { Created, Reply, Request, Response, SignedIn }
 import server/verbs { Verbs }
 import ../access
 import ../declines
-import ../needs { EngineCount, Need, Order, Priority, Progress }
+import ../needs { EngineCount, Need, NewFire, Priority, Progress }
 import ../places { Name }
 import ../reach { Ring }
 import ../state { State, database }
@@ -76,12 +76,12 @@ fn list(_: SignedIn<Text>, request: Request, paging: Paging) -> Page<NeedView> {
 
 fn show(_: SignedIn<Text>, id: Str) -> NeedView { find_view(database.state(), id) }
 
-fn post(caller: SignedIn<Text>, request: Request, order: Order) -> Response {
-  claim before needs.post_fire(_, _, posted) { posted == order }
+fn post(caller: SignedIn<Text>, request: Request, new: NewFire) -> Response {
+  claim before needs.post_fire(_, _, posted) { posted == new }
 
   database.write(request, caller, (state, tx) => {
-    access.require_may_order(state, tx.user_id)
-    id = needs.post_fire(edit state, edit tx, order)
+    access.require_may_ask(state, tx.user_id)
+    id = needs.post_fire(edit state, edit tx, new)
     Created(find_view(state, id)).respond()
   })
 }

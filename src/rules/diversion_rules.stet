@@ -39,7 +39,7 @@ fn starts_where_it_is(state: State, offer: Claim, engine: Engine) -> Bool {
   }
 }
 
-pub fn diverted_to_worse(before: State, after: State) -> Bool {
+pub fn diverted_by_urgency(before: State, after: State) -> Bool {
   all_diversions(before, after, (offer, was, _) => {
     some(:fire(fire)) = before.needs.get(offer.need)?.purpose else return false
     old_job = was.dispatch() else return true
