@@ -94,8 +94,8 @@
 - Going out of service and raising a minimum need no override, and post cover jobs. The audit log is
   the only record of a breakdown.
 - Only an area that's below its minimum gets cover jobs, even if another has an empty station.
-- A cover job is for one engine from another area, and has no travel limit.
-  It closes by itself when it's no longer needed, and can't be closed by hand.
+- A cover job is for one engine from another area, and has no travel limit. It closes by itself when it's
+  no longer needed, and can't be closed by hand.
 - A job goes to the station with the fewest engines, counting those that are coming or asked for. A
   tie goes to the one that's home to the most, and then by name. The first job to close is the one for
   the fullest station, and of several the newest.
@@ -114,6 +114,7 @@
 - Within the first three, the longest away is first. Within the last two, engines of less urgent fires
   are first, and then the longest away. That order also picks which are `home_is_thin`. Ties go by name,
   except that engines which began to stand in at the same moment go area by area.
+- A crew's time away is counted as for its rest, from when it first set out for a fire.
 - What an area lacks is reduced by its engines that are listed earlier, and by those that are driving
   home or to its cover jobs. A new engine counts as driving home, and so does one that has gone silent
   on its way there, for however long.
