@@ -188,7 +188,7 @@ fn unanswerable_fires(state: State, now: Moment) -> List<Text> {
   state.needs.all_by(it => it.fire_widens).keys().filter(id => {
     not state.people.all().to_list().any(((user_id, person)) => {
       :chief(station) = person.role else return false
-      not needs.stored(state, id).was_declined_by(station)
+      not needs.stored(state, id).declined_by.has(station)
         and cover.engines_at(state, station).any(((name, _)) => {
           var trial = copy state, tx = saved_state.fake_tx(user_id, now)
           made = claims.make(edit trial, edit tx, id, station, [name]) catch _ { return false }

@@ -75,10 +75,6 @@ pub fn Need.unfilled(self) -> Int {
 
 pub fn Need.has_reached(self, distance: Distance) -> Bool { distance.ring.rank <= @ring.rank }
 
-pub fn Need.was_declined_by(self, station: Str) -> Bool {
-  @declined_by.any(name => name == station)
-}
-
 pub const time_per_ring = 10m
 
 pub fn Need.widens_at(self) -> Moment? {
